@@ -1,0 +1,113 @@
+// The shape of the rock between its grains, found by marching squares. A cell is the square that
+// has a given grain at its top left. Collisions and the picture both get the rock's shape here.
+import ./length { to_mm }
+import ./mineral { Mineral }
+import ./rock { Arm, Rock, Side, spacing }
+import ./vector { Vector }
+
+// A cell's corners, clockwise. `Side.all[k]` leads from corner k to the next.
+const corner_columns = [0, 1, 1, 0]
+const corner_rows = [0, 0, 1, 1]
+
+// A cell's `solid_corners`, if it has all four.
+pub const all_corners: u8 = 0b1111
+
+// A rectangle of cells, which leaves out the column `right` and the row `bottom`.
+pub data Cells { left: Int, top: Int, right: Int, bottom: Int }
+
+// The end of an arm.
+pub data Tip { arm: Arm, at: Vector }
+
+// A short piece of the surface. Facets go clockwise round the rock.
+pub data Facet { from: Tip, to: Tip }
+
+// The direction out of the rock.
+pub fn Facet.normal(self) -> Vector { @from.at.minus(@to.at).unit().turned() }
+
+pub fn Cells.around(center: Vector, radius: F64) -> Cells {
+  Cells {
+    left: cell_at(center.x - radius),
+    top: cell_at(center.y - radius),
+    right: cell_at(center.x + radius) + 1,
+    bottom: cell_at(center.y + radius) + 1,
+  }
+}
+
+fn cell_at(mm: F64) -> Int {
+  (mm / F64(spacing)).floor().to_int_clamped(-1_000_000, 1_000_000)
+}
+
+// A bit for each of a cell's corners whose grain is at least as hard as `softest`.
+pub fn solid_corners(hill: Rock, column: Int, row: Int, softest: Mineral) -> u8 {
+  var solid: u8 = 0
+  for corner in 0..4 {
+    grain = hill.grain_at(column + corner_columns[corner], row + corner_rows[corner])
+    if hill.grains[grain] is some(found) and found.hardness >= softest.hardness {
+      solid |= u8(1) << corner
+    }
+  }
+
+  solid
+}
+
+fn has_corner(solid: u8, corner: Int) -> Bool { (solid >> (corner % 4)) & 1 == 1 }
+
+// The surface in some cells. Minerals that are softer than `softest` count as air.
+pub fn facets(hill: Rock, cells: Cells, softest: Mineral = :talc) -> List<Facet> {
+  var found = List<Facet>()
+  for row in cells.top..cells.bottom {
+    for column in cells.left..cells.right {
+      solid = solid_corners(hill, column, row, softest)
+      if solid == 0 or solid == all_corners { continue }
+      for corner in 0..4 {
+        if not has_corner(solid, corner) or has_corner(solid, corner + 1) { continue }
+        var last_air = corner + 1
+        while not has_corner(solid, last_air + 1) { last_air += 1 }
+        found.push(Facet {
+          from: crossing(hill, column, row, solid, corner),
+          to: crossing(hill, column, row, solid, last_air % 4),
+        })
+      }
+    }
+  }
+
+  found
+}
+
+// The solid part of one cell, as a clockwise polygon.
+pub fn solid_part(hill: Rock, column: Int, row: Int, solid: u8) -> List<Vector> {
+  var polygon = List<Vector>()
+  for corner in 0..4 {
+    if has_corner(solid, corner) { polygon.push(corner_position(column, row, corner)) }
+    if has_corner(solid, corner) != has_corner(solid, corner + 1) {
+      polygon.push(crossing(hill, column, row, solid, corner).at)
+    }
+  }
+
+  polygon
+}
+
+// Where the surface passes between a corner and the next, just one of which is solid.
+fn crossing(hill: Rock, column: Int, row: Int, solid: u8, corner: Int) -> Tip {
+  next = (corner + 1) % 4
+  (inside, outside, side) = if has_corner(solid, corner) {
+    (corner, next, Side.all[corner])
+  } else {
+    (next, corner, Side.all[(corner + 2) % 4])
+  }
+
+  arm = Arm {
+    grain: hill.grain_at(column + corner_columns[inside], row + corner_rows[inside]),
+    side,
+  }
+
+  share = to_mm(hill.reach(arm)) / F64(spacing)
+  Tip {
+    arm,
+    at: corner_position(column, row, inside).toward(corner_position(column, row, outside), share),
+  }
+}
+
+fn corner_position(column: Int, row: Int, corner: Int) -> Vector {
+  Vector(F64(column + corner_columns[corner]), F64(row + corner_rows[corner])).times(F64(spacing))
+}
