@@ -1,0 +1,70 @@
+// Finds where an outline meets the rock. This file knows nothing of the crystal but its outline, so
+// there's no other shape that it could collide with.
+import math { tau }
+import ./rock { Arm, Rock }
+import ./surface { Cells, Facet }
+import ./vector { Vector }
+
+// Nothing moves this many millimeters in one step, so what's further off can't be hit.
+const lookahead = 4.0
+
+// `point` is on the outline, at or beside its point number `spoke`. `gap` is how far that is from
+// the rock, along `normal`, and is negative if they overlap.
+pub data Contact { spoke: Int, arm: Arm, point: Vector, normal: Vector, gap: F64 }
+
+// One contact for each facet that the outline touches, or is about to. The outline's points are at
+// even angles round `hub`.
+pub fn find(outline: [Vector], hub: Vector, hill: Rock) -> List<Contact> {
+  spokes = outline.map(point => point.minus(hub))
+  radius = spokes.map(spoke => spoke.length()).max() else 0.0
+  nearby = surface.facets(hill, Cells.around(hub, radius + lookahead))
+  nearby.filter_map(facet => meet(spokes, hub, facet))
+}
+
+// Of the part of the outline that lies between the hub and a facet, finds the point that's deepest.
+fn meet(spokes: [Vector], hub: Vector, facet: Facet) -> Contact? {
+  // Seen from the hub, a facet that faces it runs counterclockwise.
+  (first, last) = (facet.to.at.minus(hub), facet.from.at.minus(hub))
+  if first.cross(last) < 1e-6 { return none }
+
+  normal = facet.normal()
+  (spoke, deepest) =
+    try outline_between(spokes, first, last).min_by(((_, point)) => point.dot(normal))
+  gap = deepest.minus(first).dot(normal)
+
+  // A facet that's seen edge on has a small gap however far off it is, so measure along the spoke.
+  if gap > lookahead * -deepest.unit().dot(normal) { return none }
+
+  arm = if deepest.distance(first) < deepest.distance(last) { facet.to.arm } else { facet.from.arm }
+  Contact { spoke, arm, point: hub.plus(deepest), normal, gap }
+}
+
+// The outline from one direction clockwise to another, with the spoke that each point would wear.
+fn outline_between(spokes: [Vector], first: Vector, last: Vector) -> List<(Int, Vector)> {
+  (first_edge, last_edge) = (edge_toward(spokes, first), edge_toward(spokes, last))
+  var points: List<(Int, Vector)> = [
+    point_on_edge(spokes, first_edge, first),
+    point_on_edge(spokes, last_edge, last),
+  ]
+  for offset in 1..=(last_edge - first_edge).floor_mod(spokes.size) {
+    spoke = (first_edge + offset) % spokes.size
+    points.push((spoke, spokes[spoke]))
+  }
+
+  points
+}
+
+// Edge i joins spoke i to the next.
+fn edge_toward(spokes: [Vector], direction: Vector) -> Int {
+  angle = spokes[0].cross(direction).atan2(spokes[0].dot(direction)).floor_mod(tau)
+  (angle / tau * F64(spokes.size)).to_int_clamped(0, spokes.size - 1)
+}
+
+// An edge wears at its higher end, which is what makes a ground stone smooth.
+fn point_on_edge(spokes: [Vector], edge: Int, direction: Vector) -> (Int, Vector) {
+  next = (edge + 1) % spokes.size
+  (from, to) = (spokes[edge], spokes[next])
+  along = to.minus(from)
+  point = direction.times(from.cross(along) / direction.cross(along))
+  (if from.dot(from) >= to.dot(to) { edge } else { next }, point)
+}

@@ -1,0 +1,41 @@
+import ./crystal { Crystal }
+import ./cuts
+import ./layer { Layer, hollow }
+import ./quarry
+
+const sky = hollow([(-300, -300), (700, -300), (700, 202), (-300, 202)])
+
+fn least_gap(stone: Crystal, hub: Vector, angle: F64, hill: Rock) -> F64? {
+  find(stone.outline(hub, angle), hub, hill).map(contact => contact.gap).min()
+}
+
+test "the gap to a floor is that of the outline's lowest point, however it's worn" (
+  degrees: u16,
+  worn: List<u8>,
+) {
+  var stone = Crystal(:fluorite, cuts.burr)
+  for spoke in worn { stone.grind(spoke % 72, 1_000_000) }
+  angle = F64(degrees).to_radians()
+  lowest = stone.outline(Vector {}, angle).map(point => point.y).max() else 0.0
+  hill = quarry.build(200, 250, :quartz, [sky])
+
+  expect least_gap(stone, Vector(100.0, 197.0 - lowest), angle, hill) is none
+  for gap in [1.0, 0.0, -2.0] {
+    expect least_gap(stone, Vector(100.0, 202.0 - lowest - gap), angle, hill)?.round_to(1) == gap
+  }
+}
+
+test "a spike of rock reaches in between two corners" {
+  spike = Layer {
+    mineral: :quartz,
+    outline: [Vector(100.0, 98.0), Vector(112.0, 210.0), Vector(88.0, 210.0)],
+  }
+
+  hill = quarry.build(200, 250, :quartz, [sky, spike])
+  stone = Crystal(:fluorite, cuts.burr)
+
+  // This turns spoke 5, a hollow that's 33 mm from the hub, straight down.
+  angle = 65.0.to_radians()
+  expect least_gap(stone, Vector(100.0, 58.0), angle, hill) is none
+  expect least_gap(stone, Vector(100.0, 66.0), angle, hill) is some(gap) and gap < 0.0
+}
