@@ -91,6 +91,12 @@ pub fn Crystal.sharpness(self, spoke: Spoke) -> F64 {
   ((height - blunt_height) / (sharp_height - blunt_height)).clamp(0.0, 1.0)
 }
 
+// How far a spoke stands out, from 0 for one well below the mean length to 1 for one well above it.
+pub fn Crystal.exposure(self, spoke: Spoke) -> F64 {
+  mean = @spokes.sum(length => to_mm(length)) / F64(spoke_count)
+  (0.4 + to_mm(@spokes[spoke]) - mean).clamp(0.0, 1.0)
+}
+
 // How sharp the stone is all the way round, from 0 to 1. It's the mean of each quarter's best
 // corner.
 pub fn Crystal.bite(self) -> F64 {

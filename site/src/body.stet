@@ -1,0 +1,66 @@
+// The motion of a rigid body, and the impulses that keep it out of the rock. Its mass is one, so an
+// impulse is a change of speed, in millimeters a second.
+import ./contact { Contact }
+import ./vector { Vector }
+
+pub const steps_per_second = 360
+pub const step_seconds = 1.0 / F64(steps_per_second)
+
+const solver_rounds = 8
+
+// An overlap is undone by this share each step, but never so fast that it throws the body.
+const overlap_recovery = 0.2
+const fastest_recovery = 90.0
+
+// `spin` is in radians a second, clockwise.
+pub data Body { position: Vector, velocity: Vector = Vector {}, angle: F64 = 0.0, spin: F64 = 0.0 }
+
+// A contact, and how hard the rock has pushed and dragged the body there in this step.
+pub data Load { contact: Contact, friction: F64, strength: F64, push: F64 = 0.0, drag: F64 = 0.0 }
+
+pub fn Load.is_touching(self) -> Bool { @push > 0.0 or @contact.gap <= 0.0 }
+
+pub fn Body.velocity_at(self, point: Vector) -> Vector {
+  @velocity.plus(point.minus(@position).turned().times(@spin))
+}
+
+pub fn Body.move(edit self) {
+  @position = @position.plus(@velocity.times(step_seconds))
+  @angle += @spin * step_seconds
+}
+
+// Each contact disturbs the others, so they take turns until they nearly agree.
+pub fn Body.resolve(edit self, edit loads: [Load], inertia: F64) {
+  for _ in 0..solver_rounds {
+    for edit load in loads {
+      (point, normal) = (load.contact.point, load.contact.normal)
+
+      needed = @impulse_for(parting_speed(load.contact.gap), point, normal, inertia)
+      push = (load.push + needed).clamp(0.0, load.strength)
+      @apply(normal.times(push - load.push), point, inertia)
+      load.push = push
+
+      limit = load.friction * push
+      drag = (load.drag + @impulse_for(0.0, point, normal.turned(), inertia)).clamp(-limit, limit)
+      @apply(normal.turned().times(drag - load.drag), point, inertia)
+      load.drag = drag
+    }
+  }
+}
+
+// The least speed at which a contact has to part. It's negative while there's a gap left to close.
+fn parting_speed(gap: F64) -> F64 {
+  if gap > 0.0 { return -gap / step_seconds }
+  min(-gap * overlap_recovery / step_seconds, fastest_recovery)
+}
+
+// The impulse that would give a point this speed in this direction.
+fn Body.impulse_for(self, speed: F64, point: Vector, direction: Vector, inertia: F64) -> F64 {
+  lever = point.minus(@position).cross(direction)
+  (speed - @velocity_at(point).dot(direction)) / (1.0 + lever * lever / inertia)
+}
+
+fn Body.apply(edit self, impulse: Vector, point: Vector, inertia: F64) {
+  @velocity = @velocity.plus(impulse)
+  @spin += point.minus(@position).cross(impulse) / inertia
+}

@@ -1,0 +1,92 @@
+// A stone on a hill, and one step of their rolling and wearing.
+import ./body { Body, Load }
+import ./contact { Contact }
+import ./crystal { Crystal }
+import ./handling { Turn }
+import ./mineral { Mineral }
+import ./rock { Rock }
+import ./vector { Vector }
+import ./wear { Scrape, is_worn_from, spares_hard_rock }
+
+pub type World {
+  pub readonly stone: Crystal,
+  pub readonly hill: Rock,
+  pub readonly body: Body,
+  // Which way the stone's corners are pulling it, and how firmly, from 0 to 1.
+  hold: Vector = Vector {},
+}
+
+// A contact that has happened, for the dust and the sound.
+pub data Touch { scrape: Scrape, ground: Mineral, point: Vector, normal: Vector }
+
+pub fn World.new(take stone: Crystal, take hill: Rock, start: Vector) -> World {
+  World { stone, hill, body: Body { position: start } }
+}
+
+// The stone's one outline, which is both what collides and what's drawn.
+pub fn World.outline(self) -> List<Vector> { @stone.outline(@body.position, @body.angle) }
+
+pub fn World.step(edit self, turn: Turn) -> List<Touch> {
+  claim is_worn_from(@stone, old @stone)
+  claim spares_hard_rock(@hill, old @hill, @stone.mineral.hardness)
+  claim before contact.find(outline, _, _) { identical(outline, old @outline()) }
+
+  arriving = @body
+  radius = @stone.longest_spoke()
+  handling.accelerate(edit @body, turn, @hold, @stone.bite(), radius)
+
+  contacts = contact.find(@outline(), @body.position, @hill)
+  var loads = contacts.map(found => @load(found))
+  @body.resolve(edit loads, 0.4 * radius * radius)
+  @body.move()
+
+  loads.retain(load => load.is_touching())
+  @hold = handling.next_hold(@hold, @fresh_hold(loads), turn)
+  touches = loads.map(load => @touch(arriving, load, turn))
+  for touch in touches { wear.apply(edit @stone, edit @hill, touch.scrape) }
+  touches
+}
+
+fn World.ground(self, found: Contact) -> Mineral {
+  @hill.grains[found.arm.grain] else panic("a contact is always with a solid grain")
+}
+
+// Only a sharp corner grips, and only in softer rock.
+fn World.grip(self, found: Contact) -> F64 {
+  if @lead(found) > 0 { min(1.0, 1.4 * @stone.sharpness(found.spoke)) } else { 0.0 }
+}
+
+// How much harder the stone is than the rock at a contact.
+fn World.lead(self, found: Contact) -> Int { @stone.mineral.hardness - @ground(found).hardness }
+
+fn World.load(self, found: Contact) -> Load {
+  Load {
+    contact: found,
+    friction: handling.friction(@grip(found)),
+    strength: handling.strength(@lead(found)),
+  }
+}
+
+fn World.fresh_hold(self, loads: [Load]) -> Vector {
+  var direction = Vector {}, firmest = 0.0
+  for load in loads {
+    grip = @grip(load.contact)
+    direction = direction.plus(load.contact.point.minus(@body.position).times(grip))
+    firmest = max(firmest, grip)
+  }
+
+  direction.unit().times(firmest)
+}
+
+fn World.touch(self, arriving: Body, load: Load, turn: Turn) -> Touch {
+  found = load.contact
+  ground = @ground(found)
+  rate = handling.wear_rate(@lead(found), @stone.exposure(found.spoke))
+  loss = handling.loss(arriving, load, turn, rate)
+  Touch {
+    scrape: Scrape { spoke: found.spoke, arm: found.arm, loss },
+    ground,
+    point: found.point,
+    normal: found.normal,
+  }
+}

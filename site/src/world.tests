@@ -1,0 +1,90 @@
+import ./body { steps_per_second }
+import ./cuts { Cut }
+import ./layer { hollow }
+import ./quarry
+import ./surface { Cells }
+
+const ball: Cut = List.filled_by(72, i => (i, 32.0))
+
+// A stone on the floor of a room, which is at y = 900 and ends in a wall at `length`.
+fn room(stone: Mineral, cut: Cut, walls: Mineral, length: Int) -> World {
+  air = hollow([(200, 200), (length, 200), (length, 900), (200, 900)])
+  World(Crystal(stone, cut), quarry.build(length + 200, 1100, walls, [air]), Vector(300.0, 848.0))
+}
+
+fn World.drive(edit self, turn: Turn, tenths: Int) {
+  for _ in 0..tenths * steps_per_second / 10 { _ = @step(turn) }
+}
+
+test "on softer rock, the stone stays whole and leaves grooves deep enough to see" {
+  var world = room(:fluorite, cuts.burr, each(:talc, :calcite), 2000)
+  world.drive(:right, 30)
+  expect world.stone.spokes == world.stone.first_spokes
+  floor = surface.facets(world.hill, Cells.around(Vector(700.0, 900.0), 200.0))
+  expect floor.any(facet => facet.from.at.y > 905.0)
+}
+
+test "on harder rock, the stone gets rounder, faster and smaller, and leaves no mark" {
+  fresh = room(:fluorite, cuts.burr, :quartz, 12000)
+  var world = copy fresh
+  world.drive(:right, 20)
+  jagged_speed = world.body.velocity.x
+  world.drive(:right, 140)
+  expect world.stone.bite() < 0.1
+  expect world.body.velocity.x > 2.0 * jagged_speed > 0.0
+  expect world.stone.longest_spoke() < 38.0
+  expect world.hill == fresh.hill
+}
+
+test "on rock of its own hardness, nothing wears" {
+  mineral = each(Mineral.calcite, Mineral.quartz, Mineral.topaz)
+  fresh = room(mineral, cuts.dogtooth, mineral, 900)
+  var world = copy fresh
+  world.drive(:right, 40)
+  expect world.body.position.x > 800.0
+  expect world.stone == fresh.stone and world.hill == fresh.hill
+}
+
+test "even a stone that's lying still is worn, if only a little" {
+  var world = room(:fluorite, cuts.burr, :quartz, 900)
+  world.drive(:coast, 30)
+  settled = world.stone.share_kept()
+  world.drive(:coast, 30)
+  expect settled - 0.001 < world.stone.share_kept() < settled
+}
+
+fn climbs(stone: Mineral, cut: Cut, walls: Mineral) -> Bool {
+  var world = room(stone, cut, walls, 700)
+  for _ in 0..40 {
+    world.drive(:right, 1)
+    if world.body.position.y < 500.0 { return true }
+  }
+
+  false
+}
+
+test "it takes both sharp corners and a softer wall to climb" {
+  expect climbs(:fluorite, cuts.burr, :talc) and climbs(:fluorite, cuts.burr, :calcite)
+  expect not climbs(:fluorite, ball, :talc)
+  expect not climbs(:calcite, cuts.burr, :calcite) and not climbs(:calcite, cuts.burr, :quartz)
+}
+
+test "a stone that's no longer turned falls off the wall" {
+  var world = room(:fluorite, cuts.burr, :calcite, 700)
+  world.drive(:right, 25)
+  expect world.body.position.y < 600.0
+  world.drive(:coast, 25)
+  expect world.body.position.y > 800.0
+}
+
+test "however it's driven, the stone stays out of the rock" (walls: Mineral, turns: [Turn; 8]) {
+  var world = room(:fluorite, cuts.burr, walls, 500)
+  for turn in turns {
+    world.drive(turn, 3)
+    for found in contact.find(world.outline(), world.body.position, world.hill) {
+      expect found.gap > -4.0
+    }
+
+    expect 150.0 < world.body.position.x < 550.0 and 150.0 < world.body.position.y < 950.0
+  }
+}
