@@ -58,18 +58,17 @@ pub fn next_hold(hold: Vector, fresh: Vector, turn: Turn) -> Vector {
   hold.plus(fresh.times(0.3)).unit().times(firmness)
 }
 
-// Wear is quicker the further apart the hardness numbers are. The stone's exposed parts go first,
-// or else its bouncing would hammer flats into it and it would never get round.
-pub fn wear_rate(lead: Int, exposure: F64) -> F64 {
-  rate = if lead > 0 { carving_rate } else { grinding_rate * (0.02 + exposure) }
-  rate * F64(min(lead.abs(), 3) + 5)
-}
+// Wear goes with load times rubbing, and is quicker the further apart the hardness numbers are.
+// `body` is as it was before the contact slowed it.
+pub fn loss(body: Body, load: Load, turn: Turn, lead: Int, exposure: F64) -> Loss {
+  rate = F64(min(lead.abs(), 3) + 5) * if lead > 0 { carving_rate } else { grinding_rate }
+  rubbing = body.velocity_at(load.contact.point).length() + 2.4 * body.spin * body.spin
 
-// Wear goes with load times rubbing. `body` is as it was before the contact slowed it.
-pub fn loss(body: Body, load: Load, turn: Turn, rate: F64) -> Loss {
-  sliding = body.velocity_at(load.contact.point).length()
-  rolling = body.spin * body.spin * 2.4
-  straining = turn.sign.abs() * 50.0
+  // The stone's exposed parts go first. Otherwise its bouncing would hammer flats into it.
+  share = if lead > 0 { 1.0 } else { 0.02 + exposure }
+
+  // A stalled stone grinds against whatever has stopped it, so it can't stay jammed in a gap.
+  straining = turn.sign.abs() * 600.0 / (1.0 + body.spin.powi(4))
   crushed = if load.push >= load.strength { -load.contact.gap } else { 0.0 }
-  loss_of(max(crushed, load.push * (sliding + rolling + straining) * rate))
+  loss_of(max(crushed, load.push * (rubbing * share + straining) * rate))
 }

@@ -11,6 +11,14 @@ pub fn vein(mineral: Mineral, corners: [(Int, Int)]) -> Layer {
   Layer { mineral, outline: ragged(points_of(corners + [corners[0]]), 46.0, 15.0) }
 }
 
+// A vein that follows a line from left to right, and comes to a point beyond each end of it.
+pub fn stratum(mineral: Mineral, line: [(Int, Int)], above: Int, below: Int) -> Layer {
+  (first, last) = (line[0], line[line.size - 1])
+  top = line.map(((x, y)) => (x, y - above))
+  bottom = line.reversed().map(((x, y)) => (x, y + below))
+  vein(mineral, [(first.0 - 2 * above, first.1)] + top + [(last.0 + 2 * above, last.1)] + bottom)
+}
+
 // A smooth body of mineral, to stand inside a cave.
 pub fn block(mineral: Mineral, corners: [(Int, Int)]) -> Layer {
   Layer { mineral, outline: rounded(points_of(corners), 24.0) }

@@ -81,8 +81,7 @@ fn World.fresh_hold(self, loads: [Load]) -> Vector {
 fn World.touch(self, arriving: Body, load: Load, turn: Turn) -> Touch {
   found = load.contact
   ground = @ground(found)
-  rate = handling.wear_rate(@lead(found), @stone.exposure(found.spoke))
-  loss = handling.loss(arriving, load, turn, rate)
+  loss = handling.loss(arriving, load, turn, @lead(found), @stone.exposure(found.spoke))
   Touch {
     scrape: Scrape { spoke: found.spoke, arm: found.arm, loss },
     ground,

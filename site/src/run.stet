@@ -1,0 +1,67 @@
+// One attempt at a cavern, from the first turn to the way out.
+import ./body { steps_per_second }
+import ./cavern { Cavern }
+import ./crystal { Crystal }
+import ./handling { Turn }
+import ./vector { Vector }
+import ./wear { is_worn_from, spares_hard_rock }
+import ./world { Touch, World }
+
+// How near the stone's hub has to come to each of these, in millimeters.
+const exit_reach = 130.0
+const glowworm_reach = 75.0
+const sign_reach = 380.0
+
+// A stone that's worn this near to its hub falls apart.
+const thinnest_spoke = 12.0
+
+// The distance between the points of the trail.
+const trail_stride = 30.0
+
+pub type Stage = waiting | rolling | finished | dust
+
+pub type Run {
+  pub readonly cavern: Cavern,
+  pub readonly world: World,
+  pub readonly stage: Stage = :waiting,
+  pub readonly glowworms_left: List<Vector>,
+  pub readonly trail: List<Vector>,
+  steps: Int = 0,
+}
+
+pub fn Run.new(take cavern: Cavern) -> Run {
+  world = World(Crystal(cavern.stone, cavern.cut), cavern.untouched_rock(), cavern.start)
+  Run { world, glowworms_left: cavern.glowworms, trail: [cavern.start], cavern }
+}
+
+// Nothing moves or wears until the player's first turn, or after the end.
+pub fn Run.step(edit self, turn: Turn) -> List<Touch> {
+  claim is_worn_from(@world.stone, old @world.stone)
+  claim spares_hard_rock(@world.hill, old @world.hill, @world.stone.mineral.hardness)
+  claim if old @is_over() { identical(self, old self) }
+
+  if @stage == :waiting and turn != :coast { @stage = :rolling }
+  if @stage != :rolling { return [] }
+
+  touches = @world.step(turn)
+  @steps += 1
+  here = @position()
+  @glowworms_left.retain(glowworm => glowworm.distance(here) > glowworm_reach)
+  if @trail[@trail.size - 1].distance(here) > trail_stride { @trail.push(here) }
+  if @world.stone.shortest_spoke() < thinnest_spoke { @stage = :dust }
+  if @cavern.exit.distance(here) < exit_reach { @stage = :finished }
+  touches
+}
+
+pub fn Run.is_over(self) -> Bool { @stage is :finished | :dust }
+pub fn Run.position(self) -> Vector { @world.body.position }
+pub fn Run.tenths(self) -> Int { @steps * 10 / steps_per_second }
+pub fn Run.glowworms_found(self) -> Int { @cavern.glowworms.size - @glowworms_left.size }
+
+// This rounds down, so only an unworn stone is 100%.
+pub fn Run.percent_kept(self) -> Int { (@world.stone.share_kept() * 100.0).to_int_clamped(0, 100) }
+
+pub fn Run.nearest_sign(self) -> Text? {
+  sign = try @cavern.signs.min_by(other => other.at.distance(@position()))
+  if sign.at.distance(@position()) < sign_reach { sign.text } else { none }
+}

@@ -1,0 +1,44 @@
+import ./cavern { Sign }
+import ./cuts { Cut }
+import ./layer { hollow }
+import ./mineral { Mineral }
+
+fn corridor(floor: Mineral, cut: Cut, exit: Vector) -> Run {
+  Run(Cavern {
+    title: "Corridor",
+    stone: :calcite,
+    cut,
+    width: 1400,
+    height: 500,
+    bedrock: floor,
+    layers: [hollow([(100, 100), (1300, 100), (1300, 400), (100, 400)])],
+    start: Vector(200.0, 348.0),
+    exit,
+    glowworms: [Vector(600.0, 350.0), Vector(600.0, 150.0)],
+    signs: [Sign(200, 350, "Go right.")],
+    par_seconds: 5,
+    par_percent: 90,
+  })
+}
+
+fn Run.hold(edit self, turn: Turn, seconds: Int) {
+  for _ in 0..seconds * steps_per_second { _ = @step(turn) }
+}
+
+test "the clock runs from the first turn to the exit" {
+  var run = corridor(:calcite, cuts.burr, Vector(1200.0, 350.0))
+  run.hold(:coast, 2)
+  expect run.stage == :waiting and run.tenths() == 0 and run.nearest_sign() == "Go right."
+  run.hold(:right, 1)
+  run.hold(:coast, 1)
+  expect run.stage == :rolling and run.tenths() == 20
+  run.hold(:right, 20)
+  expect run.stage == :finished and run.tenths() < 70 and run.nearest_sign() is none
+  expect run.glowworms_left == [Vector(600.0, 150.0)] and run.percent_kept() == 100
+}
+
+test "a stone that's ground for too long turns to dust" {
+  var run = corridor(:topaz, List.filled_by(72, i => (i, 14.0)), Vector {})
+  run.hold(:left, 60)
+  expect run.stage == :dust and run.percent_kept() < 90
+}
