@@ -21,27 +21,29 @@ pub fn stratum(mineral: Mineral, line: [(Int, Int)], above: Int, below: Int) -> 
 
 // A smooth body of mineral, to stand inside a cave.
 pub fn block(mineral: Mineral, corners: [(Int, Int)]) -> Layer {
-  Layer { mineral, outline: rounded(points_of(corners), 24.0) }
+  Layer { mineral, outline: rounded(points_of(corners), corners.size, 24.0) }
 }
 
 // A smooth cave. Each corner becomes a curve that starts up to `curve` millimeters before it.
 pub fn hollow(corners: [(Int, Int)], curve: F64 = 40.0) -> Layer {
-  Layer { mineral: none, outline: rounded(points_of(corners), curve) }
+  Layer { mineral: none, outline: rounded(points_of(corners), corners.size, curve) }
 }
 
 // A cave with a smooth floor, and a ragged roof about `headroom` millimeters above it.
 pub fn gallery(floor: [(Int, Int)], headroom: Int) -> Layer {
   roof = points_of(floor.reversed().map(((x, y)) => (x, y - headroom)))
-  Layer { mineral: none, outline: rounded(points_of(floor) + ragged(roof, 52.0, 30.0), 110.0) }
+  corners = points_of(floor) + ragged(roof, 44.0, 38.0)
+  Layer { mineral: none, outline: rounded(corners, floor.size, 110.0) }
 }
 
 fn points_of(corners: [(Int, Int)]) -> List<Vector> {
   corners.map(((x, y)) => Vector(F64(x), F64(y)))
 }
 
-fn rounded(corners: [Vector], curve: F64) -> List<Vector> {
+// Rounds the first `count` of a polygon's corners.
+fn rounded(corners: [Vector], count: Int, curve: F64) -> List<Vector> {
   var outline = List<Vector>()
-  for i, corner in corners {
+  for i, corner in corners[..count] {
     from = set_back(corner, corners[(i + corners.size - 1) % corners.size], curve)
     to = set_back(corner, corners[(i + 1) % corners.size], curve)
     pieces = (from.distance(to) / 10.0).to_int_clamped(3, 16)
@@ -51,7 +53,7 @@ fn rounded(corners: [Vector], curve: F64) -> List<Vector> {
     }
   }
 
-  outline
+  outline + corners[count..]
 }
 
 // A curve takes no more than half of a side, since the next corner needs the other half.

@@ -1,0 +1,22 @@
+// Which way the player is turning the stone.
+import ./handling { Turn }
+
+// Each key and finger that's down, oldest first. The latest one decides.
+var held: List<(Text, Turn)> = []
+
+pub live turn = @held.last().map(((_, way)) => way) else Turn.coast
+
+// These are physical keys, so A and D are in the same place on every keyboard.
+pub table turn_for_key(code: Str) -> Turn? {
+  "ArrowLeft" or "KeyA"  => :left
+  "ArrowRight" or "KeyD" => :right
+  else                   => none
+}
+
+pub fn press(source: Str, way: Turn) {
+  if not @held.any(((other, _)) => other == source) { @held.push((source, way)) }
+}
+
+pub fn release(source: Str) { @held.retain(((other, _)) => other != source) }
+
+pub fn release_all() { @held.clear() }

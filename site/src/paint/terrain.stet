@@ -1,0 +1,111 @@
+// Paints the rock as it is now, and the scars where some of it used to be.
+import browser
+import ../mineral { Mineral }
+import ../rock { Rock, spacing }
+import ../surface { Cells, Facet, all_corners }
+import ../vector { Vector }
+import ./pen { Pen, add_polygon, shade, stroke }
+import ./texture
+
+pub const scar_color = "#ff7a3d"
+
+// How far into the rock the light from a cave seems to soak, in millimeters.
+pub const glow_depth = 18.0
+
+// The cells have to be blank to begin with, since each pass is masked by the ones before it.
+pub fn paint(pen: Pen, hill: Rock, untouched: Rock, cells: Cells) {
+  paint_minerals(pen, hill, cells)
+  paint_rim(pen, hill, untouched, cells)
+  paint_scars(pen, untouched, cells)
+}
+
+// Each mineral is painted together with all the harder ones, which then cover their own parts. That
+// leaves no hairline cracks between them.
+fn paint_minerals(pen: Pen, hill: Rock, cells: Cells) {
+  for mineral in minerals_in(hill, cells) {
+    pen.save()
+    trace_solid(pen, hill, cells, mineral)
+    pen.clip()
+    pen.fill_style = shade(mineral, texture.lightness_of(mineral))
+    pen.fill()
+    texture.paint(pen, mineral, corner(cells.left, cells.top), corner(cells.right, cells.bottom))
+    trace_facets(pen, surface.facets(hill, cells, softest: mineral))
+    stroke(pen, 4.0, shade(mineral, 16.0, opacity: 0.6))
+    pen.restore()
+  }
+}
+
+fn paint_rim(pen: Pen, hill: Rock, untouched: Rock, cells: Cells) {
+  facets = surface.facets(hill, cells)
+  pen.global_composite_operation = :source_atop
+  trace_facets(pen, surface.facets(untouched, cells))
+  for share in [0.9, 1.8] { stroke(pen, share * glow_depth, "rgb(255 255 255 / 0.09)") }
+
+  for mineral in Mineral.all {
+    trace_facets(pen, facets.filter(facet => hill.grains[facet.from.arm.grain] == mineral))
+    stroke(pen, 4.0, shade(mineral, 84.0))
+  }
+
+  pen.global_composite_operation = :source_over
+}
+
+fn minerals_in(hill: Rock, cells: Cells) -> List<Mineral> {
+  var found = List<Mineral>()
+  for row in cells.top..=cells.bottom {
+    for column in cells.left..=cells.right {
+      if hill.grains[hill.grain_at(column, row)] is some(mineral) and not found.has(mineral) {
+        found.push(mineral)
+      }
+    }
+  }
+
+  found.sorted_by(mineral => mineral.hardness)
+}
+
+// Makes a path of all the rock that's at least as hard as `softest`.
+pub fn trace_solid(pen: Pen, hill: Rock, cells: Cells, softest: Mineral) {
+  pen.begin_path()
+  for row in cells.top..cells.bottom {
+    // A run of whole cells is one rectangle.
+    var run_start = cells.left
+    for column in cells.left..=cells.right {
+      solid: u8 = if column < cells.right {
+        surface.solid_corners(hill, column, row, softest)
+      } else {
+        0
+      }
+
+      if solid == all_corners { continue }
+      if column > run_start {
+        pen.rect(run_start * spacing, row * spacing, (column - run_start) * spacing, spacing)
+      }
+
+      if solid != 0 {
+        add_polygon(pen, surface.solid_part(hill, column, row, solid))
+      }
+
+      run_start = column + 1
+    }
+  }
+}
+
+pub fn trace_facets(pen: Pen, facets: [Facet]) {
+  pen.begin_path()
+  for facet in facets {
+    pen.move_to(facet.from.at.x, facet.from.at.y)
+    pen.line_to(facet.to.at.x, facet.to.at.y)
+  }
+}
+
+// Shows a ghost of the untouched rock behind what's already painted, and so only in the grooves.
+fn paint_scars(pen: Pen, untouched: Rock, cells: Cells) {
+  pen.save()
+  pen.global_composite_operation = :destination_over
+  pen.global_alpha = 0.35
+  trace_solid(pen, untouched, cells, :talc)
+  pen.fill_style = scar_color
+  pen.fill()
+  pen.restore()
+}
+
+fn corner(column: Int, row: Int) -> Vector { Vector(F64(column * spacing), F64(row * spacing)) }
