@@ -1,10 +1,13 @@
 import ./controls
 import ./game
+import ./hud { Hud }
 import ./stage { Stage }
 
 view Page() {
-  <main on.keydown={press_key(event)} on.keyup={controls.release(event.code)}>
+  <main class="dark" on.keydown={press_key(event)} on.keyup={controls.release(event.code)}>
     <Stage/>
+    <div class="vignette"></div>
+    <Hud/>
   </main>
 }
 

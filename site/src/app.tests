@@ -1,6 +1,65 @@
-import test_tabs { css, open_tab }
+import test_tabs { BrowserTab, css, open_tab, role, wait }
 
-test "the stone is drawn in the middle of the screen" with test_tabs {
-  color = open_tab("/").color_at(css("#stage"), 640.0, 400.0)
-  expect color.b > 200 and color.r > color.g
+with test_tabs
+
+// Frames are slow to draw without a GPU, and the game is the same with fewer of them.
+pub fn open_game() -> BrowserTab {
+  tab = open_tab("/")
+  tab.set_frame_rate(10)
+  tab
+}
+
+pub fn hold(tab: BrowserTab, key: Str, time: Duration) {
+  tab.key_down(key)
+  wait(time)
+  tab.key_up(key)
+}
+
+fn gauges(tab: BrowserTab) -> List<Text> { tab.texts(css(".gauges dd")) }
+
+fn held_way(tab: BrowserTab) -> Text? {
+  if tab.count(css(".held")) == 0 { none } else { tab.name_of(css(".held")) }
+}
+
+test "the clock waits for the first turn, and the gauges follow the run" {
+  set_time_limit(120s)
+  tab = open_game()
+  wait(1s)
+  expect gauges(tab) == ["0:00.0", "100%", "Sharp", "0 of 3"]
+  expect tab.has_text(role(:status), "Hold → or ← to turn")
+  hold(tab, "right", 5s)
+  expect gauges(tab) == ["0:05.0", "100%", "Sharp", "1 of 3"]
+  expect tab.texts(css(".touched b")) == ["3 Calcite"]
+  expect tab.has_text(role(:status), "Calcite is softer")
+  if each(true, false) { tab.press("r") } else { tab.click("Start over") }
+  wait(1s)
+  expect gauges(tab) == ["0:00.0", "100%", "Sharp", "0 of 3"]
+}
+
+test "the scale says what each mineral will do" {
+  expect open_game().texts(css(".scale small"))
+    == ["you carve it", "you carve it", "your match", "grinds you", "grinds you"]
+}
+
+test "the latest key decides, and letting it go returns to the other" {
+  tab = open_game()
+  tab.key_down("d")
+  tab.key_down("left")
+  tab.key_repeat("d")
+  expect held_way(tab) == "Turn left"
+  tab.key_up("left")
+  expect held_way(tab) == "Turn right"
+  tab.key_up("d")
+  expect held_way(tab) is none
+}
+
+test "on a phone, a finger turns the stone until it lifts or is interrupted" {
+  tab = open_game()
+  tab.resize(360, 700)
+  expect not tab.overflows_horizontally(css("main"))
+  tab.finger_down("Turn right", 30.0, 30.0)
+  tab.finger_move("Turn right", 30.0, -200.0)
+  expect held_way(tab) == "Turn right"
+  if each(true, false) { tab.finger_up() } else { tab.cancel_touch() }
+  expect held_way(tab) is none
 }

@@ -11,7 +11,7 @@ pub var current = Run(CavernName.first_scratch.plan())
 // This counts the runs, so that a view can start over with each.
 pub var attempt = 0
 
-// Time that has passed, but is too little for another step.
+// How far the page's clock is ahead of the run's, which is within half a step.
 var spare_seconds = 0.0
 
 pub fn start(name: CavernName) {
@@ -26,7 +26,7 @@ pub fn restart() { start(@cavern_name) }
 pub fn advance(seconds: F64) -> List<Touch> {
   var touches = List<Touch>()
   @spare_seconds += seconds
-  while @spare_seconds >= step_seconds {
+  while @spare_seconds > step_seconds / 2.0 {
     @spare_seconds -= step_seconds
     touches.append(@current.step(controls.turn))
   }

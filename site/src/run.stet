@@ -3,6 +3,7 @@ import ./body { steps_per_second }
 import ./cavern { Cavern }
 import ./crystal { Crystal }
 import ./handling { Turn }
+import ./mineral { Mineral }
 import ./vector { Vector }
 import ./wear { is_worn_from, spares_hard_rock }
 import ./world { Touch, World }
@@ -20,6 +21,14 @@ const trail_stride = 30.0
 
 pub type Stage = waiting | rolling | finished | dust
 
+// Roughly, sharp corners can hang from a roof, dulled ones can climb a wall, and blunt ones can't.
+pub table Corners | title: Str | least_bite: F64 {
+  sharp           | "Sharp"    | 0.8
+  dulled          | "Dulled"   | 0.4
+  blunt           | "Blunt"    | 0.12
+  gone            | "Gone"     | 0.0
+}
+
 pub type Run {
   pub readonly cavern: Cavern,
   pub readonly world: World,
@@ -27,6 +36,8 @@ pub type Run {
   pub readonly glowworms_left: List<Vector>,
   pub readonly trail: List<Vector>,
   steps: Int = 0,
+  // The step at which the stone last touched each mineral.
+  last_touched: Map<Mineral, Int> = Map(),
 }
 
 pub fn Run.new(take cavern: Cavern) -> Run {
@@ -45,6 +56,7 @@ pub fn Run.step(edit self, turn: Turn) -> List<Touch> {
 
   touches = @world.step(turn)
   @steps += 1
+  for touch in touches { @last_touched[touch.ground] = @steps }
   here = @position()
   @glowworms_left.retain(glowworm => glowworm.distance(here) > glowworm_reach)
   if @trail[@trail.size - 1].distance(here) > trail_stride { @trail.push(here) }
@@ -60,6 +72,16 @@ pub fn Run.glowworms_found(self) -> Int { @cavern.glowworms.size - @glowworms_le
 
 // This rounds down, so only an unworn stone is 100%.
 pub fn Run.percent_kept(self) -> Int { (@world.stone.share_kept() * 100.0).to_int_clamped(0, 100) }
+
+pub fn Run.corners(self) -> Corners {
+  bite = @world.stone.bite()
+  Corners.all.first_where(corners => bite >= corners.least_bite) else :gone
+}
+
+// A jagged stone hops along, so a touch counts for a third of a second.
+pub fn Run.is_touching(self, mineral: Mineral) -> Bool {
+  @last_touched.get(mineral) is some(step) and @steps - step < steps_per_second / 3
+}
 
 pub fn Run.nearest_sign(self) -> Text? {
   sign = try @cavern.signs.min_by(other => other.at.distance(@position()))

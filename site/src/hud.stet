@@ -1,0 +1,76 @@
+// What's shown over the cavern during a run.
+import icons { Icon }
+import ./controls
+import ./figures { time_text }
+import ./game
+import ./handling { Turn }
+import ./mineral { Mineral, Rank }
+
+pub view Hud() {
+  <header class="top">
+    <h1>{game.current.cavern.title}</h1>
+    <Gauges/>
+    <div class="tools">
+      <button class="icon" aria-label="Start over" title="Start over (R)" on.click={game.restart()}>
+        <Icon name={icons.rotate_ccw}/>
+      </button>
+    </div>
+  </header>
+  <p class="advice" role="status">
+    if game.current.nearest_sign() is some(advice) { <span key={advice}>{advice}</span> }
+  </p>
+  <footer class="bottom">
+    <TurnButton way={:left}/>
+    <HardnessScale/>
+    <TurnButton way={:right}/>
+  </footer>
+}
+
+view Gauges() {
+  <dl class="gauges">
+    <div><dt>"Time"</dt><dd id="time">{time_text(game.current.tenths())}</dd></div>
+    <div><dt>"Stone"</dt><dd id="kept">"{game.current.percent_kept()}%"</dd></div>
+    <div><dt>"Corners"</dt><dd id="corners">{game.current.corners().title}</dd></div>
+    <div>
+      <dt>"Glowworms"</dt>
+      <dd id="found">"{game.current.glowworms_found()} of {game.current.cavern.glowworms.size}"</dd>
+    </div>
+  </dl>
+}
+
+table effect_of(rank: Rank) -> Str {
+  :softer => "you carve it"
+  :equal  => "your match"
+  :harder => "grinds you"
+}
+
+// This is the key to the cavern's colors. It lights up the minerals that the stone is touching.
+view HardnessScale() {
+  live stone = game.current.cavern.stone
+
+  <ol class="scale" aria-label="Hardness">
+    for mineral in Mineral.all {
+      <li class="mineral-{mineral.name}" class.touched={game.current.is_touching(mineral)}>
+        <b>"{mineral.hardness} {mineral.title}"</b>
+        <small>{effect_of(mineral.against(@stone))}</small>
+      </li>
+    }
+  </ol>
+}
+
+// The empty move handler makes the button follow a pointer that slides off it, and so hear it lift.
+view TurnButton(way: Turn) {
+  <button
+    class="turn"
+    class.held={controls.turn == way}
+    aria-label="Turn {way.name}"
+    tabindex="-1"
+    on.pointerdown={controls.press("pointer {event.id}", way)}
+    on.pointermove={}
+    on.pointerup={controls.release("pointer {event.id}")}
+    on.pointercancel={controls.release("pointer {event.id}")}
+    on.contextmenu.prevent={}
+  >
+    <Icon name={if way == :left { icons.arrow_left } else { icons.arrow_right }}/>
+  </button>
+}
