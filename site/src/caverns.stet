@@ -1,12 +1,28 @@
 // The caverns, in the order that they're meant to be played.
 import ./cavern { Cavern }
 import ./caverns/first_scratch
+import ./caverns/harder_than_the_hill
+import ./caverns/like_for_like
+import ./caverns/long_jump
+import ./caverns/mill
+import ./caverns/overhang
 
-pub type CavernName = | first_scratch
+pub type CavernName =
+  | first_scratch
+  | like_for_like
+  | long_jump
+  | overhang
+  | mill
+  | harder_than_the_hill
 
 pub fn CavernName.plan(self) -> Cavern {
   match self {
     :first_scratch => first_scratch.plan()
+    :like_for_like => like_for_like.plan()
+    :long_jump => long_jump.plan()
+    :overhang => overhang.plan()
+    :mill => mill.plan()
+    :harder_than_the_hill => harder_than_the_hill.plan()
   }
 }
 

@@ -2,15 +2,15 @@ import ./handling { Turn }
 import ./run { Run }
 import ./vector { Vector }
 
-// A turn to hold until the stone comes near a place.
-type Leg = (Turn, Int, Int)
+// A turn to hold until the stone comes near a place, or until the clock shows so many seconds.
+type Leg = (Turn, Goal)
+type Goal = near(Int, Int) | clock(Int) | end
 
-// Plays a route with a person's reactions, which are `lag` steps late. The last turn is held.
+// Plays a route with a person's reactions, which are `lag` steps late.
 fn play(name: CavernName, route: [Leg], lag: Int = 30) -> Run {
   var run = Run(name.plan())
-  for i, (turn, x, y) in route {
-    while not run.is_over() and run.tenths() < 900 {
-      if i < route.size - 1 and run.position().distance(Vector(F64(x), F64(y))) < 90.0 { break }
+  for (turn, goal) in route {
+    while not run.is_over() and run.tenths() < 900 and not has_reached(run, goal) {
       _ = run.step(turn)
     }
 
@@ -20,12 +20,32 @@ fn play(name: CavernName, route: [Leg], lag: Int = 30) -> Run {
   run
 }
 
+fn has_reached(run: Run, goal: Goal) -> Bool {
+  match goal {
+    :near(x, y) => run.position().distance(Vector(F64(x), F64(y))) < 110.0
+    :clock(seconds) => run.tenths() >= seconds * 10
+    :end => false
+  }
+}
+
 // The quickest way through each cavern.
-table fast_route(name: CavernName) -> List<Leg> { :first_scratch => [(:right, 0, 0)] }
+table fast_route(name: CavernName) -> List<Leg> {
+  :first_scratch        => [(:right, :end)]
+  :like_for_like        => [(:right, :near(3330, 900)), (:left, :near(400, 1500)), (:right, :end)]
+  :long_jump            => [(:left, :clock(7)), (:right, :end)]
+  :overhang             => [(:left, :end)]
+  :mill                 => [(:right, :near(2900, 1750)), (:left, :near(1500, 2560)), (:right, :end)]
+  :harder_than_the_hill => [(:right, :end)]
+}
 
 // A way through that passes every glowworm.
 table scenic_route(name: CavernName) -> List<Leg> {
-  :first_scratch => [(:left, 250, 290), (:right, 0, 0)]
+  :first_scratch        => [(:left, :near(250, 270)), (:right, :end)]
+  :like_for_like        => [(:right, :near(3730, 1300)), (:right, :near(3730, 650)), (:left, :near(400, 1500)), (:right, :end)]
+  :long_jump            => [(:left, :clock(7)), (:right, :near(6050, 1600)), (:left, :near(5430, 2030)), (:right, :end)]
+  :overhang             => [(:left, :near(4050, 890)), (:right, :near(2450, 950)), (:left, :near(1090, 1700)), (:right, :near(1760, 2120)), (:left, :end)]
+  :mill                 => [(:left, :near(1500, 320)), (:coast, :near(1900, 980)), (:right, :near(3530, 1510)), (:coast, :near(3000, 1790)), (:left, :near(850, 2300)), (:coast, :near(1400, 2600)), (:left, :near(1400, 2800)), (:right, :end)]
+  :harder_than_the_hill => [(:right, :near(2750, 980)), (:left, :near(2350, 900)), (:right, :end)]
 }
 
 test "every cavern can be finished, with quick reactions or slow ones" {
@@ -60,4 +80,10 @@ test "the stone that passes the first cavern's 66 mm gap has been worn to fit it
   }
 
   expect any i in 0..36 { stone.spokes[i] + stone.spokes[i + 36] <= 66_500_000 }
+}
+
+test "a stone that keeps its corners falls short of the long jump, but can still get out" {
+  run = play(:long_jump, [(:right, :end)])
+  expect run.trail.any(point => point.x < 4000.0 and point.y > 1800.0)
+  expect run.stage == :finished
 }

@@ -20,6 +20,9 @@ const hold_seconds = 0.2
 const carving_rate = 0.00008
 const grinding_rate = 0.000033
 
+// A corner that's dragged through soft rock takes this many times more, which is what bores a tunnel.
+const gouging = 4.0
+
 pub table Turn | sign: F64 {
   left         | -1.0
   coast        | 0.0
@@ -62,7 +65,8 @@ pub fn next_hold(hold: Vector, fresh: Vector, turn: Turn) -> Vector {
 // `body` is as it was before the contact slowed it.
 pub fn loss(body: Body, load: Load, turn: Turn, lead: Int, exposure: F64) -> Loss {
   rate = F64(min(lead.abs(), 3) + 5) * if lead > 0 { carving_rate } else { grinding_rate }
-  rubbing = body.velocity_at(load.contact.point).length() + 2.4 * body.spin * body.spin
+  sliding = body.velocity_at(load.contact.point).length() * if lead > 0 { gouging } else { 1.0 }
+  rubbing = sliding + 2.4 * body.spin * body.spin
 
   // The stone's exposed parts go first. Otherwise its bouncing would hammer flats into it.
   share = if lead > 0 { 1.0 } else { 0.02 + exposure }
