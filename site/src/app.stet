@@ -1,4 +1,5 @@
 import ./controls
+import ./finish { Finish }
 import ./game
 import ./hud { Hud }
 import ./stage { Stage }
@@ -8,6 +9,7 @@ view Page() {
     <Stage/>
     <div class="vignette"></div>
     <Hud/>
+    if game.current.is_over() { <Finish/> }
   </main>
 }
 

@@ -20,7 +20,7 @@ pub data Cavern {
   glowworms: List<Vector>,
   signs: List<Sign>,
   // What it takes to earn the awards for time and for size.
-  par_seconds: Int,
+  par_seconds: u16,
   par_percent: Int,
 }
 

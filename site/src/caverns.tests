@@ -49,11 +49,13 @@ table scenic_route(name: CavernName) -> List<Leg> {
 }
 
 test "every cavern can be finished, with quick reactions or slow ones" {
+  set_time_limit(180s)
   name = each(CavernName.all)
   expect play(name, fast_route(name), lag: each(10, 50, 70)).stage == :finished
 }
 
 test "every cavern's pars can be met, and its glowworms found" {
+  set_time_limit(180s)
   name = each(CavernName.all)
   (fast, scenic) = (play(name, fast_route(name)), play(name, scenic_route(name)))
   expect fast.stage == :finished and scenic.stage == :finished

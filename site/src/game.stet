@@ -31,6 +31,7 @@ pub fn advance(seconds: F64) -> List<Touch> {
     touches.append(@current.step(controls.turn))
   }
 
+  if @current.is_over() { controls.release_all() }
   touches
 }
 

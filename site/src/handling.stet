@@ -20,7 +20,8 @@ const hold_seconds = 0.2
 const carving_rate = 0.00008
 const grinding_rate = 0.000033
 
-// A corner that's dragged through soft rock takes this many times more, which is what bores a tunnel.
+// A corner that's dragged through soft rock takes this many times more, which is what bores a
+// tunnel.
 const gouging = 4.0
 
 pub table Turn | sign: F64 {

@@ -74,6 +74,20 @@ pub fn facets(hill: Rock, cells: Cells, softest: Mineral = :talc) -> List<Facet>
   found
 }
 
+// The facets that wear has made or moved.
+pub fn scars(hill: Rock, untouched: Rock) -> List<Facet> {
+  var found = List<Facet>()
+  for grain, arms in hill.arms {
+    if untouched.arms.get(grain) == arms { continue }
+    (column, row) = (grain % hill.columns, grain / hill.columns)
+    cells = Cells { left: column - 1, top: row - 1, right: column + 1, bottom: row + 1 }
+    before = facets(untouched, cells)
+    found.append(facets(hill, cells).filter(facet => not before.has(facet)))
+  }
+
+  found
+}
+
 // The solid part of one cell, as a clockwise polygon.
 pub fn solid_part(hill: Rock, column: Int, row: Int, solid: u8) -> List<Vector> {
   var polygon = List<Vector>()

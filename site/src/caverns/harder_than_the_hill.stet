@@ -21,11 +21,20 @@ pub fn plan() -> Cavern {
       vein(:quartz, [(2900, 950), (3500, 400), (4000, 400), (4000, 1300), (2900, 1280)]),
       stratum(:talc, [(4250, 1900), (4900, 2040)], 90, 170),
       gallery([(200, 800), (800, 800), (1300, 920), (1800, 940)], 420),
-      hollow([(1300, 620), (1450, 330), (2500, 330), (2750, 700), (2350, 850), (2350, 480), (1800, 480), (1800, 700)]),
+      hollow([
+        (1300, 620), (1450, 330), (2500, 330), (2750, 700), (2350, 850), (2350, 480), (1800, 480),
+        (1800, 700),
+      ]),
       hollow([(1700, 885), (2500, 900), (2500, 950), (1700, 936)]),
       block(:talc, [(2060, 310), (2220, 310), (2220, 500), (2060, 500)]),
       gallery([(2350, 950), (2900, 1060), (3600, 1080)], 380),
-      hollow([(3150, 800), (3300, 250), (4100, 200), (4450, 600), (4400, 1750), (3950, 1750), (3950, 520), (3600, 520), (3600, 900)], curve: 100.0),
+      hollow(
+        [
+          (3150, 800), (3300, 250), (4100, 200), (4450, 600), (4400, 1750), (3950, 1750),
+          (3950, 520), (3600, 520), (3600, 900),
+        ],
+        curve: 100.0,
+      ),
       gallery([(3950, 1820), (4400, 1960), (5000, 2050), (5700, 2070), (6200, 2080)], 380),
       block(:calcite, [(5310, 1870), (5400, 1870), (5400, 2085), (5310, 2080)]),
       block(:quartz, [(5370, 1870), (5430, 1870), (5430, 2085), (5370, 2085)]),

@@ -26,7 +26,10 @@ pub fn plan() -> Cavern {
       hollow([(1100, 1600), (1100, 1300), (900, 1150), (1000, 980), (1400, 1060), (1560, 1500)]),
       gallery([(300, 1340), (1250, 1300)], 320),
       hollow([(200, 1060), (560, 1100), (560, 2150), (200, 2150)], curve: 110.0),
-      gallery([(200, 2200), (600, 2330), (1800, 2450), (2900, 2620), (3600, 2680), (4400, 2700)], 340),
+      gallery(
+        [(200, 2200), (600, 2330), (1800, 2450), (2900, 2620), (3600, 2680), (4400, 2700)],
+        340,
+      ),
       block(:talc, [(1860, 540), (1960, 550), (1960, 770), (1860, 760)]),
       block(:calcite, [(1450, 270), (1620, 590), (2200, 612), (2330, 300)]),
       block(:topaz, [(3000, 2200), (3100, 2490), (3420, 2595), (3480, 2601), (3620, 2250)]),

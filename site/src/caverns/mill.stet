@@ -20,10 +20,25 @@ pub fn plan() -> Cavern {
       stratum(:quartz, [(550, 640), (1150, 680)], 80, 170),
       vein(:calcite, [(60, 150), (420, 150), (480, 850), (60, 850)]),
       vein(:talc, [(380, 80), (1750, 80), (1750, 400), (380, 400)]),
-      hollow([(200, 640), (1150, 660), (1600, 900), (1900, 990), (2200, 900), (2450, 550), (2200, 300), (1500, 260), (900, 300), (200, 240)], curve: 110.0),
-      gallery([(1750, 1400), (2300, 1500), (2700, 1720), (3000, 1810), (3300, 1720), (3650, 1480)], 300),
-      gallery([(700, 2250), (1100, 2530), (1400, 2620), (1700, 2530), (2300, 2350), (3150, 2230)], 300),
-      gallery([(1250, 3030), (2000, 3130), (2700, 3280), (3100, 3280), (3400, 3200), (4000, 3220)], 310),
+      hollow(
+        [
+          (200, 640), (1150, 660), (1600, 900), (1900, 990), (2200, 900), (2450, 550), (2200, 300),
+          (1500, 260), (900, 300), (200, 240),
+        ],
+        curve: 110.0,
+      ),
+      gallery(
+        [(1750, 1400), (2300, 1500), (2700, 1720), (3000, 1810), (3300, 1720), (3650, 1480)],
+        300,
+      ),
+      gallery(
+        [(700, 2250), (1100, 2530), (1400, 2620), (1700, 2530), (2300, 2350), (3150, 2230)],
+        300,
+      ),
+      gallery(
+        [(1250, 3030), (2000, 3130), (2700, 3280), (3100, 3280), (3400, 3200), (4000, 3220)],
+        310,
+      ),
       hollow([(1780, 900), (2020, 900), (1942, 1050), (1942, 1250), (1858, 1250), (1858, 1050)]),
       hollow([(2890, 1720), (3110, 1720), (3035, 1870), (3035, 2060), (2965, 2060), (2965, 1870)]),
       hollow([(1300, 2530), (1500, 2530), (1429, 2680), (1429, 2860), (1371, 2860), (1371, 2680)]),

@@ -21,7 +21,15 @@ pub fn plan() -> Cavern {
       stratum(:topaz, [(1600, 2150), (2900, 2050), (3900, 1850)], 110, 170),
       stratum(:topaz, [(2050, 1130), (2600, 1000)], 60, 150),
       vein(:calcite, [(1050, 800), (1600, 800), (1850, 1150), (1750, 1380), (1050, 1400)]),
-      hollow([(5400, 950), (4000, 950), (4060, 1700), (3300, 1850), (3130, 1250), (3150, 960), (2650, 980), (2000, 1160), (1500, 1170), (1500, 860), (1150, 860), (1150, 2000), (650, 2000), (700, 620), (1400, 480), (2100, 560), (2600, 420), (3150, 400), (3600, 450), (4100, 380), (4600, 470), (5000, 380), (5400, 400)], curve: 120.0),
+      hollow(
+        [
+          (5400, 950), (4000, 950), (4060, 1700), (3300, 1850), (3130, 1250), (3150, 960),
+          (2650, 980), (2000, 1160), (1500, 1170), (1500, 860), (1150, 860), (1150, 2000),
+          (650, 2000), (700, 620), (1400, 480), (2100, 560), (2600, 420), (3150, 400), (3600, 450),
+          (4100, 380), (4600, 470), (5000, 380), (5400, 400),
+        ],
+        curve: 120.0,
+      ),
       gallery([(200, 2260), (1300, 2200), (2900, 2050), (3700, 1930), (4060, 1720)], 340),
       block(:topaz, [(1850, 1740), (1980, 2070), (2040, 2063), (2450, 1930), (2560, 1680)]),
     ],

@@ -1,0 +1,115 @@
+// The end of a run: what's left of the stone, beside what it did to the hill.
+import browser
+import icons { Icon }
+import widgets/dialog
+import ./figures { time_text }
+import ./game
+import ./paint/specimen
+import ./paint/survey
+import ./score { Award, Score }
+
+pub view Finish() {
+  live is_out = game.current.stage == :finished
+
+  <dialog.AlertDialog
+    class="finish"
+    aria-labelledby="verdict"
+    on.close={game.restart()}
+    on.keydown={if event.key == "r" and not event.ctrl and not event.meta { game.restart() }}
+  >
+    <hgroup>
+      <p>{game.current.cavern.title}</p>
+      <h2 id="verdict">
+        if @is_out { "Out into the daylight" } else { "Ground to dust" }
+      </h2>
+    </hgroup>
+    <Pictures/>
+    <Awards/>
+    <footer>
+      if @is_out and game.cavern_name.next() is some(next) {
+        <button on.click={game.restart()}>"Roll again"</button>
+        <button class="primary" autofocus on.click={game.start(next)}>"Next cavern"</button>
+      } else {
+        <button class="primary" autofocus on.click={game.restart()}>"Roll again"</button>
+      }
+    </footer>
+  </dialog.AlertDialog>
+}
+
+view Pictures() {
+  live cavern = game.current.cavern
+  live proportions = F64(@cavern.width) / F64(@cavern.height)
+
+  <div class="pictures">
+    <figure>
+      <canvas
+        id="specimen"
+        role="img"
+        aria-label="The stone's final outline, inside its first one"
+        on.mount={show_specimen(element)}
+      ></canvas>
+      <figcaption>"Your {@cavern.stone.name}, inside its first outline"</figcaption>
+    </figure>
+    <figure>
+      <canvas
+        id="survey"
+        role="img"
+        aria-label="The scarred course"
+        style.aspect-ratio="{@proportions}"
+        style.max-width="{42.0 * @proportions}vh"
+        on.mount={show_survey(element)}
+      ></canvas>
+      <figcaption>
+        "The way you went, and " <span class="scars">"the scars you left"</span>
+      </figcaption>
+    </figure>
+  </div>
+}
+
+fn show_specimen(canvas: HTMLCanvasElement) {
+  ResizeObserver(_ => specimen.paint(canvas, game.current.world.stone)).observe(canvas)
+}
+
+fn show_survey(canvas: HTMLCanvasElement) {
+  ResizeObserver(_ => survey.paint(canvas, game.current)).observe(canvas)
+}
+
+view Awards() {
+  live cavern = game.current.cavern
+  live outcome = Score(game.current)
+
+  <dl class="awards">
+    <Figure
+      award={:swift}
+      label="Time"
+      figure={time_text(@outcome.tenths)}
+      goal="{@cavern.par_seconds} seconds or less"
+    />
+    <Figure
+      award={:whole}
+      label="Stone kept"
+      figure="{@outcome.percent_kept}%"
+      goal="at least {@cavern.par_percent}%"
+    />
+    <Figure
+      award={:bright}
+      label="Glowworms"
+      figure="{@outcome.glowworms}"
+      goal="all {@cavern.glowworms.size}"
+    />
+  </dl>
+}
+
+view Figure(award: Award, label: Str, figure: Str, goal: Str) {
+  live is_earned =
+    game.current.stage == :finished and Score(game.current).earns(award, game.current.cavern)
+
+  <div class.earned={@is_earned}>
+    <dt>{label}</dt>
+    <dd class="figure">{figure}</dd>
+    <dd class="goal">
+      <Icon name={icons.star}/>
+      if @is_earned { "Won for {goal}" } else { "Try for {goal}" }
+    </dd>
+  </div>
+}

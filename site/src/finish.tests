@@ -1,0 +1,54 @@
+import test_tabs { BrowserTab, TestColor, css, wait }
+import ./app { hold, open_game }
+import ./caverns { CavernName }
+import ./run { Run }
+import ./vector { Vector }
+
+with test_tabs
+
+// The color at a place in a canvas that's `span` millimeters wide.
+fn color_in(tab: BrowserTab, canvas: Str, span: F64, place: Vector) -> TestColor {
+  pixel = place.times(tab.bounding_box(css(canvas)).width / span)
+  tab.color_at(css(canvas), pixel.x, pixel.y)
+}
+
+fn specimen_opacity(tab: BrowserTab, from_hub: Vector) -> Int {
+  color_in(tab, "#specimen", 116.0, from_hub.plus(Vector(58.0, 58.0))).a
+}
+
+fn is_scarred(tab: BrowserTab, place: Vector) -> Bool {
+  color = color_in(tab, "#survey", 7400.0, place)
+  color.r > 220 and color.b < 100
+}
+
+test "the finish shows the run's figures, its two outlines and its scars, and leads on" {
+  set_time_limit(180s)
+  var run = Run(CavernName.first_scratch.plan())
+  while not run.is_over() { _ = run.step(:right) }
+  tab = open_game()
+  tab.resize(800, 600)
+  hold(tab, "right", 20s)
+
+  expect tab.is_visible("Out into the daylight")
+  expect tab.texts(css(".figure")) == [time_text(run.tenths()), "{run.percent_kept()}%", "2"]
+  expect tab.texts(css(".goal"))
+    == ["Won for 20 seconds or less", "Won for at least 65%", "Try for all 3"]
+
+  stone = run.world.stone
+  for corner in [0, 20, 41, 62] {
+    (worn, first) =
+      (stone.outline(Vector {}, 0.0)[corner], stone.first_outline(Vector {}, 0.0)[corner])
+    expect specimen_opacity(tab, worn.times(0.95)) == 255
+    expect specimen_opacity(tab, worn.times(1.06)) == 51
+    expect specimen_opacity(tab, first.times(0.92)) == 51
+    expect specimen_opacity(tab, first.times(1.05)) == 0
+  }
+
+  // These are the talc floor, the calcite wall, talc that wasn't rolled on, and the quartz slope.
+  expect is_scarred(tab, Vector(1570.0, 784.0)) and is_scarred(tab, Vector(2504.0, 700.0))
+  expect not is_scarred(tab, Vector(380.0, 622.0)) and not is_scarred(tab, Vector(4150.0, 902.0))
+
+  tab.press("enter")
+  wait(1s)
+  expect tab.texts(css("h1")) == ["Like for Like"] and tab.texts(css("#time")) == ["0:00.0"]
+}

@@ -1,0 +1,56 @@
+import test_tabs { BrowserTab, css, wait }
+import ./app { hold, open_game }
+import ./body { steps_per_second }
+import ./caverns { CavernName }
+import ./run { Run }
+import ./surface
+import ./vector { Vector }
+
+with test_tabs
+
+// The page is 720 pixels square, which makes a pixel a millimeter. Once the stone has come to rest,
+// it's in the middle. This gives the same run, played with no page.
+fn roll_and_rest(tab: BrowserTab, rolling: Int, resting: Int) -> Run {
+  tab.resize(200, 200)
+  hold(tab, "right", 1s * rolling)
+  wait(1s * resting - 100ms)
+  tab.resize(720, 720)
+  wait(100ms)
+  var run = Run(CavernName.first_scratch.plan())
+  for _ in 0..rolling * steps_per_second { _ = run.step(:right) }
+  for _ in 0..resting * steps_per_second { _ = run.step(:coast) }
+  run
+}
+
+fn color_near(tab: BrowserTab, from_hub: Vector) -> test_tabs.TestColor {
+  tab.color_at(css("#stage"), 360.0 + from_hub.x, 360.0 + from_hub.y)
+}
+
+test "the stone on the screen has the worn outline that it collides with" {
+  set_time_limit(180s)
+  tab = open_game()
+  run = roll_and_rest(tab, 15, 9)
+  expect run.percent_kept() < 90
+  for point in run.world.outline() {
+    spoke = point.minus(run.position())
+    expect color_near(tab, spoke.times(0.92)).b > 190
+
+    // It's wedged in the gap, so there's only air to its left and right.
+    if spoke.y.abs() < 20.0 { expect color_near(tab, spoke.times(1.08)).b < 110 }
+  }
+}
+
+test "the grooves on the screen are those in the rock" {
+  set_time_limit(180s)
+  tab = open_game()
+  run = roll_and_rest(tab, 5, 7)
+  scars = surface.scars(run.world.hill, run.cavern.untouched_rock())
+  deep = scars.map(facet => facet.from.at).filter(at => 2215.0 < at.x < 2300.0 and at.y > 886.0)
+  expect not deep.is_empty()
+
+  // The floor here was at y = 880, and calcite is far brighter than the cave.
+  for bottom in deep {
+    expect color_near(tab, Vector(bottom.x, 881.0).minus(run.position())).g < 110
+    expect color_near(tab, Vector(bottom.x, 900.0).minus(run.position())).g > 120
+  }
+}
