@@ -1,24 +1,47 @@
+// The page, and its keys.
+import widgets/shortcuts { Command }
 import ./controls
 import ./finish { Finish }
 import ./game
 import ./hud { Hud }
+import ./menu { Menu }
 import ./stage { Stage }
+
+type Shortcut = restart | pause
+
+const commands: List<Command<Shortcut>> = [
+  Command { id: :restart, label: "Start over", keys: "r" },
+  Command { id: :pause, label: "Pause", keys: "escape" },
+]
+
+var listener = shortcuts.Listener()
 
 view Page() {
   <main class="dark" on.keydown={press_key(event)} on.keyup={controls.release(event.code)}>
     <Stage/>
     <div class="vignette"></div>
-    <Hud/>
-    if game.current.is_over() { <Finish/> }
+    if game.is_in_menu {
+      <Menu/>
+    } else if game.current.is_over() {
+      <Finish on.key={run_shortcut(value)}/>
+    } else {
+      <Hud/>
+    }
   </main>
 }
 
 fn press_key(event: KeyEvent) {
+  way = controls.turn_for_key(event.code) else return run_shortcut(event)
   if event.ctrl or event.meta or event.alt { return }
-  if controls.turn_for_key(event.code) is some(way) {
-    event.prevent_default()
-    controls.press(event.code, way)
-  }
+  event.prevent_default()
+  controls.press(event.code, way)
+}
 
-  if event.key == "r" { game.restart() }
+fn run_shortcut(event: KeyEvent) {
+  if event.repeat { return }
+  shortcut = @listener.press(event, commands) else return
+  match shortcut {
+    :restart => game.restart()
+    :pause => game.open_menu()
+  }
 }

@@ -6,6 +6,7 @@ with test_tabs
 pub fn open_game() -> BrowserTab {
   tab = open_tab("/")
   tab.set_frame_rate(10)
+  tab.click("Play First Scratch")
   tab
 }
 

@@ -8,14 +8,15 @@ import ./paint/specimen
 import ./paint/survey
 import ./score { Award, Score }
 
-pub view Finish() {
+// A key press never leaves a dialog by itself, so `on.key` passes it on.
+pub view Finish(on.key: KeyEvent) {
   live is_out = game.current.stage == :finished
 
   <dialog.AlertDialog
     class="finish"
     aria-labelledby="verdict"
-    on.close={game.restart()}
-    on.keydown={if event.key == "r" and not event.ctrl and not event.meta { game.restart() }}
+    on.close={game.open_menu()}
+    on.keydown={on.key(event)}
   >
     <hgroup>
       <p>{game.current.cavern.title}</p>
@@ -26,6 +27,7 @@ pub view Finish() {
     <Pictures/>
     <Awards/>
     <footer>
+      <button class="ghost" on.click={game.open_menu()}>"All caverns"</button>
       if @is_out and game.cavern_name.next() is some(next) {
         <button on.click={game.restart()}>"Roll again"</button>
         <button class="primary" autofocus on.click={game.start(next)}>"Next cavern"</button>

@@ -48,7 +48,12 @@ test "the finish shows the run's figures, its two outlines and its scars, and le
   expect is_scarred(tab, Vector(1570.0, 784.0)) and is_scarred(tab, Vector(2504.0, 700.0))
   expect not is_scarred(tab, Vector(380.0, 622.0)) and not is_scarred(tab, Vector(4150.0, 902.0))
 
+  tab.click("All caverns")
+  expect tab.is_visible("First Scratch, 2 stars")
+  tab.click("Back to your stone")
   tab.press("enter")
   wait(1s)
   expect tab.texts(css("h1")) == ["Like for Like"] and tab.texts(css("#time")) == ["0:00.0"]
+  tab.reload()
+  expect tab.is_visible("First Scratch, 2 stars")
 }

@@ -2,11 +2,14 @@
 import ./body { step_seconds }
 import ./caverns { CavernName }
 import ./controls
+import ./records
 import ./run { Run }
+import ./score { Score }
 import ./world { Touch }
 
 pub var cavern_name = CavernName.first_scratch
 pub var current = Run(CavernName.first_scratch.plan())
+pub var is_in_menu = true
 
 // This counts the runs, so that a view can start over with each.
 pub var attempt = 0
@@ -18,12 +21,21 @@ pub fn start(name: CavernName) {
   @cavern_name = name
   @current = Run(name.plan())
   @attempt += 1
+  close_menu()
 }
 
 pub fn restart() { start(@cavern_name) }
 
+pub fn open_menu() {
+  @is_in_menu = true
+  controls.release_all()
+}
+
+pub fn close_menu() { @is_in_menu = false }
+
 // Every step is the same length, so the game plays the same at any frame rate.
 pub fn advance(seconds: F64) -> List<Touch> {
+  if @is_in_menu or @current.is_over() { return [] }
   var touches = List<Touch>()
   @spare_seconds += seconds
   while @spare_seconds > step_seconds / 2.0 {
@@ -32,13 +44,14 @@ pub fn advance(seconds: F64) -> List<Touch> {
   }
 
   if @current.is_over() { controls.release_all() }
+  if @current.stage == :finished { records.add(@cavern_name, Score(@current)) }
   touches
 }
 
-// A key that's let go in another window is never reported.
+// A key that's let go in another window is never reported, and nobody there is watching the stone.
 task notice_leaving {
   loop {
-    await Window.wait_for(["blur"])
-    controls.release_all()
+    await Window.wait_for(["blur", "visibilitychange"])
+    if @current.stage == :rolling { open_menu() } else { controls.release_all() }
   }
 }

@@ -27,7 +27,11 @@ h1 { margin: 0; font-size: 1.5rem; white-space: nowrap }
 .gauges dt { font-size: 0.7rem; letter-spacing: 0.08em; text-transform: uppercase; color: var(--dim) }
 .gauges dd { margin: 0; font-size: 1.3rem; font-weight: 600; font-variant-numeric: tabular-nums }
 
-.advice { top: 5rem; text-align: center; pointer-events: none }
+.minimap { position: absolute; top: 4.2rem; left: 1.25rem; width: 12rem; border: 3px solid var(--night); border-radius: 11px; opacity: 0.9 }
+.here { fill: white }
+.glowworm { fill: hsl(165 90% 60%) }
+
+.advice { top: 5rem; padding-inline: 14rem; text-align: center; pointer-events: none }
 
 .advice span {
   display: inline-block;
@@ -76,7 +80,8 @@ h1 { margin: 0; font-size: 1.5rem; white-space: nowrap }
   .gauges { grid-area: 2 / 1 / 3 / 3; justify-content: space-between; gap: 0 }
   .gauges div { min-width: 4rem }
   .gauges dd, h1 { font-size: 1.1rem }
-  .advice { top: 5.5rem }
+  .minimap { top: 6.5rem; left: 0.75rem; width: 7rem }
+  .advice { top: 5.5rem; padding-inline: 8.25rem 0.75rem }
   .advice span { font-size: 0.9rem }
   .bottom { padding: 0.75rem }
   .scale { flex: 1; font-size: 0.75rem }
@@ -91,6 +96,7 @@ h1 { margin: 0; font-size: 1.5rem; white-space: nowrap }
 
 @media (max-height: 480px) {
   .top, .bottom { padding-block: 0.4rem }
+  .minimap { width: 7rem }
   .advice { top: auto; bottom: 3.2rem; padding-inline: 6rem }
   .advice span { padding-block: 0.2rem; font-size: 0.85rem }
 }

@@ -1,5 +1,6 @@
 // What's shown over the cavern during a run.
 import icons { Icon }
+import ./chart { Chart }
 import ./controls
 import ./figures { time_text }
 import ./game
@@ -14,8 +15,17 @@ pub view Hud() {
       <button class="icon" aria-label="Start over" title="Start over (R)" on.click={game.restart()}>
         <Icon name={icons.rotate_ccw}/>
       </button>
+      <button
+        class="icon"
+        aria-label="Pause"
+        title="Pause, or choose a cavern (Esc)"
+        on.click={game.open_menu()}
+      >
+        <Icon name={icons.pause}/>
+      </button>
     </div>
   </header>
+  <Minimap/>
   <p class="advice" role="status">
     if game.current.nearest_sign() is some(advice) { <span key={advice}>{advice}</span> }
   </p>
@@ -36,6 +46,20 @@ view Gauges() {
       <dd id="found">"{game.current.glowworms_found()} of {game.current.cavern.glowworms.size}"</dd>
     </div>
   </dl>
+}
+
+view Minimap() {
+  live cavern = game.cavern_name.plan()
+  live here = game.current.position()
+
+  <div class="minimap">
+    <Chart cavern={@cavern}>
+      for i, glowworm in game.current.glowworms_left key i {
+        <circle class="glowworm" cx={glowworm.x} cy={glowworm.y} r="60"/>
+      }
+      <circle class="here" cx={@here.x.round()} cy={@here.y.round()} r="100"/>
+    </Chart>
+  </div>
 }
 
 table effect_of(rank: Rank) -> Str {

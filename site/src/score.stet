@@ -1,9 +1,12 @@
 // What a finished run is judged by.
+import json { Json }
 import ./cavern { Cavern }
 import ./run { Run }
 
 pub data Score { tenths: Int, percent_kept: Int, glowworms: Int }
   where tenths >= 0 and 0 <= percent_kept <= 100 and glowworms >= 0
+
+pub Score is Json
 
 pub type Award = swift | whole | bright
 
@@ -17,4 +20,18 @@ pub fn Score.earns(self, award: Award, cavern: Cavern) -> Bool {
     :whole => @percent_kept >= cavern.par_percent
     :bright => @glowworms >= cavern.glowworms.size
   }
+}
+
+// The awards pull different ways, so each figure keeps its own best.
+pub fn Score.best_with(self, other: Score) -> Score {
+  Score {
+    tenths: min(@tenths, other.tenths),
+    percent_kept: max(@percent_kept, other.percent_kept),
+    glowworms: max(@glowworms, other.glowworms),
+  }
+}
+
+// A record has just the awards that its runs have earned.
+pub proof fn keeps_awards(a: Score, b: Score, award: Award, cavern: Cavern) {
+  claim a.best_with(b).earns(award, cavern) == (a.earns(award, cavern) or b.earns(award, cavern))
 }

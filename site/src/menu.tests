@@ -1,0 +1,49 @@
+import test_tabs { css, open_blank_tab, wait }
+import ./app { open_game }
+
+with test_tabs
+
+test "pausing, or leaving the tab, stops the clock and lets go of the keys" {
+  set_time_limit(120s)
+  tab = open_game()
+  tab.key_down("right")
+  wait(1s)
+  match each("key", "button", "leave") {
+    "key" => tab.press("escape")
+    "button" => tab.click("Pause")
+    else => {
+      tab.hide()
+      tab.show()
+    }
+  }
+
+  wait(1s)
+  tab.click("Keep rolling")
+  expect tab.texts(css("#time")) == ["0:01.0"] and tab.count(css(".held")) == 0
+  wait(1s)
+  expect tab.texts(css("#time")) == ["0:02.0"]
+}
+
+test "the menu shows each cavern's record, and any cavern can be chosen" {
+  tab = open_blank_tab()
+  at_par = `"first_scratch":{"tenths":200,"percent_kept":65,"glowworms":3}`
+  just_short = `"mill":{"tenths":261,"percent_kept":57,"glowworms":2}`
+  tab.store(:local, "records", `{"best":{` + at_par + "," + just_short + "}}")
+  tab.visit("/")
+  expect tab.texts(css(".record")) == [
+    "0:20.0 · 65% kept", "Roll a calcite", "Roll a fluorite", "Roll a quartz", "0:26.1 · 57% kept",
+    "Roll a topaz",
+  ]
+  expect tab.is_visible("First Scratch, 3 stars") and tab.count(css(".won")) == 3
+  tab.click("The Mill, 0 stars")
+  expect tab.texts(css("h1")) == ["The Mill"] and tab.count(css("dialog")) == 0
+  expect tab.texts(css(".scale .mineral-quartz small")) == ["your match"]
+  expect tab.attribute(css(".here"), "cx") == "750" and tab.attribute(css(".here"), "cy") == "600"
+}
+
+test "records that can't be read are left out" {
+  tab = open_blank_tab()
+  tab.store(:local, "records", `{"best":{"mill":{"tenths":-5,"percent_kept":900,"glowworms":3}}}`)
+  tab.visit("/")
+  expect tab.is_visible("The Mill, 0 stars")
+}
