@@ -3,6 +3,7 @@ import ./body { Body, Load }
 import ./contact { Contact }
 import ./crystal { Crystal }
 import ./handling { Turn }
+import ./length { to_mm }
 import ./mineral { Mineral }
 import ./rock { Rock }
 import ./vector { Vector }
@@ -18,6 +19,8 @@ pub type World {
 
 // A contact that has happened, for the dust and the sound.
 pub data Touch { scrape: Scrape, ground: Mineral, point: Vector, normal: Vector }
+
+pub fn Touch.mm_lost(self) -> F64 { to_mm(@scrape.loss) }
 
 pub fn World.new(take stone: Crystal, take hill: Rock, start: Vector) -> World {
   World { stone, hill, body: Body { position: start } }

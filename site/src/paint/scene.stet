@@ -3,6 +3,7 @@ import browser
 import ../run { Run }
 import ../vector { Vector }
 import ../world { Touch }
+import ./dust { Dust }
 import ./gem
 import ./pen { Pen, fill_circle, fill_polygon, glow, hue_of, noise }
 import ./tiles { Tiles, tile_mm }
@@ -14,7 +15,7 @@ const least_view = Vector(620.0, 720.0)
 const lead_seconds = 0.45
 const follow_rate = 3.0
 
-pub type Scene { tiles: Tiles, camera: Vector, seconds: F64 = 0.0 }
+pub type Scene { tiles: Tiles, camera: Vector, dust: Dust = Dust(), seconds: F64 = 0.0 }
 
 pub fn Scene.new(run: Run) -> Scene {
   Scene { tiles: Tiles(run.cavern.untouched_rock()), camera: run.position() }
@@ -24,7 +25,9 @@ pub fn Scene.advance(edit self, run: Run, touches: [Touch], seconds: F64) {
   @seconds += seconds
   ahead = run.position().plus(run.world.body.velocity.times(lead_seconds))
   @camera = @camera.toward(ahead, 1.0 - (-follow_rate * seconds).exp())
+  @dust.advance(seconds)
   for touch in touches {
+    @dust.raise(touch, run.world.stone.mineral)
     if run.world.stone.mineral.against(touch.ground) == :harder { @tiles.mark_carved(touch.point) }
   }
 }
@@ -47,6 +50,7 @@ pub fn Scene.paint(edit self, pen: Pen, size: Vector, run: Run) {
   paint_distant_crystals(pen, @camera, half_view, 0.6, "#161b31")
   glow(pen, run.position(), 330.0, hue_of(world.stone.mineral), 0.26)
   paint_daylight(pen, run.cavern.exit, @seconds)
+  @dust.paint(pen)
   @tiles.draw(pen, world.hill, from, to, tile_pixels)
   for glowworm in run.glowworms_left { paint_glowworm(pen, glowworm, @seconds) }
   first_outline = world.stone.first_outline(run.position(), world.body.angle)
