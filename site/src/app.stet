@@ -5,13 +5,15 @@ import ./finish { Finish }
 import ./game
 import ./hud { Hud }
 import ./menu { Menu }
+import ./sounds
 import ./stage { Stage }
 
-type Shortcut = restart | pause
+type Shortcut = restart | pause | mute
 
 const commands: List<Command<Shortcut>> = [
   Command { id: :restart, label: "Start over", keys: "r" },
   Command { id: :pause, label: "Pause", keys: "escape" },
+  Command { id: :mute, label: "Mute", keys: "m" },
 ]
 
 var listener = shortcuts.Listener()
@@ -43,5 +45,6 @@ fn run_shortcut(event: KeyEvent) {
   match shortcut {
     :restart => game.restart()
     :pause => game.open_menu()
+    :mute => sounds.toggle()
   }
 }

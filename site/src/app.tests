@@ -64,3 +64,13 @@ test "on a phone, a finger turns the stone until it lifts or is interrupted" {
   if each(true, false) { tab.finger_up() } else { tab.cancel_touch() }
   expect held_way(tab) is none
 }
+
+test "muting is remembered" {
+  tab = open_game()
+  tab.press("m")
+  tab.reload()
+  tab.click("Play First Scratch")
+  expect tab.attribute("Mute", "aria-pressed") == "true"
+  tab.click("Mute")
+  expect tab.attribute("Mute", "aria-pressed") == "false"
+}

@@ -5,6 +5,7 @@ import ./controls
 import ./records
 import ./run { Run }
 import ./score { Score }
+import ./sounds
 import ./world { Touch }
 
 pub var cavern_name = CavernName.first_scratch
@@ -31,7 +32,10 @@ pub fn open_menu() {
   controls.release_all()
 }
 
-pub fn close_menu() { @is_in_menu = false }
+pub fn close_menu() {
+  @is_in_menu = false
+  sounds.wake()
+}
 
 // Every step is the same length, so the game plays the same at any frame rate.
 pub fn advance(seconds: F64) -> List<Touch> {

@@ -6,12 +6,22 @@ import ./figures { time_text }
 import ./game
 import ./handling { Turn }
 import ./mineral { Mineral, Rank }
+import ./sounds
 
 pub view Hud() {
   <header class="top">
     <h1>{game.current.cavern.title}</h1>
     <Gauges/>
     <div class="tools">
+      <button
+        class="icon"
+        aria-label="Mute"
+        aria-pressed={sounds.is_muted}
+        title="Mute (M)"
+        on.click={sounds.toggle()}
+      >
+        <Icon name={if sounds.is_muted { icons.volume_x } else { icons.volume_2 }}/>
+      </button>
       <button class="icon" aria-label="Start over" title="Start over (R)" on.click={game.restart()}>
         <Icon name={icons.rotate_ccw}/>
       </button>

@@ -30,6 +30,7 @@ pub view Menu() {
     <p class="keys">
       <span><kbd>"←"</kbd> <kbd>"→"</kbd> " turn"</span>
       <span><kbd>"R"</kbd> " start over"</span>
+      <span><kbd>"M"</kbd> " mute"</span>
       <span><kbd>"Esc"</kbd> " pause"</span>
     </p>
   </dialog.Sheet>

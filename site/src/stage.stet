@@ -3,9 +3,14 @@ import browser
 import ./game
 import ./paint/pen { fit }
 import ./paint/scene { Scene }
+import ./sounds
+import ./world { Touch }
 
 // A hidden tab gets no frames, so a longer gap than this isn't made up.
 const longest_frame_ms = 100.0
+
+const glowworm_notes = [1319.0, 1976.0]
+const daylight_notes = [523.0, 659.0, 784.0, 1047.0]
 
 pub view Stage() {
   <canvas
@@ -26,8 +31,17 @@ fn animate(canvas: HTMLCanvasElement) {
     now = await Window.next_frame()
     seconds = min(now - last_frame, longest_frame_ms) / 1000.0
     last_frame = now
-    touches = game.advance(seconds)
+    touches = advance_aloud(seconds)
     scene.advance(game.current, touches, seconds)
     scene.paint(pen, fit(canvas), game.current)
   }
+}
+
+fn advance_aloud(seconds: F64) -> List<Touch> {
+  (found_before, was_over) = (game.current.glowworms_found(), game.current.is_over())
+  touches = game.advance(seconds)
+  sounds.scrape(touches, game.current.cavern.stone)
+  if game.current.glowworms_found() > found_before { sounds.chime(glowworm_notes) }
+  if game.current.stage == :finished and not was_over { sounds.chime(daylight_notes) }
+  touches
 }
