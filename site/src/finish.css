@@ -12,6 +12,7 @@ canvas { width: 100% }
 #specimen { aspect-ratio: 1; max-width: 42vh }
 #survey { border-radius: 10px }
 .scars { color: #ff9463 }
+.streaks { color: var(--mineral) }
 
 .awards { display: grid; grid-template-columns: repeat(3, 1fr); gap: 0.6rem }
 .awards > div { display: block; padding: 0.75rem 0.3rem; border: 1px solid var(--line); border-radius: 10px; text-align: center }

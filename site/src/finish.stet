@@ -62,7 +62,8 @@ view Pictures() {
         on.mount={show_survey(element)}
       ></canvas>
       <figcaption>
-        "The way you went, and " <span class="scars">"the scars you left"</span>
+        "Where " <span class="scars">"you carved the hill"</span> ", and where "
+        <span class="streaks mineral-{@cavern.stone.name}">"it ground you"</span>
       </figcaption>
     </figure>
   </div>

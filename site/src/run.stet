@@ -19,6 +19,8 @@ const thinnest_spoke = 12.0
 // The distance between the points of the trail.
 const trail_stride = 30.0
 
+pub const streak_radius = 3.5
+
 pub type Stage = waiting | rolling | finished | dust
 
 // Roughly, sharp corners can hang from a roof, dulled ones can climb a wall, and blunt ones can't.
@@ -35,6 +37,8 @@ pub type Run {
   pub readonly stage: Stage = :waiting,
   pub readonly glowworms_left: List<Vector>,
   pub readonly trail: List<Vector>,
+  // Where the stone has left its powder on harder rock. This is only for show.
+  pub readonly streaks: List<Vector> = [],
   steps: Int = 0,
   // The step at which the stone last touched each mineral.
   last_touched: Map<Mineral, Int> = Map(),
@@ -56,13 +60,23 @@ pub fn Run.step(edit self, turn: Turn) -> List<Touch> {
 
   touches = @world.step(turn)
   @steps += 1
-  for touch in touches { @last_touched[touch.ground] = @steps }
+  for touch in touches {
+    @last_touched[touch.ground] = @steps
+    if @cavern.stone.against(touch.ground) == :softer { add_streak(edit @streaks, touch) }
+  }
+
   here = @position()
   @glowworms_left.retain(glowworm => glowworm.distance(here) > glowworm_reach)
   if @trail[@trail.size - 1].distance(here) > trail_stride { @trail.push(here) }
   if @world.stone.shortest_spoke() < thinnest_spoke { @stage = :dust }
   if @cavern.exit.distance(here) < exit_reach { @stage = :finished }
   touches
+}
+
+fn add_streak(edit streaks: List<Vector>, touch: Touch) {
+  place = touch.point.minus(touch.normal.times(streak_radius))
+  recent = streaks[max(0, streaks.size - 50)..]
+  if recent.all(streak => streak.distance(place) > streak_radius) { streaks.push(place) }
 }
 
 pub fn Run.is_over(self) -> Bool { @stage is :finished | :dust }

@@ -35,10 +35,12 @@ test "the clock runs from the first turn to the exit" {
   run.hold(:right, 20)
   expect run.stage == :finished and run.tenths() < 70 and run.nearest_sign() is none
   expect run.glowworms_left == [Vector(600.0, 150.0)] and run.percent_kept() == 100
+  expect run.streaks.is_empty()
 }
 
 test "a stone that's ground for too long turns to dust" {
   var run = corridor(:topaz, List.filled_by(72, i => (i, 14.0)), Vector {})
   run.hold(:left, 60)
   expect run.stage == :dust and run.percent_kept() < 90
+  expect run.streaks.any(streak => streak.y.is_near(403.5, 1.0))
 }

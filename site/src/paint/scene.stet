@@ -1,11 +1,11 @@
 // The picture of a run, from a camera that follows the stone.
 import browser
-import ../run { Run }
+import ../run { Run, streak_radius }
 import ../vector { Vector }
 import ../world { Touch }
 import ./dust { Dust }
 import ./gem
-import ./pen { Pen, fill_circle, fill_polygon, glow, hue_of, noise }
+import ./pen { Pen, fill_circle, fill_polygon, glow, hue_of, noise, shade }
 import ./tiles { Tiles, tile_mm }
 
 // The screen shows at least this many millimeters across, and down.
@@ -52,9 +52,19 @@ pub fn Scene.paint(edit self, pen: Pen, size: Vector, run: Run) {
   paint_daylight(pen, run.cavern.exit, @seconds)
   @dust.paint(pen)
   @tiles.draw(pen, world.hill, from, to, tile_pixels)
+  paint_streaks(pen, run, from, to)
   for glowworm in run.glowworms_left { paint_glowworm(pen, glowworm, @seconds) }
   first_outline = world.stone.first_outline(run.position(), world.body.angle)
   gem.paint(pen, world.stone, run.position(), world.outline(), first_outline)
+}
+
+fn paint_streaks(pen: Pen, run: Run, from: Vector, to: Vector) {
+  color = shade(run.cavern.stone, 74.0, opacity: 0.6)
+  for streak in run.streaks {
+    if from.x < streak.x < to.x and from.y < streak.y < to.y {
+      fill_circle(pen, streak, streak_radius, color)
+    }
+  }
 }
 
 // These slide by at only `pace` times the camera's speed, which makes them look far away.
