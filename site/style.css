@@ -18,7 +18,7 @@
 .mineral-calcite { --mineral: hsl(38 75% 64%) }
 .mineral-fluorite { --mineral: hsl(276 85% 78%) }
 .mineral-quartz { --mineral: hsl(212 60% 72%) }
-.mineral-topaz { --mineral: hsl(352 78% 73%) }
+.mineral-topaz { --mineral: hsl(344 70% 73%) }
 
 main { position: fixed; inset: 0; overflow: hidden }
 

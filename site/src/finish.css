@@ -28,4 +28,6 @@ dd { margin: 0 }
 @media (max-width: 560px) {
   .pictures { grid-template-columns: minmax(0, 1fr); gap: 0.75rem }
   #specimen { max-width: 9rem }
+  dt { font-size: 0.65rem; letter-spacing: 0.03em }
+  .goal { font-size: 0.7rem }
 }

@@ -67,6 +67,7 @@ h1 { margin: 0; font-size: 1.5rem; white-space: nowrap }
   flex: none;
   width: 4.5rem;
   height: 4.5rem;
+  border: 1px solid rgb(255 255 255 / 0.3);
   border-radius: 2.25rem;
   background: var(--glass);
   font-size: 1.6rem;

@@ -40,6 +40,7 @@ pub fn plan() -> Cavern {
       Sign(4700, 900, "The way out is to the left, over a chasm. Go right, and up."),
       Sign(5100, 430, "Sharp corners can hang from a soft roof. Keep turning the same way."),
       Sign(2750, 700, "You're across. Let go to drop, and then turn left."),
+      Sign(1650, 1100, "If your corners are too blunt for this wall, go back to the chasm."),
       Sign(3600, 1850, "The low road is quick, but it's all topaz, and a tight fit."),
     ],
     par_seconds: 19,

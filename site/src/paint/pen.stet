@@ -12,7 +12,7 @@ table tint(mineral: Mineral) -> (Int, Int) {
   :calcite  => (38, 58)
   :fluorite => (276, 78)
   :quartz   => (212, 36)
-  :topaz    => (352, 58)
+  :topaz    => (344, 37)
 }
 
 // A mineral's color, at a lightness from 0 to 100.
