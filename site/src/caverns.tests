@@ -1,3 +1,6 @@
+import random
+import ./body { steps_per_second }
+import ./contact
 import ./handling { Turn }
 import ./run { Run }
 import ./vector { Vector }
@@ -88,4 +91,19 @@ test "a stone that keeps its corners falls short of the long jump, but can still
   run = play(:long_jump, [(:right, :end)])
   expect run.trail.any(point => point.x < 4000.0 and point.y > 1800.0)
   expect run.stage == :finished
+}
+
+test "a minute of aimless play never gets the stone into rock that it can't carve" {
+  set_time_limit(180s)
+  var run = Run(each(CavernName.all).plan()), rng = random.new(each(1, 2))
+  turns: List<Turn> = [:left, :coast, :right, :right]
+  for _ in 0..60 {
+    turn = turns[rng.below(turns.size)]
+    for _ in 0..steps_per_second { _ = run.step(turn) }
+    hill = run.world.hill
+    for found in contact.find(run.world.outline(), run.position(), hill) {
+      ground = hill.grains[found.arm.grain] else panic("a contact is with a solid grain")
+      if ground.hardness >= run.cavern.stone.hardness { expect found.gap > -2.0 }
+    }
+  }
 }

@@ -57,3 +57,18 @@ test "the finish shows the run's figures, its two outlines and its scars, and le
   tab.reload()
   expect tab.is_visible("First Scratch, 2 stars")
 }
+
+test "a stone that's ground to dust wins nothing, and can be rolled again" {
+  set_time_limit(180s)
+  tab = open_game()
+  tab.press("escape")
+  tab.click("The Long Jump, 0 stars")
+  tab.resize(200, 200)
+  hold(tab, "left", 115s)
+  tab.resize(800, 600)
+  expect tab.is_visible("Ground to dust") and tab.count(css(".earned")) == 0
+  expect tab.texts(css("dialog button")) == ["All caverns", "Roll again"]
+  expect tab.stored(:local, "records") is none
+  tab.press("r")
+  expect tab.texts(css("#kept")) == ["100%"] and tab.count(css(".held")) == 0
+}
