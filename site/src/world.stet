@@ -32,6 +32,18 @@ pub fn World.outline(self) -> List<Vector> { @stone.outline(@body.position, @bod
 pub fn World.step(edit self, turn: Turn) -> List<Touch> {
   claim is_worn_from(@stone, old @stone)
   claim spares_hard_rock(@hill, old @hill, @stone.mineral.hardness)
+
+  // The stone wears wherever it has touched harder rock, and not at all if it has touched none.
+  claim every touch in result {
+    if is_harder(old @hill, touch, @stone.mineral) {
+      @stone.spokes[touch.scrape.spoke] < max(1, old @stone.spokes[touch.scrape.spoke])
+    }
+  }
+
+  claim identical(@stone, old @stone)
+    or any touch in result { is_harder(old @hill, touch, @stone.mineral) }
+
+  // Collisions use the outline as it was when the step began, which is the one that's drawn.
   claim before contact.find(outline, _, _) { identical(outline, old @outline()) }
 
   arriving = @body
@@ -46,8 +58,28 @@ pub fn World.step(edit self, turn: Turn) -> List<Touch> {
   loads.retain(load => load.is_touching())
   @hold = handling.next_hold(@hold, @fresh_hold(loads), turn)
   touches = loads.map(load => @touch(arriving, load, turn))
-  for touch in touches { wear.apply(edit @stone, edit @hill, touch.scrape) }
+  wear_at(touches, edit @stone, edit @hill)
   touches
+}
+
+fn wear_at(touches: [Touch], edit stone: Crystal, edit hill: Rock) {
+  spec is_safe = every touch in touches { not is_harder(old hill, touch, old stone.mineral) }
+  claim if is_safe { identical(stone, old stone) }
+
+  for touch in touches {
+    invariant if is_safe { identical(stone, old stone) }
+    invariant is_worn_from(stone, old stone)
+    invariant spares_hard_rock(hill, old hill, stone.mineral.hardness)
+    invariant every i in 0..hill.grains.size {
+      hill.grains[i] is none or hill.grains[i] == old hill.grains[i]
+    }
+
+    wear.apply(edit stone, edit hill, touch.scrape)
+  }
+}
+
+spec fn is_harder(hill: Rock, touch: Touch, stone: Mineral) -> Bool {
+  hill.grains.get(touch.scrape.arm.grain) is some(some(ground)) and ground.hardness > stone.hardness
 }
 
 fn World.ground(self, found: Contact) -> Mineral {
