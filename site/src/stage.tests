@@ -11,11 +11,9 @@ with test_tabs
 // The page is 720 pixels square, which makes a pixel a millimeter. Once the stone has come to rest,
 // it's in the middle. This gives the same run, played with no page.
 fn roll_and_rest(tab: BrowserTab, rolling: Int, resting: Int) -> Run {
-  tab.resize(200, 200)
-  hold(tab, "right", 1s * rolling)
-  wait(1s * resting - 100ms)
   tab.resize(720, 720)
-  wait(100ms)
+  hold(tab, "right", 1s * rolling)
+  wait(1s * resting)
   var run = Run(CavernName.first_scratch.plan())
   for _ in 0..rolling * steps_per_second { _ = run.step(:right) }
   for _ in 0..resting * steps_per_second { _ = run.step(:coast) }
