@@ -56,8 +56,10 @@ fn outline_between(spokes: [Vector], first: Vector, last: Vector) -> List<(Int, 
 
 // Edge i joins spoke i to the next.
 fn edge_toward(spokes: [Vector], direction: Vector) -> Int {
-  angle = spokes[0].cross(direction).atan2(spokes[0].dot(direction)).floor_mod(tau)
-  (angle / tau * F64(spokes.size)).to_int_clamped(0, spokes.size - 1)
+  // A spoke that's worn right away has no direction to measure from.
+  start = spokes.find_where(spoke => spoke.length() > 1e-3) else 0
+  angle = spokes[start].cross(direction).atan2(spokes[start].dot(direction)).floor_mod(tau)
+  (start + (angle / tau * F64(spokes.size)).to_int_clamped(0, spokes.size - 1)) % spokes.size
 }
 
 // An edge wears at its higher end, which is what makes a ground stone smooth.
@@ -65,6 +67,7 @@ fn point_on_edge(spokes: [Vector], edge: Int, direction: Vector) -> (Int, Vector
   next = (edge + 1) % spokes.size
   (from, to) = (spokes[edge], spokes[next])
   along = to.minus(from)
-  point = direction.times(from.cross(along) / direction.cross(along))
+  is_at_hub = from.cross(along) < 1e-9
+  point = direction.times(if is_at_hub { 0.0 } else { from.cross(along) / direction.cross(along) })
   (if from.dot(from) >= to.dot(to) { edge } else { next }, point)
 }

@@ -39,3 +39,12 @@ test "a spike of rock reaches in between two corners" {
   expect least_gap(stone, Vector(100.0, 58.0), angle, hill) is none
   expect least_gap(stone, Vector(100.0, 66.0), angle, hill) is some(gap) and gap < 0.0
 }
+
+test "an outline that's worn right to its hub in places still has a true gap" {
+  var stone = Crystal(:fluorite, cuts.burr)
+  for scrape in 0..100 { stone.grind(scrape % 2, 1_000_000) }
+  angle = each(0.0, 88.0).to_radians()
+  lowest = stone.outline(Vector {}, angle).map(point => point.y).max() else 0.0
+  hill = quarry.build(200, 250, :quartz, [sky])
+  expect least_gap(stone, Vector(100.0, 201.0 - lowest), angle, hill)?.round_to(1) == 1.0
+}
