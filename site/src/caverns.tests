@@ -4,6 +4,7 @@ import ./contact
 import ./handling { Turn }
 import ./run { Run }
 import ./vector { Vector }
+import ./world { allowed_overlap, firm_overlap }
 
 // A turn to hold until the stone comes near a place, or until the clock shows so many seconds.
 type Leg = (Turn, Goal)
@@ -14,13 +15,19 @@ fn play(name: CavernName, route: [Leg], lag: Int = 30) -> Run {
   var run = Run(name.plan())
   for (turn, goal) in route {
     while not run.is_over() and run.tenths() < 900 and not has_reached(run, goal) {
-      _ = run.step(turn)
+      step_clear_of_rock(edit run, turn)
     }
 
-    for _ in 0..lag { _ = run.step(turn) }
+    for _ in 0..lag { step_clear_of_rock(edit run, turn) }
   }
 
   run
+}
+
+// A corner can pass right through a lip in a tenth of a second, so every step is looked at.
+fn step_clear_of_rock(edit run: Run, turn: Turn) {
+  _ = run.step(turn)
+  expect firm_overlap(run.world) < allowed_overlap
 }
 
 fn has_reached(run: Run, goal: Goal) -> Bool {
@@ -99,11 +106,18 @@ test "a minute of aimless play never gets the stone into rock that it can't carv
   turns: List<Turn> = [:left, :coast, :right, :right]
   for _ in 0..60 {
     turn = turns[rng.below(turns.size)]
-    for _ in 0..steps_per_second { _ = run.step(turn) }
+    for _ in 0..steps_per_second { step_clear_of_rock(edit run, turn) }
     hill = run.world.hill
-    for found in contact.find(run.world.outline(), run.position(), hill) {
+    for found in contact.find(run.world.outline(), run.position(), hill, run.cavern.stone) {
       ground = hill.grains[found.arm.grain] else panic("a contact is with a solid grain")
       if ground.hardness >= run.cavern.stone.hardness { expect found.gap > -2.0 }
     }
   }
+}
+
+// A corner once swept through the quartz lip at (195, 280), after 40.4 seconds.
+test "a stone that digs out the first cavern's talc wall stays clear of the lip above it" {
+  set_time_limit(180s)
+  run = play(:first_scratch, [(:left, :clock(60))])
+  expect run.streaks.any(streak => streak.distance(Vector(198.0, 282.0)) < 8.0)
 }

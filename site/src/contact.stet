@@ -1,6 +1,7 @@
 // Finds where an outline meets the rock. This file knows nothing of the crystal but its outline, so
 // there's no other shape that it could collide with.
 import math { tau }
+import ./mineral { Mineral }
 import ./rock { Arm, Rock }
 import ./surface { Cells, Facet }
 import ./vector { Vector }
@@ -8,17 +9,33 @@ import ./vector { Vector }
 // Nothing moves this many millimeters in one step, so what's further off can't be hit.
 const lookahead = 4.0
 
+// A lip is a point of rock where the surface turns away by more than this many radians.
+const least_lip_turn = 0.5
+
 // `point` is on the outline, at or beside its point number `spoke`. `gap` is how far that is from
 // the rock, along `normal`, and is negative if they overlap.
 pub data Contact { spoke: Int, arm: Arm, point: Vector, normal: Vector, gap: F64 }
 
-// One contact for each facet that the outline touches, or is about to. The outline's points are at
-// even angles round `hub`.
-pub fn find(outline: [Vector], hub: Vector, hill: Rock) -> List<Contact> {
+// One contact for each facet and each lip that the outline touches, or is about to. The outline's
+// points are at even angles round `hub`. Rock that's softer than `firm` gives way, so it has no
+// lips.
+pub fn find(outline: [Vector], hub: Vector, hill: Rock, firm: Mineral) -> List<Contact> {
   spokes = outline.map(point => point.minus(hub))
   radius = spokes.map(spoke => spoke.length()).max() else 0.0
   nearby = surface.facets(hill, Cells.around(hub, radius + lookahead))
-  nearby.filter_map(facet => meet(spokes, hub, facet))
+  var found = nearby.filter_map(facet => meet(spokes, hub, facet))
+  for before in nearby {
+    if before.to.at.distance(hub) > radius + lookahead { continue }
+    if not is_firm(hill, before.to.arm, firm) { continue }
+    after = nearby.first_where(facet => facet.from.arm == before.to.arm) else continue
+    if meet_lip(spokes, hub, before, after) is some(contact) { found.push(contact) }
+  }
+
+  found
+}
+
+fn is_firm(hill: Rock, arm: Arm, firm: Mineral) -> Bool {
+  hill.grains[arm.grain] is some(ground) and ground.hardness >= firm.hardness
 }
 
 // Of the part of the outline that lies between the hub and a facet, finds the point that's deepest.
@@ -37,6 +54,25 @@ fn meet(spokes: [Vector], hub: Vector, facet: Facet) -> Contact? {
 
   arm = if deepest.distance(first) < deepest.distance(last) { facet.to.arm } else { facet.from.arm }
   Contact { spoke, arm, point: hub.plus(deepest), normal, gap }
+}
+
+// A facet only pushes along its own normal, which can't stop the flank of a corner from sweeping
+// through a lip. So the lip between two facets also pushes straight at the nearest of the outline.
+fn meet_lip(spokes: [Vector], hub: Vector, before: Facet, after: Facet) -> Contact? {
+  (first, last) = (before.normal(), after.normal())
+  if first.cross(last).atan2(first.dot(last)) < least_lip_turn { return none }
+
+  lip = before.to.at.minus(hub)
+  (spoke, nearest) = try List
+    .filled_by(spokes.size, edge => nearest_on_edge(spokes, edge, lip))
+    .min_by(((_, point)) => point.distance(lip))
+  (_, beyond) = point_on_edge(spokes, edge_toward(spokes, lip), lip)
+  sign = if beyond.length() > lip.length() { -1.0 } else { 1.0 }
+  (normal, gap) = (nearest.minus(lip).unit().times(sign), nearest.distance(lip) * sign)
+
+  // What's over one of the facets is left to it, or a corner that slid along it would trip here.
+  if gap > lookahead or first.cross(normal) <= 0.0 or normal.cross(last) <= 0.0 { return none }
+  Contact { spoke, arm: before.to.arm, point: hub.plus(nearest), normal, gap }
 }
 
 // The outline from one direction clockwise to another, with the spoke that each point would wear.
@@ -62,12 +98,23 @@ fn edge_toward(spokes: [Vector], direction: Vector) -> Int {
   (start + (angle / tau * F64(spokes.size)).to_int_clamped(0, spokes.size - 1)) % spokes.size
 }
 
-// An edge wears at its higher end, which is what makes a ground stone smooth.
 fn point_on_edge(spokes: [Vector], edge: Int, direction: Vector) -> (Int, Vector) {
-  next = (edge + 1) % spokes.size
-  (from, to) = (spokes[edge], spokes[next])
+  (from, to) = (spokes[edge], spokes[(edge + 1) % spokes.size])
   along = to.minus(from)
   is_at_hub = from.cross(along) < 1e-9
   point = direction.times(if is_at_hub { 0.0 } else { from.cross(along) / direction.cross(along) })
-  (if from.dot(from) >= to.dot(to) { edge } else { next }, point)
+  (higher_end(spokes, edge), point)
+}
+
+fn nearest_on_edge(spokes: [Vector], edge: Int, place: Vector) -> (Int, Vector) {
+  (from, to) = (spokes[edge], spokes[(edge + 1) % spokes.size])
+  along = to.minus(from)
+  share = place.minus(from).dot(along) / max(along.dot(along), 1e-9)
+  (higher_end(spokes, edge), from.toward(to, share.clamp(0.0, 1.0)))
+}
+
+// An edge wears at its higher end, which is what makes a ground stone smooth.
+fn higher_end(spokes: [Vector], edge: Int) -> Int {
+  next = (edge + 1) % spokes.size
+  if spokes[edge].dot(spokes[edge]) >= spokes[next].dot(spokes[next]) { edge } else { next }
 }

@@ -6,7 +6,7 @@ import ./quarry
 const sky = hollow([(-300, -300), (700, -300), (700, 202), (-300, 202)])
 
 fn least_gap(stone: Crystal, hub: Vector, angle: F64, hill: Rock) -> F64? {
-  find(stone.outline(hub, angle), hub, hill).map(contact => contact.gap).min()
+  find(stone.outline(hub, angle), hub, hill, stone.mineral).map(contact => contact.gap).min()
 }
 
 test "the gap to a floor is that of the outline's lowest point, however it's worn" (
@@ -53,4 +53,20 @@ test "an outline that's worn right to its hub in places still has a true gap" {
   lowest = stone.outline(Vector {}, angle).map(point => point.y).max() else 0.0
   hill = quarry.build(200, 250, :quartz, [sky])
   expect least_gap(stone, Vector(100.0, 201.0 - lowest), angle, hill)?.round_to(1) == 1.0
+}
+
+test "a lip pushes straight at the flank of a corner, unless it's soft enough to give way" {
+  mineral = each(Mineral.all)
+  ledge = Layer {
+    mineral,
+    outline: [Vector(99.9, 99.9), Vector(190.0, 99.9), Vector(190.0, 210.0), Vector(99.9, 210.0)],
+  }
+
+  // The lower right face of this diamond is beside the lip, and parallel to none of its facets.
+  stone = Crystal(:fluorite, [(0, 40.0), (18, 40.0), (36, 40.0), (54, 40.0)])
+  hub = Vector(70.0, 86.0)
+  hill = quarry.build(200, 250, :quartz, [sky, ledge])
+  found = find(stone.outline(hub, 0.1), hub, hill, stone.mineral)
+  into_face = Vector.from_angle(0.1 + tau * 5.0 / 8.0)
+  expect found.any(contact => contact.normal.distance(into_face) < 1e-3) == (mineral.hardness >= 4)
 }

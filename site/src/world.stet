@@ -44,13 +44,13 @@ pub fn World.step(edit self, turn: Turn) -> List<Touch> {
     or any touch in result { is_harder(old @hill, touch, @stone.mineral) }
 
   // Collisions use the outline as it was when the step began, which is the one that's drawn.
-  claim before contact.find(outline, _, _) { identical(outline, old @outline()) }
+  claim before contact.find(outline, _, _, _) { identical(outline, old @outline()) }
 
   arriving = @body
   radius = @stone.longest_spoke()
   handling.accelerate(edit @body, turn, @hold, @stone.bite(), radius)
 
-  contacts = contact.find(@outline(), @body.position, @hill)
+  contacts = contact.find(@outline(), @body.position, @hill, @stone.mineral)
   var loads = contacts.map(found => @load(found))
   @body.resolve(edit loads, 0.4 * radius * radius)
   @body.move()

@@ -1,6 +1,7 @@
 import ./body { steps_per_second }
 import ./cuts { Cut }
 import ./layer { hollow }
+import ./overlap
 import ./quarry
 import ./surface { Cells }
 
@@ -12,8 +13,18 @@ fn room(stone: Mineral, cut: Cut, walls: Mineral, length: Int) -> World {
   World(Crystal(stone, cut), quarry.build(length + 200, 1100, walls, [air]), Vector(300.0, 848.0))
 }
 
+// The most that the stone may ever be inside rock that it can't carve, which is about a pixel.
+pub const allowed_overlap = 1.0
+
+pub fn firm_overlap(world: World) -> F64 {
+  overlap.depth(world.outline(), world.hill, world.stone.mineral)
+}
+
 fn World.drive(edit self, turn: Turn, tenths: Int) {
-  for _ in 0..tenths * steps_per_second / 10 { _ = @step(turn) }
+  for _ in 0..tenths * steps_per_second / 10 {
+    _ = @step(turn)
+    expect firm_overlap(self) < allowed_overlap
+  }
 }
 
 test "on softer rock, the stone stays whole and leaves grooves deep enough to see" {
@@ -78,10 +89,11 @@ test "a stone that's no longer turned falls off the wall" {
 }
 
 test "however it's driven, the stone stays out of the rock" (walls: Mineral, turns: [Turn; 8]) {
+  set_time_limit(180s)
   var world = room(:fluorite, cuts.burr, walls, 500)
   for turn in turns {
     world.drive(turn, 3)
-    for found in contact.find(world.outline(), world.body.position, world.hill) {
+    for found in contact.find(world.outline(), world.body.position, world.hill, :fluorite) {
       expect found.gap > -4.0
     }
 

@@ -1,0 +1,109 @@
+// Measures how far the drawn stone and the drawn rock are inside each other, by plain geometry.
+// It's the judge of the contact search, so it must never use contact.stet.
+import ./layer { Layer, hollow }
+import ./mineral { Mineral }
+import ./quarry
+import ./rock { Rock, spacing }
+import ./surface { Cells, Facet }
+import ./vector { Vector }
+
+// The depth, in millimeters, of whichever point of either is furthest inside the other. Minerals
+// that are softer than `softest` count as air.
+pub fn depth(outline: [Vector], hill: Rock, softest: Mineral) -> F64 {
+  cells = cells_under(outline)
+  facets = surface.facets(hill, cells, softest: softest)
+  var deepest = 0.0
+  for point in grain_centers(hill, cells, softest) + facets.map(facet => facet.from.at) {
+    deepest = max(deepest, depth_in(outline, point))
+  }
+
+  for point in outline {
+    if is_in_rock(hill, point, softest) { deepest = max(deepest, distance_to(facets, point)) }
+  }
+
+  deepest
+}
+
+// How far a point is inside a polygon, or 0 if it's outside.
+pub fn depth_in(polygon: [Vector], point: Vector) -> F64 {
+  if is_inside(polygon, point) { distance_to_edge(polygon, point) } else { 0.0 }
+}
+
+pub fn is_inside(polygon: [Vector], point: Vector) -> Bool {
+  var crossings = 0
+  for i, from in polygon {
+    to = polygon[(i + 1) % polygon.size]
+    if (from.y > point.y) == (to.y > point.y) { continue }
+    if from.toward(to, (point.y - from.y) / (to.y - from.y)).x > point.x { crossings += 1 }
+  }
+
+  crossings % 2 == 1
+}
+
+pub fn distance_to_edge(polygon: [Vector], point: Vector) -> F64 {
+  var least = F64.infinity()
+  for i, from in polygon {
+    least = min(least, distance_to_line(from, polygon[(i + 1) % polygon.size], point))
+  }
+
+  least
+}
+
+fn distance_to(facets: [Facet], point: Vector) -> F64 {
+  facets.map(facet => distance_to_line(facet.from.at, facet.to.at, point)).min() else F64.infinity()
+}
+
+fn distance_to_line(from: Vector, to: Vector, point: Vector) -> F64 {
+  along = to.minus(from)
+  if along == Vector {} { return point.distance(from) }
+  point.distance(from.toward(to, (point.minus(from).dot(along) / along.dot(along)).clamp(0.0, 1.0)))
+}
+
+fn is_in_rock(hill: Rock, point: Vector, softest: Mineral) -> Bool {
+  (column, row) = (cell_at(point.x), cell_at(point.y))
+  solid = surface.solid_corners(hill, column, row, softest)
+  solid != 0 and is_inside(surface.solid_part(hill, column, row, solid), point)
+}
+
+fn grain_centers(hill: Rock, cells: Cells, softest: Mineral) -> List<Vector> {
+  var centers = List<Vector>()
+  for row in cells.top..=cells.bottom {
+    for column in cells.left..=cells.right {
+      ground = hill.grains[hill.grain_at(column, row)] else continue
+      if ground.hardness < softest.hardness { continue }
+      centers.push(Vector(F64(column * spacing), F64(row * spacing)))
+    }
+  }
+
+  centers
+}
+
+fn cells_under(outline: [Vector]) -> Cells {
+  (columns, rows) = (outline.map(point => cell_at(point.x)), outline.map(point => cell_at(point.y)))
+  Cells {
+    left: columns.min() else 0,
+    top: rows.min() else 0,
+    right: (columns.max() else 0) + 1,
+    bottom: (rows.max() else 0) + 1,
+  }
+}
+
+fn cell_at(mm: F64) -> Int {
+  (mm / F64(spacing)).floor().to_int() else panic("a place is finite")
+}
+
+fn square(left: F64, top: F64, side: F64) -> List<Vector> {
+  [(0.0, 0.0), (side, 0.0), (side, side), (0.0, side)].map(((x, y)) => Vector(left + x, top + y))
+}
+
+test "depth is measured for a corner in the rock, and for rock that's between corners" {
+  air = hollow([(-300, -300), (700, -300), (700, 700), (-300, 700)])
+  post = Layer { mineral: :calcite, outline: square(98.0, 102.0, 24.0) }
+  hill = quarry.build(200, 200, :quartz, [air, post])
+
+  expect depth(square(80.0, 41.0, 60.0), hill, :talc) == 0.0
+  expect depth(square(80.0, 44.0, 60.0), hill, :calcite).is_near(2.0, 0.02)
+  expect depth(square(80.0, 44.0, 60.0), hill, :fluorite) == 0.0
+  needle = [Vector(111.0, 60.0), Vector(113.0, 60.0), Vector(112.0, 105.0)]
+  expect depth(needle, hill, :talc).is_near(3.0, 0.02)
+}
