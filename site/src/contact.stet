@@ -18,20 +18,24 @@ pub data Contact { spoke: Int, arm: Arm, point: Vector, normal: Vector, gap: F64
 
 // One contact for each facet and each lip that the outline touches, or is about to. The outline's
 // points are at even angles round `hub`. Rock that's softer than `firm` gives way, so it has no
-// lips.
+// lips, and a corner that sinks into it can meet firm rock that's still buried.
 pub fn find(outline: [Vector], hub: Vector, hill: Rock, firm: Mineral) -> List<Contact> {
   spokes = outline.map(point => point.minus(hub))
-  radius = spokes.map(spoke => spoke.length()).max() else 0.0
-  nearby = surface.facets(hill, Cells.around(hub, radius + lookahead))
-  var found = nearby.filter_map(facet => meet(spokes, hub, facet))
-  for before in nearby {
-    if before.to.at.distance(hub) > radius + lookahead { continue }
-    if not is_firm(hill, before.to.arm, firm) { continue }
-    after = nearby.first_where(facet => facet.from.arm == before.to.arm) else continue
-    if meet_lip(spokes, hub, before, after) is some(contact) { found.push(contact) }
+  reach = (spokes.map(spoke => spoke.length()).max() else 0.0) + lookahead
+  cells = Cells.around(hub, reach)
+  exposed = surface.facets(hill, cells)
+
+  // Tracing a surface is most of a step's work, so it's only done twice near softer rock.
+  is_bare = exposed.all(facet => is_firm(hill, facet.from.arm, firm))
+  firm_surface = if is_bare { exposed } else { surface.facets(hill, cells, softest: firm) }
+  buried: List<Facet> = if is_bare {
+    []
+  } else {
+    firm_surface.filter(facet => not exposed.has(facet))
   }
 
-  found
+  (exposed + buried).filter_map(facet => meet(spokes, hub, facet))
+    + meet_lips(spokes, hub, reach, firm_surface)
 }
 
 fn is_firm(hill: Rock, arm: Arm, firm: Mineral) -> Bool {
@@ -54,6 +58,13 @@ fn meet(spokes: [Vector], hub: Vector, facet: Facet) -> Contact? {
 
   arm = if deepest.distance(first) < deepest.distance(last) { facet.to.arm } else { facet.from.arm }
   Contact { spoke, arm, point: hub.plus(deepest), normal, gap }
+}
+
+fn meet_lips(spokes: [Vector], hub: Vector, reach: F64, facets: [Facet]) -> List<Contact> {
+  facets.filter_map(before => {
+    if before.to.at.distance(hub) > reach { return none }
+    meet_lip(spokes, hub, before, try facets.first_where(after => after.from.arm == before.to.arm))
+  })
 }
 
 // A facet only pushes along its own normal, which can't stop the flank of a corner from sweeping

@@ -40,14 +40,14 @@ fn cell_at(mm: F64) -> Int {
 // A bit for each of a cell's corners whose grain is at least as hard as `softest`.
 pub fn solid_corners(hill: Rock, column: Int, row: Int, softest: Mineral) -> u8 {
   var solid: u8 = 0
-  for corner in 0..4 {
-    grain = hill.grain_at(column + corner_columns[corner], row + corner_rows[corner])
-    if hill.grains[grain] is some(found) and found.hardness >= softest.hardness {
-      solid |= u8(1) << corner
-    }
-  }
-
+  for corner in 0..4 { solid |= corner_bit(hill, column, row, corner, softest) }
   solid
+}
+
+fn corner_bit(hill: Rock, column: Int, row: Int, corner: Int, softest: Mineral) -> u8 {
+  grain = hill.grain_at(column + corner_columns[corner], row + corner_rows[corner])
+  is_solid = hill.grains[grain] is some(found) and found.hardness >= softest.hardness
+  if is_solid { u8(1) << corner } else { 0 }
 }
 
 fn has_corner(solid: u8, corner: Int) -> Bool { (solid >> (corner % 4)) & 1 == 1 }
@@ -56,8 +56,11 @@ fn has_corner(solid: u8, corner: Int) -> Bool { (solid >> (corner % 4)) & 1 == 1
 pub fn facets(hill: Rock, cells: Cells, softest: Mineral = :talc) -> List<Facet> {
   var found = List<Facet>()
   for row in cells.top..cells.bottom {
+    var solid = solid_corners(hill, cells.left - 1, row, softest)
     for column in cells.left..cells.right {
-      solid = solid_corners(hill, column, row, softest)
+      // A cell's left corners are the right ones of the cell before it.
+      solid = ((solid & 0b0010) >> 1) | ((solid & 0b0100) << 1)
+      solid |= corner_bit(hill, column, row, 1, softest) | corner_bit(hill, column, row, 2, softest)
       if solid == 0 or solid == all_corners { continue }
       for corner in 0..4 {
         if not has_corner(solid, corner) or has_corner(solid, corner + 1) { continue }

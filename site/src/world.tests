@@ -1,6 +1,7 @@
+import random
 import ./body { steps_per_second }
 import ./cuts { Cut }
-import ./layer { hollow }
+import ./layer { Layer, block, hollow }
 import ./overlap
 import ./quarry
 import ./surface { Cells }
@@ -99,4 +100,48 @@ test "however it's driven, the stone stays out of the rock" (walls: Mineral, tur
 
     expect 150.0 < world.body.position.x < 550.0 and 150.0 < world.body.position.y < 950.0
   }
+}
+
+const chamber = hollow([(102, 102), (702, 102), (702, 702), (102, 702)])
+
+fn talc_lining(mm: Int) -> Layer {
+  (near, far) = (102 - mm, 702 + mm)
+  block(:talc, [(near, near), (far, near), (far, far), (near, far)])
+}
+
+test "a corner that falls through a skin of talc stops at the quartz, and is ground by it" {
+  hill = quarry.build(800, 800, :quartz, [talc_lining(each(4, 8)), chamber])
+  var world = World(Crystal(:fluorite, cuts.dogtooth), hill, Vector(393.0, 250.0))
+  world.drive(each(Turn.all), 15)
+  expect world.stone.share_kept() < 1.0
+}
+
+// Three spikes stick out of each of the chamber's sides, at any slant.
+fn spikes(mineral: Mineral, seed: u64) -> List<Layer> {
+  var rng = random.new(seed)
+  List.filled_by(12, i => {
+    outward = Vector.from_angle(F64(i * 90).to_radians())
+    along = outward.turned()
+    base =
+      Vector(402.0, 402.0).plus(outward.times(370.0)).plus(along.times(rng.float() * 600.0 - 300.0))
+    half_width = along.times(15.0 + rng.float() * 70.0)
+    lean = along.times(rng.float() * 100.0 - 50.0)
+    point = base.minus(outward.times(80.0 + rng.float() * 50.0)).plus(lean)
+    Layer { mineral, outline: [base.plus(half_width), point, base.minus(half_width)] }
+  })
+}
+
+type Lining = Int where 0 <= it <= 60
+
+test "the stone stays out of spikes, whether they're bare or stand in talc" (
+  seed: u64,
+  lining: Lining,
+  grinds: Bool,
+  turns: [Turn; 4],
+) {
+  set_time_limit(180s)
+  firm: Mineral = if grinds { :quartz } else { :fluorite }
+  hill = quarry.build(800, 800, firm, [talc_lining(lining), chamber] + spikes(firm, seed))
+  var world = World(Crystal(:fluorite, cuts.dogtooth), hill, Vector(400.0, 400.0))
+  for turn in turns { world.drive(turn, 7) }
 }
