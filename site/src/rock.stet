@@ -43,6 +43,24 @@ pub spec fn has_same_grain(a: Rock, b: Rock, grain: Int) -> Bool {
   a.grains.get(grain) == b.grains.get(grain) and a.arms.get(grain) == b.arms.get(grain)
 }
 
+// It's the same hill as before. No arm has grown, and each grain is what it was, unless it has
+// crumbled because an arm is used up.
+pub spec fn is_carved_from(after: Rock, before: Rock) -> Bool {
+  after.columns == before.columns
+    and after.rows == before.rows
+    and after.grains.size == before.grains.size
+    and every arm: Arm { after.reach(arm) <= before.reach(arm) }
+    and every grain in 0..before.grains.size {
+      after.grains[grain] == before.grains[grain] or has_crumbled(after, grain)
+    }
+}
+
+pub spec fn has_crumbled(hill: Rock, grain: Int) -> Bool {
+  hill.grains.get(grain) is some(none)
+    and hill.arms.get(grain) is some(arms)
+    and any side in 0..4 { arms[side] == 0 }
+}
+
 // This is the only way to change a rock. A grain crumbles once any of its arms is used up.
 pub fn Rock.carve(edit self, arm: Arm, loss: Loss) {
   require 0 <= arm.grain < @grains.size
@@ -50,6 +68,8 @@ pub fn Rock.carve(edit self, arm: Arm, loss: Loss) {
   claim @reach(arm) == max(0, old @reach(arm) - loss)
   claim @grains[arm.grain] == if @reach(arm) == 0 { none } else { old @grains[arm.grain] }
   claim every grain: Int { grain == arm.grain or has_same_grain(self, old self, grain) }
+  claim every other: Arm { other == arm or @reach(other) == old @reach(other) }
+  claim is_carved_from(self, old self)
 
   reach = max(0, @reach(arm) - loss)
   @arms.get_or_insert(arm.grain, [full_arm; 4])[Int(arm.side)] = reach

@@ -4,9 +4,10 @@ import ./cavern { Cavern }
 import ./crystal { Crystal }
 import ./handling { Turn }
 import ./mineral { Mineral }
+import ./rock { is_carved_from }
 import ./vector { Vector }
 import ./wear { is_worn_from, spares_hard_rock }
-import ./world { Touch, World }
+import ./world { Touch, World, is_carved_at, is_ground_at }
 
 // How near the stone's hub has to come to each of these, in millimeters.
 const exit_reach = 130.0
@@ -43,6 +44,8 @@ pub type Run {
   // The step at which the stone last touched each mineral.
   last_touched: Map<Mineral, Int> = Map(),
 }
+  // The mineral that the page names, and ranks on its scale, is the one that's rolled.
+  claim @world.stone.mineral == @cavern.stone
 
 pub fn Run.new(take cavern: Cavern) -> Run {
   world = World(Crystal(cavern.stone, cavern.cut), cavern.untouched_rock(), cavern.start)
@@ -52,7 +55,10 @@ pub fn Run.new(take cavern: Cavern) -> Run {
 // Nothing moves or wears until the player's first turn, or after the end.
 pub fn Run.step(edit self, turn: Turn) -> List<Touch> {
   claim is_worn_from(@world.stone, old @world.stone)
+  claim is_carved_from(@world.hill, old @world.hill)
   claim spares_hard_rock(@world.hill, old @world.hill, @world.stone.mineral.hardness)
+  claim is_ground_at(result, @world.stone, old @world.stone, old @world.hill)
+  claim is_carved_at(result, @world.hill, old @world.hill, @world.stone.mineral)
   claim if old @is_over() { identical(self, old self) }
 
   if @stage == :waiting and turn != :coast { @stage = :rolling }

@@ -2,7 +2,7 @@
 // equal numbers leave both unchanged.
 import ./crystal { Crystal, Spoke, spoke_count }
 import ./length { Loss }
-import ./rock { Arm, Rock, has_same_grain }
+import ./rock { Arm, Rock, has_same_grain, is_carved_from }
 
 // One place where the crystal and the rock touch. The physics says how much is lost there, but has
 // no say in who loses it.
@@ -24,6 +24,7 @@ pub fn apply(edit stone: Crystal, edit hill: Rock, scrape: Scrape) {
   }
 
   claim is_worn_from(stone, old stone)
+  claim is_carved_from(hill, old hill)
   claim spares_hard_rock(hill, old hill, stone.mineral.hardness)
 
   // Another contact in the same instant may have crumbled this grain already.

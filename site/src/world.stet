@@ -1,11 +1,11 @@
 // A stone on a hill, and one step of their rolling and wearing.
 import ./body { Body, Load }
 import ./contact { Contact }
-import ./crystal { Crystal }
+import ./crystal { Crystal, spoke_count }
 import ./handling { Turn }
 import ./length { to_mm }
 import ./mineral { Mineral }
-import ./rock { Rock }
+import ./rock { Arm, Rock, has_same_grain, is_carved_from }
 import ./vector { Vector }
 import ./wear { Scrape, is_worn_from, spares_hard_rock }
 
@@ -31,15 +31,10 @@ pub fn World.outline(self) -> List<Vector> { @stone.outline(@body.position, @bod
 
 pub fn World.step(edit self, turn: Turn) -> List<Touch> {
   claim is_worn_from(@stone, old @stone)
+  claim is_carved_from(@hill, old @hill)
   claim spares_hard_rock(@hill, old @hill, @stone.mineral.hardness)
-
-  // The stone wears wherever it has touched harder rock, and not at all if it has touched none.
-  claim every touch in result {
-    if is_harder(old @hill, touch, @stone.mineral) {
-      @stone.spokes[touch.scrape.spoke] < max(1, old @stone.spokes[touch.scrape.spoke])
-    }
-  }
-
+  claim is_ground_at(result, @stone, old @stone, old @hill)
+  claim is_carved_at(result, @hill, old @hill, @stone.mineral)
   claim identical(@stone, old @stone)
     or any touch in result { is_harder(old @hill, touch, @stone.mineral) }
 
@@ -65,21 +60,59 @@ pub fn World.step(edit self, turn: Turn) -> List<Touch> {
 fn wear_at(touches: [Touch], edit stone: Crystal, edit hill: Rock) {
   spec is_safe = every touch in touches { not is_harder(old hill, touch, old stone.mineral) }
   claim if is_safe { identical(stone, old stone) }
+  claim is_worn_from(stone, old stone) and is_carved_from(hill, old hill)
+  claim spares_hard_rock(hill, old hill, stone.mineral.hardness)
+  claim is_ground_at(touches, stone, old stone, old hill)
+  claim is_carved_at(touches, hill, old hill, stone.mineral)
 
-  for touch in touches {
+  for done, touch in touches {
     invariant if is_safe { identical(stone, old stone) }
-    invariant is_worn_from(stone, old stone)
+    invariant is_worn_from(stone, old stone) and is_carved_from(hill, old hill)
     invariant spares_hard_rock(hill, old hill, stone.mineral.hardness)
-    invariant every i in 0..hill.grains.size {
-      hill.grains[i] is none or hill.grains[i] == old hill.grains[i]
-    }
+    invariant is_ground_at(touches[..done], stone, old stone, old hill)
+    invariant is_carved_at(touches[..done], hill, old hill, stone.mineral)
 
     wear.apply(edit stone, edit hill, touch.scrape)
   }
 }
 
+// The stone's half of the wear rule. Each spoke that has touched harder rock is shorter, if it had
+// any length left, and every other spoke is as it was.
+pub spec fn is_ground_at(touches: [Touch], after: Crystal, before: Crystal, hill: Rock) -> Bool {
+  every spoke in 0..spoke_count {
+    if any touch in touches {
+      touch.scrape.spoke == spoke and is_harder(hill, touch, before.mineral)
+    } {
+      after.spokes[spoke] < max(1, before.spokes[spoke])
+    } else {
+      after.spokes[spoke] == before.spokes[spoke]
+    }
+  }
+}
+
+// The rock's half. Each arm of softer rock that's been touched is shorter, or its grain is gone.
+// Every other arm is as it was, and so is every other grain.
+pub spec fn is_carved_at(touches: [Touch], after: Rock, before: Rock, stone: Mineral) -> Bool {
+  every arm: Arm {
+    if any touch in touches { touch.scrape.arm == arm and is_softer(before, touch, stone) } {
+      after.reach(arm) < before.reach(arm) or after.grains.get(arm.grain) is some(none)
+    } else {
+      after.reach(arm) == before.reach(arm)
+    }
+  }
+    and every grain: Int {
+      has_same_grain(after, before, grain) or any touch in touches {
+        touch.scrape.arm.grain == grain and is_softer(before, touch, stone)
+      }
+    }
+}
+
 spec fn is_harder(hill: Rock, touch: Touch, stone: Mineral) -> Bool {
   hill.grains.get(touch.scrape.arm.grain) is some(some(ground)) and ground.hardness > stone.hardness
+}
+
+spec fn is_softer(hill: Rock, touch: Touch, stone: Mineral) -> Bool {
+  hill.grains.get(touch.scrape.arm.grain) is some(some(ground)) and ground.hardness < stone.hardness
 }
 
 fn World.ground(self, found: Contact) -> Mineral {
