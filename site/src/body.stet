@@ -20,29 +20,38 @@ pub data Load { contact: Contact, friction: F64, strength: F64, push: F64 = 0.0,
 
 pub fn Load.is_touching(self) -> Bool { @push > 0.0 or @contact.gap <= 0.0 }
 
+pub fn Load.impulse(self) -> Vector {
+  @contact.normal.times(@push).plus(@contact.normal.turned().times(@drag))
+}
+
 pub fn Body.velocity_at(self, point: Vector) -> Vector {
   @velocity.plus(point.minus(@position).turned().times(@spin))
 }
 
-pub fn Body.move(edit self) {
-  @position = @position.plus(@velocity.times(step_seconds))
-  @angle += @spin * step_seconds
+pub fn Body.moved(self) -> Body {
+  position = @position.plus(@velocity.times(step_seconds))
+  Body { ..self, position, angle: @angle + @spin * step_seconds }
 }
 
-// Each contact disturbs the others, so they take turns until they nearly agree.
-pub fn Body.resolve(edit self, edit loads: [Load], inertia: F64) {
+// Works out each contact's push and drag. Each disturbs the others, so they take turns on a trial
+// body until they nearly agree.
+pub fn Body.resolve(self, edit loads: [Load], inertia: F64) {
+  claim every i, load in loads { identical(load.contact, old loads[i].contact) }
+
+  var trial = copy self
   for _ in 0..solver_rounds {
     for edit load in loads {
       (point, normal) = (load.contact.point, load.contact.normal)
 
-      needed = @impulse_for(parting_speed(load.contact.gap), point, normal, inertia)
+      needed = trial.impulse_for(parting_speed(load.contact.gap), point, normal, inertia)
       push = (load.push + needed).clamp(0.0, load.strength)
-      @apply(normal.times(push - load.push), point, inertia)
+      trial = trial.struck(normal.times(push - load.push), point, inertia)
       load.push = push
 
       limit = load.friction * push
-      drag = (load.drag + @impulse_for(0.0, point, normal.turned(), inertia)).clamp(-limit, limit)
-      @apply(normal.turned().times(drag - load.drag), point, inertia)
+      to_stop = trial.impulse_for(0.0, point, normal.turned(), inertia)
+      drag = (load.drag + to_stop).clamp(-limit, limit)
+      trial = trial.struck(normal.turned().times(drag - load.drag), point, inertia)
       load.drag = drag
     }
   }
@@ -60,7 +69,7 @@ fn Body.impulse_for(self, speed: F64, point: Vector, direction: Vector, inertia:
   (speed - @velocity_at(point).dot(direction)) / (1.0 + lever * lever / inertia)
 }
 
-fn Body.apply(edit self, impulse: Vector, point: Vector, inertia: F64) {
-  @velocity = @velocity.plus(impulse)
-  @spin += point.minus(@position).cross(impulse) / inertia
+pub fn Body.struck(self, impulse: Vector, point: Vector, inertia: F64) -> Body {
+  spin = @spin + point.minus(@position).cross(impulse) / inertia
+  Body { ..self, velocity: @velocity.plus(impulse), spin }
 }

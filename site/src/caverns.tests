@@ -52,7 +52,7 @@ table fast_route(name: CavernName) -> List<Leg> {
 table scenic_route(name: CavernName) -> List<Leg> {
   :first_scratch        => [(:left, :near(250, 270)), (:right, :end)]
   :like_for_like        => [(:right, :near(3730, 1300)), (:right, :near(3730, 650)), (:left, :near(400, 1500)), (:right, :end)]
-  :long_jump            => [(:left, :clock(7)), (:right, :near(6050, 1600)), (:left, :near(5430, 2030)), (:right, :end)]
+  :long_jump            => [(:left, :clock(7)), (:right, :near(5500, 1410)), (:left, :near(5430, 2030)), (:right, :end)]
   :overhang             => [(:left, :near(4050, 890)), (:right, :near(2450, 950)), (:left, :near(1090, 1700)), (:right, :near(1760, 2120)), (:left, :end)]
   :mill                 => [(:left, :near(1500, 320)), (:coast, :near(1900, 980)), (:right, :near(3530, 1510)), (:coast, :near(3000, 1790)), (:left, :near(850, 2300)), (:coast, :near(1400, 2600)), (:left, :near(1400, 2800)), (:right, :end)]
   :harder_than_the_hill => [(:right, :near(2750, 980)), (:left, :near(2350, 900)), (:right, :end)]

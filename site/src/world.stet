@@ -17,8 +17,8 @@ pub type World {
   hold: Vector = Vector {},
 }
 
-// A contact that has happened, for the dust and the sound.
-pub data Touch { scrape: Scrape, ground: Mineral, point: Vector, normal: Vector }
+// A contact that has happened. Touches alone push the stone, wear it and wear the rock.
+pub data Touch { scrape: Scrape, ground: Mineral, point: Vector, normal: Vector, impulse: Vector }
 
 pub fn Touch.mm_lost(self) -> F64 { to_mm(@scrape.loss) }
 
@@ -39,22 +39,71 @@ pub fn World.step(edit self, turn: Turn) -> List<Touch> {
     or any touch in result { is_harder(old @hill, touch, @stone.mineral) }
 
   // Collisions use the outline as it was when the step began, which is the one that's drawn.
-  claim before contact.find(outline, _, _, _) { identical(outline, old @outline()) }
+  claim before contact.find(outline, hub, hill, firm) {
+    identical(outline, old @outline())
+      and identical(hub, old @body.position)
+      and identical(hill, old @hill)
+      and firm == old @stone.mineral
+  }
 
-  arriving = @body
-  radius = @stone.longest_spoke()
-  handling.accelerate(edit @body, turn, @hold, @stone.bite(), radius)
+  // Every contact that's found is resolved, and the touches are just those that push or overlap.
+  claim last contact.find returned contacts
+    and last Body.resolve(_, loads, _) returned _
+    and loads.size == contacts.size
+    and every i, load in loads { identical(load.contact, contacts[i]) }
+    and are_touches_of(result, loads, old @hill)
 
+  // The rock moves the stone by those touches, and in no other way.
+  claim identical(@body, struck_by(old @unhindered(turn), result, old @inertia()).moved())
+
+  inertia = @inertia()
+  var pushed = @unhindered(turn)
   contacts = contact.find(@outline(), @body.position, @hill, @stone.mineral)
   var loads = contacts.map(found => @load(found))
-  @body.resolve(edit loads, 0.4 * radius * radius)
-  @body.move()
-
+  pushed.resolve(edit loads, inertia)
   loads.retain(load => load.is_touching())
+  touches = loads.map(load => @touch(load, turn))
+
+  for done, touch in touches {
+    invariant identical(pushed, struck_by(old @unhindered(turn), touches[..done], inertia))
+
+    pushed = pushed.struck(touch.impulse, touch.point, inertia)
+  }
+
+  @body = pushed.moved()
   @hold = handling.next_hold(@hold, @fresh_hold(loads), turn)
-  touches = loads.map(load => @touch(arriving, load, turn))
   wear_at(touches, edit @stone, edit @hill)
   touches
+}
+
+// The body after a step's gravity, hold and torque, before the rock has pushed back.
+fn World.unhindered(self, turn: Turn) -> Body {
+  var free = @body
+  handling.accelerate(edit free, turn, @hold, @stone.bite(), @stone.longest_spoke())
+  free
+}
+
+fn World.inertia(self) -> F64 {
+  radius = @stone.longest_spoke()
+  0.4 * radius * radius
+}
+
+spec fn struck_by(start: Body, touches: [Touch], inertia: F64) -> Body {
+  last = touches.last() else return start
+  struck_by(start, touches[..touches.size - 1], inertia).struck(last.impulse, last.point, inertia)
+}
+
+// There's one touch for each contact that pushes the stone or overlaps it, and no other.
+spec fn are_touches_of(touches: [Touch], loads: [Load], hill: Rock) -> Bool {
+  felt = loads.filter(load => load.push > 0.0 or load.contact.gap <= 0.0)
+  touches.size == felt.size and every i, touch in touches {
+    found = felt[i].contact
+    touch.scrape.spoke == found.spoke
+      and touch.scrape.arm == found.arm
+      and hill.grains.get(found.arm.grain) == some(some(touch.ground))
+      and identical(touch.point, found.point)
+      and identical(touch.impulse, felt[i].impulse())
+  }
 }
 
 fn wear_at(touches: [Touch], edit stone: Crystal, edit hill: Rock) {
@@ -146,14 +195,15 @@ fn World.fresh_hold(self, loads: [Load]) -> Vector {
   direction.unit().times(firmest)
 }
 
-fn World.touch(self, arriving: Body, load: Load, turn: Turn) -> Touch {
+fn World.touch(self, load: Load, turn: Turn) -> Touch {
   found = load.contact
   ground = @ground(found)
-  loss = handling.loss(arriving, load, turn, @lead(found), @stone.exposure(found.spoke))
+  loss = handling.loss(@body, load, turn, @lead(found), @stone.exposure(found.spoke))
   Touch {
     scrape: Scrape { spoke: found.spoke, arm: found.arm, loss },
     ground,
     point: found.point,
     normal: found.normal,
+    impulse: load.impulse(),
   }
 }

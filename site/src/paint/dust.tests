@@ -5,7 +5,10 @@ fn dust_from(stone: Mineral, ground: Mineral) -> Dust {
   scrape = Scrape { spoke: 0, arm: Arm { grain: 0, side: :up }, loss: 1_000_000 }
   var dust = Dust()
   for _ in 0..50 {
-    dust.raise(Touch { scrape, ground, point: Vector {}, normal: Vector(0.0, -1.0) }, stone)
+    dust.raise(
+      Touch { scrape, ground, point: Vector {}, normal: Vector(0.0, -1.0), impulse: Vector {} },
+      stone,
+    )
   }
 
   dust
