@@ -25,7 +25,7 @@ fn play(name: CavernName, route: [Leg], lag: Int = 30) -> Run {
 }
 
 // A corner can pass right through a lip in a tenth of a second, so every step is looked at.
-fn step_clear_of_rock(edit run: Run, turn: Turn) {
+pub fn step_clear_of_rock(edit run: Run, turn: Turn) {
   _ = run.step(turn)
   expect firm_overlap(run.world) < allowed_overlap
 }
