@@ -3,6 +3,7 @@ import browser
 import ../run { Run, streak_radius }
 import ../vector { Vector }
 import ../world { Touch }
+import ./camera { follow }
 import ./dust { Dust }
 import ./gem
 import ./pen { Pen, fill_circle, fill_polygon, glow, hue_of, noise, shade }
@@ -10,10 +11,6 @@ import ./tiles { Tiles, tile_mm }
 
 // The screen shows at least this many millimeters across, and down.
 const least_view = Vector(620.0, 720.0)
-
-// The camera looks ahead by this many seconds of travel, and closes in at this rate.
-const lead_seconds = 0.45
-const follow_rate = 3.0
 
 pub type Scene { tiles: Tiles, camera: Vector, dust: Dust = Dust(), seconds: F64 = 0.0 }
 
@@ -23,8 +20,7 @@ pub fn Scene.new(run: Run) -> Scene {
 
 pub fn Scene.advance(edit self, run: Run, touches: [Touch], seconds: F64) {
   @seconds += seconds
-  ahead = run.position().plus(run.world.body.velocity.times(lead_seconds))
-  @camera = @camera.toward(ahead, 1.0 - (-follow_rate * seconds).exp())
+  @camera = follow(@camera, run, seconds)
   @dust.advance(seconds)
   for touch in touches {
     @dust.raise(touch, run.world.stone.mineral)

@@ -1,0 +1,116 @@
+// The stone on the screen has the outline that it collides with, all the way round and as it moves.
+import test_tabs { BrowserTab, TestColor, css, open_tab, wait }
+import ./body { steps_per_second }
+import ./caverns { CavernName }
+import ./handling { Turn }
+import ./overlap
+import ./paint/camera { follow }
+import ./run { Run, streak_radius }
+import ./vector { Vector }
+
+with test_tabs
+
+// The pixels are read this many millimeters to each side of the outline.
+const slack = 0.5
+
+// In both of these windows a millimeter is two CSS pixels, and four of the canvas's.
+const wide = (1600, 1440)
+const tall = (1240, 1600)
+const pixels_per_mm = 2.0
+
+// A page at ten frames a second, beside the same run played with no page.
+type Replay { tab: BrowserTab, window: (Int, Int), run: Run, camera: Vector }
+
+fn Replay.new(name: CavernName, window: (Int, Int)) -> Replay {
+  tab = open_tab("/")
+  tab.set_frame_rate(10)
+  tab.click("{name.plan().title}, 0 stars")
+  Replay { tab, window, run: Run(name.plan()), camera: name.plan().start }
+}
+
+// `turn` is none while the game is paused. Large frames are slow, so only the last one is.
+fn Replay.play(edit self, turn: Turn?, frames: Int) {
+  @tab.resize(200, 200)
+  for frame in 1..=frames {
+    if frame == frames { @tab.resize(@window.0, @window.1, pixel_ratio: 2.0) }
+    wait(100ms)
+    if turn is some(way) {
+      for _ in 0..steps_per_second / 10 { _ = @run.step(way) }
+    }
+
+    @camera = follow(@camera, @run, 0.1)
+  }
+}
+
+fn Replay.color_at(self, place: Vector) -> TestColor {
+  middle = Vector(F64(@window.0), F64(@window.1)).times(0.5)
+  pixel = middle.plus(place.minus(@camera).times(pixels_per_mm))
+  @tab.color_at(css("#stage"), pixel.x, pixel.y)
+}
+
+// Two places beside each of the outline's edges, `mm` outside it.
+fn Replay.ring(self, mm: F64) -> List<Vector> {
+  outline = @run.world.outline()
+  var places = List<Vector>()
+  for i, from in outline {
+    to = outline[(i + 1) % outline.size]
+    outward = from.minus(to).unit().turned()
+    for share in [0.25, 0.75] { places.push(from.toward(to, share).plus(outward.times(mm))) }
+  }
+
+  places
+}
+
+// Whether a place is clear of rock, scars and streaks.
+fn Replay.open_air(self, places: [Vector]) -> List<Vector> {
+  untouched = @run.cavern.untouched_rock()
+  places.filter(place => {
+    patch =
+      [(-0.5, -0.5), (0.5, -0.5), (0.5, 0.5), (-0.5, 0.5)].map(((x, y)) => place.plus(Vector(x, y)))
+    overlap.depth(patch, untouched, :talc) == 0.0
+      and @run.streaks.all(streak => streak.distance(place) > streak_radius + slack)
+  })
+}
+
+// Nothing near the stone is as pale as its rim, and no part of it is as dark as the cave.
+fn is_rim(color: TestColor) -> Bool { min(color.r, min(color.g, color.b)) > 225 }
+fn is_cave(color: TestColor) -> Bool { max(color.r, max(color.g, color.b)) < 120 }
+
+fn Replay.expect_outline(self) {
+  for place in @ring(-slack) { expect is_rim(@color_at(place)) }
+  for place in @ring(slack) { expect not is_rim(@color_at(place)) }
+}
+
+// The stone is carving talc, being ground, boring, spinning on a wall, hanging from a roof, in a
+// drain, and climbing.
+const moments: List<(CavernName, Turn, Int, (Int, Int))> = [
+  (:first_scratch, :right, 10, wide),
+  (:first_scratch, :right, 120, tall),
+  (:like_for_like, :right, 50, wide),
+  (:long_jump, :left, 60, tall),
+  (:overhang, :right, 65, wide),
+  (:mill, :right, 90, tall),
+  (:harder_than_the_hill, :right, 45, wide),
+]
+
+test "every kind of stone is drawn within half a millimeter of its outline, while it moves" {
+  set_time_limit(600s)
+  (name, turn, frames, window) = each(moments)
+  var replay = Replay(name, window)
+  replay.tab.key_down(turn.name)
+  replay.play(turn, frames)
+  expect replay.run.world.body.spin.abs() > 1.0
+  replay.expect_outline()
+
+  // A pause lets the dust settle, and then whatever isn't rock or cave has to be the stone.
+  replay.tab.press("escape")
+  replay.play(none, 7)
+  replay.expect_outline()
+  for tip in replay.run.world.outline() {
+    expect not is_cave(replay.color_at(replay.run.position().toward(tip, 0.8)))
+  }
+
+  outside = replay.open_air(replay.ring(slack) + replay.ring(3.0))
+  expect outside.size > 144
+  for place in outside { expect is_cave(replay.color_at(place)) }
+}
