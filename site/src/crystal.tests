@@ -1,4 +1,5 @@
 import ./cuts
+import ./overlap
 
 fn square() -> Crystal {
   Crystal(:fluorite, [(0, 40.0), (18, 40.0), (36, 40.0), (54, 40.0)])
@@ -35,4 +36,20 @@ test "a stone that's ground round has no bite, and the area of its circle" {
 test "every cut starts whole and sharp" {
   stone = Crystal(:quartz, each(cuts.burr, cuts.dogtooth, cuts.cluster))
   expect stone.bite() == 1.0 and stone.share_kept() == 1.0
+}
+
+test "however it's ground and turned, the outline stays inside the one before" (
+  scrapes: List<(Spoke, Loss)>,
+  degrees: i16,
+) {
+  var stone = Crystal(:fluorite, cuts.burr)
+  (hub, angle) = (Vector(300.0, 200.0), F64(degrees).to_radians())
+  for (spoke, loss) in scrapes {
+    before = stone.outline(hub, angle)
+    stone.grind(spoke, loss)
+    for i, tip in stone.outline(hub, angle) {
+      expect tip.distance(hub).is_near(F64(stone.spokes[i]) / 1e6, 1e-9)
+      expect overlap.is_inside(before, tip) or overlap.distance_to_edge(before, tip) < 1e-9
+    }
+  }
 }

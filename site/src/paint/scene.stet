@@ -30,6 +30,10 @@ pub fn Scene.advance(edit self, run: Run, touches: [Touch], seconds: F64) {
 
 // `size` is the canvas's, in pixels.
 pub fn Scene.paint(edit self, pen: Pen, size: Vector, run: Run) {
+  // The stone is painted once, with the outline that the next step will collide with.
+  claim gem.paint.calls.size == 1
+  claim before gem.paint(_, _, _, outline, _) { identical(outline, run.world.outline()) }
+
   // Tiles only meet without seams if each starts on a whole pixel.
   tile_pixels =
     (min(size.x / least_view.x, size.y / least_view.y) * tile_mm).to_int_clamped(16, 4096)
