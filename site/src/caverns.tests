@@ -2,6 +2,8 @@ import random
 import ./body { steps_per_second }
 import ./contact
 import ./handling { Turn }
+import ./overlap
+import ./rock { Rock, spacing }
 import ./run { Run }
 import ./vector { Vector }
 import ./world { allowed_overlap, firm_overlap }
@@ -120,4 +122,32 @@ test "a stone that digs out the first cavern's talc wall stays clear of the lip 
   set_time_limit(180s)
   run = play(:first_scratch, [(:left, :clock(60))])
   expect run.streaks.any(streak => streak.distance(Vector(198.0, 282.0)) < 8.0)
+}
+
+fn center_of(hill: Rock, grain: Int) -> Vector {
+  Vector(F64(grain % hill.columns), F64(grain / hill.columns)).times(F64(spacing))
+}
+
+// The claims start from the contacts that the search finds. This checks those against the picture.
+test "each overlap is a touch, and each touch names a spoke and a grain that are there" {
+  set_time_limit(180s)
+  var run = Run(each(CavernName.all).plan())
+  (turn, two_grains) = (each(Turn.left, Turn.right), F64(2 * spacing))
+  while not run.is_over() and run.tenths() < 200 {
+    outline = run.world.outline()
+    intrusions = overlap.intrusions(outline, run.world.hill, :talc)
+    sunk = intrusions.map(intrusion => intrusion.depth).max() else 0.0
+    var touched = List<Vector>()
+    for touch in run.step(turn) {
+      edges = [-1, 0, 1, 0].map(offset => outline[(touch.scrape.spoke + offset).floor_mod(72)])
+      expect overlap.distance_to_edge(edges, touch.point) < 0.01
+      grain = center_of(run.world.hill, touch.scrape.arm.grain)
+      expect grain.distance(touch.point) < sunk + two_grains
+      touched.extend([touch.point, grain])
+    }
+
+    for intrusion in intrusions.filter(other => other.depth > 0.01) {
+      expect touched.any(place => place.distance(intrusion.at) < two_grains)
+    }
+  }
 }

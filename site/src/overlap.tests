@@ -7,26 +7,31 @@ import ./rock { Rock, spacing }
 import ./surface { Cells, Facet }
 import ./vector { Vector }
 
-// The depth, in millimeters, of whichever point of either is furthest inside the other. Minerals
-// that are softer than `softest` count as air.
-pub fn depth(outline: [Vector], hill: Rock, softest: Mineral) -> F64 {
+// A point of the stone that's `depth` millimeters inside the rock, or the other way round.
+pub data Intrusion { at: Vector, depth: F64 }
+
+// Minerals that are softer than `softest` count as air.
+pub fn intrusions(outline: [Vector], hill: Rock, softest: Mineral) -> List<Intrusion> {
   cells = cells_under(outline)
   facets = surface.facets(hill, cells, softest: softest)
-  var deepest = 0.0
-  for point in grain_centers(hill, cells, softest) + facets.map(facet => facet.from.at) {
-    deepest = max(deepest, depth_in(outline, point))
+  var found = List<Intrusion>()
+  for at in grain_centers(hill, cells, softest) + facets.map(facet => facet.from.at) {
+    if is_inside(outline, at) {
+      found.push(Intrusion { at, depth: distance_to_edge(outline, at) })
+    }
   }
 
-  for point in outline {
-    if is_in_rock(hill, point, softest) { deepest = max(deepest, distance_to(facets, point)) }
+  for at in outline {
+    if is_in_rock(hill, at, softest) {
+      found.push(Intrusion { at, depth: distance_to(facets, at) })
+    }
   }
 
-  deepest
+  found
 }
 
-// How far a point is inside a polygon, or 0 if it's outside.
-pub fn depth_in(polygon: [Vector], point: Vector) -> F64 {
-  if is_inside(polygon, point) { distance_to_edge(polygon, point) } else { 0.0 }
+pub fn depth(outline: [Vector], hill: Rock, softest: Mineral) -> F64 {
+  intrusions(outline, hill, softest).map(intrusion => intrusion.depth).max() else 0.0
 }
 
 pub fn is_inside(polygon: [Vector], point: Vector) -> Bool {
