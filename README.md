@@ -23,20 +23,29 @@ It's written in Stet, whose pages are experimental. It has only been tried in Ch
 **Every contact wears the mineral with the lower hardness number, and equal numbers leave both unchanged.**
 
 - Proved, for one contact: the softer side loses something at that place, if it has anything left there, and the harder side doesn't change. With equal numbers, neither changes.
-- Proved, for a whole step of the game: the stone wears wherever it's found to touch harder rock, and doesn't change if it touches none. Rock that's as hard as the stone, or harder, never changes.
-- Only tested: finding the contacts, how much each one wears, and that rolling leaves grooves in softer rock.
+- Proved, for a whole step: of the contacts that the search finds, the *touches* are just those that push the stone or that it says overlap. The rock pushes back through those touches alone.
+- Proved, for the stone: it wears at each spoke that touches harder rock, if any of that spoke is left, and at no other.
+- Proved, for the rock: softer rock wears at each place that's touched, and nothing else changes. No grain grows or becomes another mineral, and one only crumbles when it's worn through.
+- Only tested: that the search misses nothing, and names the right places. In every cavern, each overlap of the two shapes has a touch within 10 mm. How hard a touch pushes, how much it wears and how corners cling are only tested too.
 
 **The crystal never regains lost material.**
 
 - Proved: no step lengthens any of the 72 spokes that the stone's outline is drawn through, and none is ever longer than it began.
-- Only tested: turning those spokes into points on the screen.
+- Only tested: turning those spokes into points, so that each outline lies inside the one before.
 
 **Its collisions always use the same worn outline that is drawn on the screen.**
 
-- Proved: each step looks for contacts with the stone's current outline, `World.outline`.
-- Only tested: that the search gets the right answer, and that the page draws that outline. A test reads the pixels just inside and outside a worn stone's edge.
+- Proved: each step looks for contacts with the stone's current outline, `World.outline`, and the scene gives that same outline to the stone's painter.
+- Only tested: what the painter makes of it. For each cavern's stone, moving and paused, a test reads the pixels half a millimeter inside and outside all 72 edges.
+- Only tested: that the stone never gets a millimeter into rock that it can't carve, even a lip, a spike or rock that's buried. That's measured after every step of the routes, of aimless play and of generated rooms, by overlap.tests, which doesn't use the search. A corner does sink into softer rock while it carves, by as much as 15 mm.
+
+**Some gaps admit only a worn stone.**
+
+- Only tested, for all eight gaps: a fresh stone doesn't fit, and one that the walls can't wear isn't driven through. Seven admit their cavern's stone once it's worn, and the last cavern's crack never does. A new gap has to be added to gaps.tests by hand.
 
 It's also proved that merging two scores keeps the stars of each, and adds no others. Saving them is only tested.
+
+The proofs are about steps that return. That a step doesn't panic is only tested: its indexes, and that each contact is with a solid grain, are checked at run time.
 
 The rest is only tested. Recorded routes show that every cavern can be finished and every star won. Page tests cover the controls, pausing, the gauges, the records and the finish's two pictures. No test listens to the sounds.
 
