@@ -12,6 +12,10 @@ const solver_rounds = 8
 const overlap_recovery = 0.2
 const fastest_recovery = 90.0
 
+// Friction can lock a wedged body so that no push undoes its overlap, and it then creeps further
+// in. So it slips, once it's this many millimeters into rock that doesn't give way.
+const wedged_depth = 0.25
+
 // `spin` is in radians a second, clockwise.
 pub data Body { position: Vector, velocity: Vector = Vector {}, angle: F64 = 0.0, spin: F64 = 0.0 }
 
@@ -38,6 +42,8 @@ pub fn Body.moved(self) -> Body {
 pub fn Body.resolve(self, edit loads: [Load], inertia: F64) {
   claim every i, load in loads { identical(load.contact, old loads[i].contact) }
 
+  is_wedged =
+    loads.any(load => load.strength == F64.infinity() and load.contact.gap < -wedged_depth)
   var trial = copy self
   for _ in 0..solver_rounds {
     for edit load in loads {
@@ -48,7 +54,7 @@ pub fn Body.resolve(self, edit loads: [Load], inertia: F64) {
       trial = trial.struck(normal.times(push - load.push), point, inertia)
       load.push = push
 
-      limit = load.friction * push
+      limit = if is_wedged { 0.0 } else { load.friction * push }
       to_stop = trial.impulse_for(0.0, point, normal.turned(), inertia)
       drag = (load.drag + to_stop).clamp(-limit, limit)
       trial = trial.struck(normal.turned().times(drag - load.drag), point, inertia)

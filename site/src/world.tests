@@ -145,3 +145,10 @@ test "the stone stays out of spikes, whether they're bare or stand in talc" (
   var world = World(Crystal(:fluorite, cuts.dogtooth), hill, Vector(400.0, 400.0))
   for turn in turns { world.drive(turn, 7) }
 }
+
+test "a stone that's levered between two spikes doesn't creep into either" {
+  hill = quarry.build(800, 800, :fluorite, [chamber] + spikes(:fluorite, 73))
+  start = Body { position: Vector(159.5, 628.2), angle: -2.27 }
+  var world = World { stone: Crystal(:fluorite, cuts.dogtooth), hill, body: start }
+  world.drive(:right, 30)
+}
