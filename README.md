@@ -37,7 +37,7 @@ It's written in Stet, whose pages are experimental. It has only been tried in Ch
 
 - Proved: each step looks for contacts with the stone's current outline, `World.outline`, and the scene gives that same outline to the stone's painter.
 - Only tested: what the painter makes of it. For each cavern's stone, moving and paused, a test reads the pixels half a millimeter inside and outside all 72 edges.
-- Only tested: that the stone never gets a millimeter into rock that it can't carve, even a lip, a spike or rock that's buried. That's measured after every step of the routes, of aimless play and of generated rooms, by overlap.tests, which doesn't use the search. A corner does sink into softer rock while it carves, by as much as 15 mm.
+- Only tested: that the stone never gets a millimeter into rock that it can't carve, even a lip, a spike or rock that's buried. That's measured after every step of the routes, of aimless play and of generated rooms, by overlap.tests, which doesn't use the search. A corner does sink into softer rock while it carves, and up to 15 mm has been seen.
 
 **Some gaps admit only a worn stone.**
 
@@ -61,6 +61,6 @@ It's all in site/src. The first three rows have no vars or views.
 | State | `game`, `controls`, `records` and `sounds` |
 | Views | `app`, `stage`, `hud`, `menu`, `chart`, `finish` and `figures`, with the canvas's painters in paint/ |
 
-The physics takes 360 equal steps a second, so a run can be replayed exactly. It's chaotic, though, so after a change to handling.stet the routes in caverns.tests may need adjusting.
+The physics takes 360 equal steps a second, so a run can be replayed exactly. It's chaotic, though, so after any change to it, even in rounding, the routes in caverns.tests may need adjusting.
 
 The page uses Stet's look, icons, dialogs and shortcuts. The turning keys are handled by hand, since shortcuts don't report that a key is held. The finish's map leaves out extra/zoomable, since it's an overview with its scars drawn larger than life, and has no more detail to show. The caverns are six picture buttons and not a table, so extra/data_table is left out too.

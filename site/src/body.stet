@@ -32,6 +32,11 @@ pub fn Body.velocity_at(self, point: Vector) -> Vector {
   @velocity.plus(point.minus(@position).turned().times(@spin))
 }
 
+// The furthest that a point within `radius` of the hub can go in a step.
+pub fn Body.travel(self, radius: F64) -> F64 {
+  (@velocity.length() + @spin.abs() * radius) * step_seconds
+}
+
 pub fn Body.moved(self) -> Body {
   position = @position.plus(@velocity.times(step_seconds))
   Body { ..self, position, angle: @angle + @spin * step_seconds }

@@ -47,7 +47,7 @@ table fast_route(name: CavernName) -> List<Leg> {
   :long_jump            => [(:left, :clock(7)), (:right, :end)]
   :overhang             => [(:left, :end)]
   :mill                 => [(:right, :near(2900, 1750)), (:left, :near(1500, 2560)), (:right, :end)]
-  :harder_than_the_hill => [(:right, :end)]
+  :harder_than_the_hill => [(:right, :near(3950, 480)), (:coast, :clock(30)), (:right, :end)]
 }
 
 // A way through that passes every glowworm.

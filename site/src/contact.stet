@@ -6,8 +6,8 @@ import ./rock { Arm, Rock }
 import ./surface { Cells, Facet }
 import ./vector { Vector }
 
-// Nothing moves this many millimeters in one step, so what's further off can't be hit.
-const lookahead = 4.0
+// The search looks at least this many millimeters beyond the outline.
+const least_lookahead = 4.0
 
 // A lip is a point of rock where the surface turns away by more than this many radians.
 const least_lip_turn = 0.5
@@ -18,8 +18,17 @@ pub data Contact { spoke: Int, arm: Arm, point: Vector, normal: Vector, gap: F64
 
 // One contact for each facet and each lip that the outline touches, or is about to. The outline's
 // points are at even angles round `hub`. Rock that's softer than `firm` gives way, so it has no
-// lips, and a corner that sinks into it can meet firm rock that's still buried.
-pub fn find(outline: [Vector], hub: Vector, hill: Rock, firm: Mineral) -> List<Contact> {
+// lips, and a corner that sinks into it can meet firm rock that's still buried. No point
+// of the outline is about to move more than `travel` millimeters.
+pub fn find(
+  outline: [Vector],
+  hub: Vector,
+  hill: Rock,
+  firm: Mineral,
+  travel: F64 = 0.0,
+) -> List<Contact> {
+  // This is measured along a spoke, which may meet the rock at a slant.
+  lookahead = max(least_lookahead, 1.5 * travel)
   spokes = outline.map(point => point.minus(hub))
   reach = (spokes.map(spoke => spoke.length()).max() else 0.0) + lookahead
   cells = Cells.around(hub, reach)
@@ -34,8 +43,8 @@ pub fn find(outline: [Vector], hub: Vector, hill: Rock, firm: Mineral) -> List<C
     firm_surface.filter(facet => not exposed.has(facet))
   }
 
-  (exposed + buried).filter_map(facet => meet(spokes, hub, facet))
-    + meet_lips(spokes, hub, reach, firm_surface)
+  (exposed + buried).filter_map(facet => meet(spokes, hub, facet, lookahead))
+    + meet_lips(spokes, hub, reach, firm_surface).filter(lip => lip.gap <= lookahead)
 }
 
 fn is_firm(hill: Rock, arm: Arm, firm: Mineral) -> Bool {
@@ -43,7 +52,7 @@ fn is_firm(hill: Rock, arm: Arm, firm: Mineral) -> Bool {
 }
 
 // Of the part of the outline that lies between the hub and a facet, finds the point that's deepest.
-fn meet(spokes: [Vector], hub: Vector, facet: Facet) -> Contact? {
+fn meet(spokes: [Vector], hub: Vector, facet: Facet, lookahead: F64) -> Contact? {
   // Seen from the hub, a facet that faces it runs counterclockwise.
   (first, last) = (facet.to.at.minus(hub), facet.from.at.minus(hub))
   if first.cross(last) < 1e-6 { return none }
@@ -82,7 +91,7 @@ fn meet_lip(spokes: [Vector], hub: Vector, before: Facet, after: Facet) -> Conta
   (normal, gap) = (nearest.minus(lip).unit().times(sign), nearest.distance(lip) * sign)
 
   // What's over one of the facets is left to it, or a corner that slid along it would trip here.
-  if gap > lookahead or first.cross(normal) <= 0.0 or normal.cross(last) <= 0.0 { return none }
+  if first.cross(normal) <= 0.0 or normal.cross(last) <= 0.0 { return none }
   Contact { spoke, arm: before.to.arm, point: hub.plus(nearest), normal, gap }
 }
 

@@ -39,7 +39,7 @@ pub fn World.step(edit self, turn: Turn) -> List<Touch> {
     or any touch in result { is_harder(old @hill, touch, @stone.mineral) }
 
   // Collisions use the outline as it was when the step began, which is the one that's drawn.
-  claim before contact.find(outline, hub, hill, firm) {
+  claim before contact.find(outline, hub, hill, firm, _) {
     identical(outline, old @outline())
       and identical(hub, old @body.position)
       and identical(hill, old @hill)
@@ -58,7 +58,8 @@ pub fn World.step(edit self, turn: Turn) -> List<Touch> {
 
   inertia = @inertia()
   var pushed = @unhindered(turn)
-  contacts = contact.find(@outline(), @body.position, @hill, @stone.mineral)
+  travel = pushed.travel(@stone.longest_spoke())
+  contacts = contact.find(@outline(), @body.position, @hill, @stone.mineral, travel: travel)
   var loads = contacts.map(found => @load(found))
   pushed.resolve(edit loads, inertia)
   loads.retain(load => load.is_touching())

@@ -147,8 +147,21 @@ test "the stone stays out of spikes, whether they're bare or stand in talc" (
 }
 
 test "a stone that's levered between two spikes doesn't creep into either" {
-  hill = quarry.build(800, 800, :fluorite, [chamber] + spikes(:fluorite, 73))
+  beside = [Vector(32.0, 592.67), Vector(122.69, 628.45), Vector(32.0, 680.88)]
+  below = [Vector(62.73, 772.0), Vector(164.48, 661.07), Vector(223.55, 772.0)]
+  pair = [beside, below].map(outline => Layer { mineral: :fluorite, outline })
+  hill = quarry.build(800, 800, :fluorite, [chamber] + pair)
   start = Body { position: Vector(159.5, 628.2), angle: -2.27 }
   var world = World { stone: Crystal(:fluorite, cuts.dogtooth), hill, body: start }
   world.drive(:right, 30)
+}
+
+test "a stone that lands at full speed, spinning fast, stays out of the floor" {
+  resting = room(:quartz, cuts.burr, :quartz, 900)
+  for drop in 0..120 {
+    position = Vector(500.0, 820.0 + F64(drop) / 7.0)
+    falling = Body { position, velocity: Vector(0.0, 1300.0), angle: F64(drop), spin: 26.0 }
+    var world = World { ..resting, body: falling }
+    world.drive(:coast, 1)
+  }
 }
