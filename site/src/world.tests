@@ -89,17 +89,29 @@ test "a stone that's no longer turned falls off the wall" {
   expect world.body.position.y > 800.0
 }
 
+// Softer rock gives way under a hard landing, so a corner may be 4 mm into it, but only for the
+// moment that it takes to carve that away.
+fn expect_kept_out(walls: Mineral, turns: [Turn]) {
+  var world = room(:fluorite, cuts.burr, walls, 500), steps_sunk = 0
+  for turn in turns {
+    for _ in 0..3 * steps_per_second / 10 {
+      _ = world.step(turn)
+      depth = overlap.depth(world.outline(), world.hill, :talc)
+      expect depth < if walls is :talc | :calcite { 10.0 } else { allowed_overlap }
+      steps_sunk = if depth < 4.0 { 0 } else { steps_sunk + 1 }
+      expect steps_sunk < steps_per_second / 25
+      expect 150.0 < world.body.position.x < 550.0 and 150.0 < world.body.position.y < 950.0
+    }
+  }
+}
+
 test "however it's driven, the stone stays out of the rock" (walls: Mineral, turns: [Turn; 8]) {
   set_time_limit(180s)
-  var world = room(:fluorite, cuts.burr, walls, 500)
-  for turn in turns {
-    world.drive(turn, 3)
-    for found in contact.find(world.outline(), world.body.position, world.hill, :fluorite) {
-      expect found.gap > -4.0
-    }
+  expect_kept_out(walls, turns)
+}
 
-    expect 150.0 < world.body.position.x < 550.0 and 150.0 < world.body.position.y < 950.0
-  }
+test "a corner that lands deep in talc soon carves itself clear" {
+  expect_kept_out(:talc, [:coast, :left, :left, :left, :coast, :right, :left, :left])
 }
 
 const chamber = hollow([(102, 102), (702, 102), (702, 702), (102, 702)])
