@@ -177,3 +177,19 @@ test "a stone that lands at full speed, spinning fast, stays out of the floor" {
     world.drive(:coast, 1)
   }
 }
+
+// A square-cornered block that fills the chamber below and to the right of a point.
+fn ledge(mineral: Mineral, x: F64, y: F64) -> Layer {
+  Layer {
+    mineral,
+    outline: [Vector(x, y), Vector(790.0, y), Vector(790.0, 790.0), Vector(x, 790.0)],
+  }
+}
+
+test "a stone that falls past a ledge, 3 mm clear of it, is neither turned nor worn" {
+  hill = quarry.build(800, 800, :quartz, [chamber, ledge(:quartz, 434.9, 402.0)])
+  var world = World(Crystal(:fluorite, ball), hill, Vector(399.9, 380.0))
+  world.drive(:coast, 4)
+  expect world.stone.share_kept() == 1.0 and world.body.spin == 0.0
+  expect world.body.position.y > 460.0
+}
