@@ -6,7 +6,7 @@ import ./overlap
 import ./rock { Rock, spacing }
 import ./run { Run }
 import ./vector { Vector }
-import ./world { allowed_overlap, firm_overlap }
+import ./world { allowed_overlap, expect_reaches_rock, firm_overlap }
 
 // A turn to hold until the stone comes near a place, or until the clock shows so many seconds.
 type Leg = (Turn, Goal)
@@ -28,7 +28,11 @@ fn play(name: CavernName, route: [Leg], lag: Int = 30) -> Run {
 
 // A corner can pass right through a lip in a tenth of a second, so every step is looked at.
 pub fn step_clear_of_rock(edit run: Run, turn: Turn) {
-  _ = run.step(turn)
+  for touch in run.step(turn) {
+    is_carved = touch.ground.hardness < run.cavern.stone.hardness
+    if not is_carved { expect_reaches_rock(touch, run.world.hill, run.world.body) }
+  }
+
   expect firm_overlap(run.world) < allowed_overlap
 }
 

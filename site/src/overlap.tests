@@ -34,6 +34,12 @@ pub fn depth(outline: [Vector], hill: Rock, softest: Mineral) -> F64 {
   intrusions(outline, hill, softest).map(intrusion => intrusion.depth).max() else 0.0
 }
 
+// How far a point is from the rock. It's 0 for one that's inside, and may be infinite past 15 mm.
+pub fn clearance(point: Vector, hill: Rock, softest: Mineral) -> F64 {
+  if is_in_rock(hill, point, softest) { return 0.0 }
+  distance_to(surface.facets(hill, Cells.around(point, 15.0), softest: softest), point)
+}
+
 pub fn is_inside(polygon: [Vector], point: Vector) -> Bool {
   var crossings = 0
   for i, from in polygon {

@@ -193,3 +193,29 @@ test "a stone that falls past a ledge, 3 mm clear of it, is neither turned nor w
   expect world.stone.share_kept() == 1.0 and world.body.spin == 0.0
   expect world.body.position.y > 460.0
 }
+
+// A touch may begin a step early, to stop a point that's about to land. So it's no further from
+// the rock than that point then moves. `hill` is from before the step, and `moved` from after it.
+pub fn expect_reaches_rock(touch: Touch, hill: Rock, moved: Body) {
+  travel = moved.velocity_at(touch.point).length() / F64(steps_per_second)
+  expect overlap.clearance(touch.point, hill, :talc) < travel + 0.5
+}
+
+test "the stone only touches rock that it reaches" (
+  seed: u64,
+  lining: Lining,
+  spike: Mineral,
+  is_round: Bool,
+  turns: [Turn; 3],
+) {
+  set_time_limit(180s)
+  hill = quarry.build(800, 800, :quartz, [talc_lining(lining), chamber] + spikes(spike, seed))
+  stone = Crystal(:fluorite, if is_round { ball } else { cuts.dogtooth })
+  var world = World(stone, hill, Vector(400.0, 550.0))
+  for turn in turns {
+    for _ in 0..steps_per_second / 2 {
+      before = copy world.hill
+      for touch in world.step(turn) { expect_reaches_rock(touch, before, world.body) }
+    }
+  }
+}
