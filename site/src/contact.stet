@@ -9,6 +9,9 @@ import ./vector { Vector }
 // The search looks at least this many millimeters beyond the outline.
 const least_lookahead = 4.0
 
+// A gap may be this many millimeters too small, which lets a facet guard a slight bump at its end.
+const gap_error = 0.25
+
 // A lip is a point of rock where the surface turns away by more than this many radians.
 const least_lip_turn = 0.5
 
@@ -35,20 +38,24 @@ pub fn find(
   exposed = surface.facets(hill, cells)
 
   // Tracing a surface is most of a step's work, so it's only done twice near softer rock.
-  is_bare = exposed.all(facet => is_firm(hill, facet.from.arm, firm))
-  firm_surface = if is_bare { exposed } else { surface.facets(hill, cells, softest: firm) }
-  buried: List<Facet> = if is_bare {
-    []
+  soft = exposed.filter(facet => not is_firm(hill, facet, firm))
+  firm_surface = if soft.is_empty() {
+    copy exposed
   } else {
-    firm_surface.filter(facet => not exposed.has(facet))
+    surface.facets(hill, cells, softest: firm)
   }
 
-  (exposed + buried).filter_map(facet => meet(spokes, hub, facet, lookahead))
+  on_soft = soft.filter_map(facet => meet(spokes, hub, facet, lookahead))
+  on_firm = firm_surface.filter_map(facet => meet(spokes, hub, facet, lookahead))
+  on_soft.map(found => anchored(found, exposed, hill, :talc))
+    + on_firm.map(found => anchored(found, firm_surface, hill, firm))
     + meet_lips(spokes, hub, reach, firm_surface).filter(lip => lip.gap <= lookahead)
 }
 
-fn is_firm(hill: Rock, arm: Arm, firm: Mineral) -> Bool {
-  hill.grains[arm.grain] is some(ground) and ground.hardness >= firm.hardness
+fn is_firm(hill: Rock, facet: Facet, firm: Mineral) -> Bool {
+  [facet.from, facet.to].all(
+    tip => hill.grains[tip.arm.grain] is some(ground) and ground.hardness >= firm.hardness
+  )
 }
 
 // Of the part of the outline that lies between the hub and a facet, finds the point that's deepest.
@@ -65,8 +72,33 @@ fn meet(spokes: [Vector], hub: Vector, facet: Facet, lookahead: F64) -> Contact?
   // A facet that's seen edge on has a small gap however far off it is, so measure along the spoke.
   if gap > lookahead * -deepest.unit().dot(normal) { return none }
 
-  arm = if deepest.distance(first) < deepest.distance(last) { facet.to.arm } else { facet.from.arm }
-  Contact { spoke, arm, point: hub.plus(deepest), normal, gap }
+  point = hub.plus(deepest)
+  Contact { spoke, arm: arm_at(facet, point), point, normal, gap }
+}
+
+// A facet's gap is measured to its line, and where the rock falls away, that carries on through the
+// air. So a contact that's further from the rock than its gap is moved to the nearest of `facets`,
+// which are the surface of the rock that's at least as hard as `softest`.
+fn anchored(found: Contact, facets: [Facet], hill: Rock, softest: Mineral) -> Contact {
+  point = found.point
+  if found.gap <= 0.0 { return found }
+
+  facet = facets.min_by(other => other.nearest_to(point).distance(point))
+    else panic("a contact has a facet")
+  away = point.minus(facet.nearest_to(point))
+  if away.length() < found.gap + gap_error or surface.is_solid(hill, point, softest) {
+    return found
+  }
+
+  Contact { ..found, arm: arm_at(facet, point), normal: away.unit(), gap: away.length() }
+}
+
+fn arm_at(facet: Facet, point: Vector) -> Arm {
+  if point.distance(facet.to.at) < point.distance(facet.from.at) {
+    facet.to.arm
+  } else {
+    facet.from.arm
+  }
 }
 
 fn meet_lips(spokes: [Vector], hub: Vector, reach: F64, facets: [Facet]) -> List<Contact> {
@@ -127,10 +159,7 @@ fn point_on_edge(spokes: [Vector], edge: Int, direction: Vector) -> (Int, Vector
 }
 
 fn nearest_on_edge(spokes: [Vector], edge: Int, place: Vector) -> (Int, Vector) {
-  (from, to) = (spokes[edge], spokes[(edge + 1) % spokes.size])
-  along = to.minus(from)
-  share = place.minus(from).dot(along) / max(along.dot(along), 1e-9)
-  (higher_end(spokes, edge), from.toward(to, share.clamp(0.0, 1.0)))
+  (higher_end(spokes, edge), place.nearest_between(spokes[edge], spokes[(edge + 1) % spokes.size]))
 }
 
 // An edge wears at its higher end, which is what makes a ground stone smooth.

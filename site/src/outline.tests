@@ -89,7 +89,7 @@ const moments: List<(CavernName, Turn, Int, (Int, Int))> = [
   (:like_for_like, :right, 50, wide),
   (:long_jump, :left, 60, tall),
   (:overhang, :right, 65, wide),
-  (:mill, :right, 90, tall),
+  (:mill, :right, 88, tall),
   (:harder_than_the_hill, :right, 45, wide),
 ]
 

@@ -34,10 +34,26 @@ pub fn depth(outline: [Vector], hill: Rock, softest: Mineral) -> F64 {
   intrusions(outline, hill, softest).map(intrusion => intrusion.depth).max() else 0.0
 }
 
-// How far a point is from the rock. It's 0 for one that's inside, and may be infinite past 15 mm.
-pub fn clearance(point: Vector, hill: Rock, softest: Mineral) -> F64 {
+// How far the stone is from the rock, along the line from its hub to a point of its outline. That
+// counts a corner that has gone right through a sliver. It may be infinite past 10 mm.
+pub fn clearance(hub: Vector, point: Vector, hill: Rock, softest: Mineral) -> F64 {
   if is_in_rock(hill, point, softest) { return 0.0 }
-  distance_to(surface.facets(hill, Cells.around(point, 15.0), softest: softest), point)
+  cells = Cells.around(hub.toward(point, 0.5), hub.distance(point) / 2.0 + 10.0)
+  facets = surface.facets(hill, cells, softest: softest)
+  var least = distance_to(facets, point)
+  for facet in facets {
+    (from, to) = (facet.from.at, facet.to.at)
+    if separates(hub, point, from, to) and separates(from, to, hub, point) { return 0.0 }
+    least = min(least, distance_to_line(hub, point, from))
+  }
+
+  least
+}
+
+// Whether the line through `from` and `to` passes between two points.
+fn separates(from: Vector, to: Vector, one: Vector, other: Vector) -> Bool {
+  along = to.minus(from)
+  along.cross(one.minus(from)) * along.cross(other.minus(from)) < 0.0
 }
 
 pub fn is_inside(polygon: [Vector], point: Vector) -> Bool {

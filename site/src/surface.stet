@@ -24,6 +24,11 @@ pub data Facet { from: Tip, to: Tip }
 // The direction out of the rock.
 pub fn Facet.normal(self) -> Vector { @from.at.minus(@to.at).unit().turned() }
 
+// How far a point is in front of the facet's line, which carries on past its ends.
+pub fn Facet.height_of(self, point: Vector) -> F64 { point.minus(@from.at).dot(@normal()) }
+
+pub fn Facet.nearest_to(self, point: Vector) -> Vector { point.nearest_between(@from.at, @to.at) }
+
 pub fn Cells.around(center: Vector, radius: F64) -> Cells {
   Cells {
     left: cell_at(center.x - radius),
@@ -75,6 +80,13 @@ pub fn facets(hill: Rock, cells: Cells, softest: Mineral = :talc) -> List<Facet>
   }
 
   found
+}
+
+// Whether a point is in rock that's at least as hard as `softest`. A cell's solid part is convex.
+pub fn is_solid(hill: Rock, point: Vector, softest: Mineral) -> Bool {
+  cell = Cells.around(point, 0.0)
+  solid_corners(hill, cell.left, cell.top, softest) != 0
+    and facets(hill, cell, softest: softest).all(facet => facet.height_of(point) <= 0.0)
 }
 
 // The facets that wear has made or moved.

@@ -21,6 +21,13 @@ pub fn Vector.toward(self, other: Vector, share: F64) -> Vector {
   Vector(@x + (other.x - @x) * share, @y + (other.y - @y) * share)
 }
 
+// The nearest point to this one on the line from `from` to `to`.
+pub fn Vector.nearest_between(self, from: Vector, to: Vector) -> Vector {
+  along = to.minus(from)
+  share = @minus(from).dot(along) / max(along.dot(along), 1e-9)
+  from.toward(to, share.clamp(0.0, 1.0))
+}
+
 // The same direction with a length of one. A zero vector stays as it is.
 pub fn Vector.unit(self) -> Vector {
   length = @length()

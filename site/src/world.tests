@@ -1,5 +1,5 @@
 import random
-import ./body { steps_per_second }
+import ./body { step_seconds, steps_per_second }
 import ./cuts { Cut }
 import ./layer { Layer, block, hollow }
 import ./overlap
@@ -197,8 +197,9 @@ test "a stone that falls past a ledge, 3 mm clear of it, is neither turned nor w
 // A touch may begin a step early, to stop a point that's about to land. So it's no further from
 // the rock than that point then moves. `hill` is from before the step, and `moved` from after it.
 pub fn expect_reaches_rock(touch: Touch, hill: Rock, moved: Body) {
-  travel = moved.velocity_at(touch.point).length() / F64(steps_per_second)
-  expect overlap.clearance(touch.point, hill, :talc) < travel + 0.5
+  hub = moved.position.minus(moved.velocity.times(step_seconds))
+  travel = moved.velocity_at(touch.point).length() * step_seconds
+  expect overlap.clearance(hub, touch.point, hill, :talc) < travel + 0.5
 }
 
 test "the stone only touches rock that it reaches" (
