@@ -220,3 +220,11 @@ test "the stone only touches rock that it reaches" (
     }
   }
 }
+
+test "a corner that lands on talc, 2 mm from quartz, wears the talc and not itself" {
+  hill = quarry.build(800, 800, :quartz, [ledge(:talc, 400.2, 600.0), chamber])
+  above = Body { position: Vector(402.2, 651.9), angle: 90.0.to_radians() }
+  var world = World { stone: Crystal(:fluorite, cuts.burr), hill, body: above }
+  while world.step(:coast).is_empty() {}
+  expect world.stone.share_kept() == 1.0 and world.hill != hill
+}
