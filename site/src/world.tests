@@ -195,14 +195,15 @@ test "a stone that falls past a ledge, 3 mm clear of it, is neither turned nor w
 }
 
 // A touch may begin a step early, to stop a point that's about to land. So it's no further from
-// the rock than that point then moves. `hill` is from before the step, and `moved` from after it.
+// rock of its hardness than that point then moves. `hill` is from before the step, and `moved` is
+// from after it.
 pub fn expect_reaches_rock(touch: Touch, hill: Rock, moved: Body) {
   hub = moved.position.minus(moved.velocity.times(step_seconds))
   travel = moved.velocity_at(touch.point).length() * step_seconds
-  expect overlap.clearance(hub, touch.point, hill, :talc) < travel + 0.5
+  expect overlap.clearance(hub, touch.point, hill, touch.ground) < travel + 0.5
 }
 
-test "the stone only touches rock that it reaches" (
+test "the stone only touches minerals that it reaches, and is ground by any quartz that it's in" (
   seed: u64,
   lining: Lining,
   spike: Mineral,
@@ -215,8 +216,11 @@ test "the stone only touches rock that it reaches" (
   var world = World(stone, hill, Vector(400.0, 550.0))
   for turn in turns {
     for _ in 0..steps_per_second / 2 {
-      before = copy world.hill
-      for touch in world.step(turn) { expect_reaches_rock(touch, before, world.body) }
+      before = copy world
+      for touch in world.step(turn) { expect_reaches_rock(touch, before.hill, world.body) }
+      if overlap.depth(before.outline(), before.hill, :quartz) > 0.01 {
+        expect world.stone != before.stone
+      }
     }
   }
 }
