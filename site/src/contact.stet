@@ -38,28 +38,22 @@ pub fn find(
   exposed = surface.facets(hill, cells)
 
   // Tracing a surface is most of a step's work, so it's only done twice near softer rock.
-  soft = exposed.filter(facet => not is_firm(hill, facet, firm))
+  soft = exposed.filter(facet => facet.mineral(hill).against(firm) == :softer)
   firm_surface = if soft.is_empty() {
     copy exposed
   } else {
     surface.facets(hill, cells, softest: firm)
   }
 
-  on_soft = soft.filter_map(facet => meet(spokes, hub, facet, lookahead))
-  on_firm = firm_surface.filter_map(facet => meet(spokes, hub, facet, lookahead))
-  on_soft.map(found => anchored(found, exposed, hill, :talc))
-    + on_firm.map(found => anchored(found, firm_surface, hill, firm))
+  on_soft = soft.filter_map(facet => meet(spokes, hub, hill, facet, lookahead))
+  on_firm = firm_surface.filter_map(facet => meet(spokes, hub, hill, facet, lookahead))
+  on_soft.filter_map(found => anchored(found, exposed, hill, :talc))
+    + on_firm.filter_map(found => anchored(found, firm_surface, hill, firm))
     + meet_lips(spokes, hub, reach, firm_surface).filter(lip => lip.gap <= lookahead)
 }
 
-fn is_firm(hill: Rock, facet: Facet, firm: Mineral) -> Bool {
-  [facet.from, facet.to].all(
-    tip => hill.grains[tip.arm.grain] is some(ground) and ground.hardness >= firm.hardness
-  )
-}
-
 // Of the part of the outline that lies between the hub and a facet, finds the point that's deepest.
-fn meet(spokes: [Vector], hub: Vector, facet: Facet, lookahead: F64) -> Contact? {
+fn meet(spokes: [Vector], hub: Vector, hill: Rock, facet: Facet, lookahead: F64) -> Contact? {
   // Seen from the hub, a facet that faces it runs counterclockwise.
   (first, last) = (facet.to.at.minus(hub), facet.from.at.minus(hub))
   if first.cross(last) < 1e-6 { return none }
@@ -73,32 +67,28 @@ fn meet(spokes: [Vector], hub: Vector, facet: Facet, lookahead: F64) -> Contact?
   if gap > lookahead * -deepest.unit().dot(normal) { return none }
 
   point = hub.plus(deepest)
-  Contact { spoke, arm: arm_at(facet, point), point, normal, gap }
+  Contact { spoke, arm: facet.arm_at(hill, point), point, normal, gap }
 }
 
-// A facet's gap is measured to its line, and where the rock falls away, that carries on through the
-// air. So a contact that's further from the rock than its gap is moved to the nearest of `facets`,
-// which are the surface of the rock that's at least as hard as `softest`.
-fn anchored(found: Contact, facets: [Facet], hill: Rock, softest: Mineral) -> Contact {
+// A gap is measured to a facet's line, which carries on through the air where the rock falls away,
+// and over other minerals. So a contact that's further from its mineral than its gap is moved to
+// the nearest of `facets`, which are the surface of the rock that's at least as hard as `softest`.
+fn anchored(found: Contact, facets: [Facet], hill: Rock, softest: Mineral) -> Contact? {
   point = found.point
-  if found.gap <= 0.0 { return found }
+  is_genuine = found.gap <= 0.0 or facets.any(other => {
+    other.nearest_to(point).distance(point) < found.gap + gap_error
+      and hill.grains[found.arm.grain] == other.mineral(hill)
+  })
+
+  if is_genuine { return found }
+
+  // A point that's in the rock already has a contact, with the facet that it has passed.
+  if surface.is_solid(hill, point, softest) { return none }
 
   facet = facets.min_by(other => other.nearest_to(point).distance(point))
     else panic("a contact has a facet")
   away = point.minus(facet.nearest_to(point))
-  if away.length() < found.gap + gap_error or surface.is_solid(hill, point, softest) {
-    return found
-  }
-
-  Contact { ..found, arm: arm_at(facet, point), normal: away.unit(), gap: away.length() }
-}
-
-fn arm_at(facet: Facet, point: Vector) -> Arm {
-  if point.distance(facet.to.at) < point.distance(facet.from.at) {
-    facet.to.arm
-  } else {
-    facet.from.arm
-  }
+  Contact { ..found, arm: facet.arm_at(hill, point), normal: away.unit(), gap: away.length() }
 }
 
 fn meet_lips(spokes: [Vector], hub: Vector, reach: F64, facets: [Facet]) -> List<Contact> {

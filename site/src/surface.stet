@@ -29,6 +29,25 @@ pub fn Facet.height_of(self, point: Vector) -> F64 { point.minus(@from.at).dot(@
 
 pub fn Facet.nearest_to(self, point: Vector) -> Vector { point.nearest_between(@from.at, @to.at) }
 
+// A facet that joins two minerals is all of the softer one, as the rock behind it is.
+pub fn Facet.mineral(self, hill: Rock) -> Mineral {
+  (first, last) = (@from.mineral(hill), @to.mineral(hill))
+  if last.against(first) == :softer { last } else { first }
+}
+
+// The arm that's met at a point, which is the nearer of those that are of the facet's mineral.
+pub fn Facet.arm_at(self, hill: Rock, point: Vector) -> Arm {
+  match @to.mineral(hill).against(@from.mineral(hill)) {
+    :softer => @to.arm
+    :equal if point.distance(@to.at) < point.distance(@from.at) => @to.arm
+    else => @from.arm
+  }
+}
+
+fn Tip.mineral(self, hill: Rock) -> Mineral {
+  hill.grains[@arm.grain] else panic("only a solid grain has a tip")
+}
+
 pub fn Cells.around(center: Vector, radius: F64) -> Cells {
   Cells {
     left: cell_at(center.x - radius),

@@ -203,17 +203,9 @@ pub fn expect_reaches_rock(touch: Touch, hill: Rock, moved: Body) {
   expect overlap.clearance(hub, touch.point, hill, touch.ground) < travel + 0.5
 }
 
-test "the stone only touches minerals that it reaches, and is ground by any quartz that it's in" (
-  seed: u64,
-  lining: Lining,
-  spike: Mineral,
-  is_round: Bool,
-  turns: [Turn; 3],
-) {
-  set_time_limit(180s)
-  hill = quarry.build(800, 800, :quartz, [talc_lining(lining), chamber] + spikes(spike, seed))
-  stone = Crystal(:fluorite, if is_round { ball } else { cuts.dogtooth })
-  var world = World(stone, hill, Vector(400.0, 550.0))
+fn expect_true_touches(cut: Cut, lining: Lining, obstacles: [Layer], turns: [Turn]) {
+  hill = quarry.build(800, 800, :quartz, [talc_lining(lining), chamber] + obstacles)
+  var world = World(Crystal(:fluorite, cut), hill, Vector(400.0, 550.0))
   for turn in turns {
     for _ in 0..steps_per_second / 2 {
       before = copy world
@@ -223,6 +215,26 @@ test "the stone only touches minerals that it reaches, and is ground by any quar
       }
     }
   }
+}
+
+test "the stone only touches minerals that it reaches, and is ground by any quartz that it's in" (
+  seed: u64,
+  lining: Lining,
+  spike: Mineral,
+  is_round: Bool,
+  turns: [Turn; 3],
+) {
+  set_time_limit(180s)
+  expect_true_touches(
+    if is_round { ball } else { cuts.dogtooth },
+    lining,
+    spikes(spike, seed),
+    turns,
+  )
+}
+
+test "a corner that's on talc doesn't touch the calcite beside it" {
+  expect_true_touches(cuts.dogtooth, 21, spikes(:calcite, 24), [:right, :coast, :left])
 }
 
 test "a corner that lands on talc, 2 mm from quartz, wears the talc and not itself" {

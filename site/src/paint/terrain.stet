@@ -42,7 +42,7 @@ fn paint_rim(pen: Pen, hill: Rock, untouched: Rock, cells: Cells) {
   for share in [0.9, 1.8] { stroke(pen, share * glow_depth, "rgb(255 255 255 / 0.09)") }
 
   for mineral in Mineral.all {
-    trace_facets(pen, facets.filter(facet => hill.grains[facet.from.arm.grain] == mineral))
+    trace_facets(pen, facets.filter(facet => facet.mineral(hill) == mineral))
     stroke(pen, 4.0, shade(mineral, 84.0))
   }
 
