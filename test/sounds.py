@@ -1,0 +1,113 @@
+#!/usr/bin/env python3
+"""Listens to the built site in Chromium, which keeps a page silent until someone has pressed it.
+
+A page test can't hear anything, and doesn't apply that rule.
+"""
+import contextlib
+import functools
+import http.server
+import json
+import os
+import shutil
+import subprocess
+import tempfile
+import threading
+import time
+
+# This taps whatever goes to the speakers, and sets `heard` once that isn't silence.
+EAR = """
+window.heard = false
+const connect = AudioNode.prototype.connect
+AudioNode.prototype.connect = function (target) {
+  if (target instanceof AudioDestinationNode) {
+    const tap = connect.call(this, new AnalyserNode(this.context, { fftSize: 32768 }))
+    const samples = new Float32Array(tap.fftSize)
+    setInterval(() => {
+      tap.getFloatTimeDomainData(samples)
+      heard ||= samples.some(sample => Math.abs(sample) > 0.001)
+    }, 100)
+  }
+  return connect.call(this, target)
+}
+"""
+
+KEY_NUMBERS = {"Escape": 27, "ArrowRight": 39}
+
+
+class Site(http.server.SimpleHTTPRequestHandler):
+    def log_message(self, *_):
+        pass
+
+
+class Tab:
+    """A tab that's driven by the DevTools protocol, whose messages each end in a zero byte."""
+
+    def __init__(self, chromium, address):
+        self.chromium, self.sent, self.session = chromium, 0, {}
+        target = self.call("Target.createTarget", url="about:blank")
+        self.session = self.call("Target.attachToTarget", flatten=True, **target)
+        self.call("Page.enable")
+        self.call("Page.addScriptToEvaluateOnNewDocument", source=EAR)
+        self.call("Page.navigate", url=address)
+        self.wait_for("document.querySelector('dialog')?.open")
+
+    def call(self, method, **params):
+        self.sent += 1
+        message = {"id": self.sent, "method": method, "params": params, **self.session}
+        self.chromium.stdin.write(json.dumps(message).encode() + b"\0")
+        self.chromium.stdin.flush()
+        while True:
+            text = b""
+            while (byte := self.chromium.stdout.read(1)) not in (b"\0", b""):
+                text += byte
+            reply = json.loads(text)
+            if reply.get("id") == self.sent:
+                return reply["result"]
+
+    def is_true(self, condition):
+        return self.call("Runtime.evaluate", expression=condition)["result"].get("value") is True
+
+    def wait_for(self, condition):
+        deadline = time.monotonic() + 30
+        while not self.is_true(condition):
+            assert time.monotonic() < deadline, f"never true: {condition}"
+            time.sleep(0.05)
+
+    def key(self, change, name):
+        number = KEY_NUMBERS[name]
+        self.call(
+            "Input.dispatchKeyEvent", type=change, key=name, code=name, windowsVirtualKeyCode=number
+        )
+
+    def press(self, name):
+        self.key("keyDown", name)
+        self.key("keyUp", name)
+
+
+@contextlib.contextmanager
+def browser():
+    """Gives a function that opens the game in a new tab."""
+    names = [os.getenv("CHROME"), os.getenv("CHROME_PATH"), "chrome-headless-shell", "chromium"]
+    program = next(filter(shutil.which, filter(None, names)), "google-chrome")
+    site = functools.partial(Site, directory=os.environ["SITE"])
+    server = http.server.ThreadingHTTPServer(("127.0.0.1", 0), site)
+    threading.Thread(target=server.serve_forever, daemon=True).start()
+    with tempfile.TemporaryDirectory(ignore_cleanup_errors=True) as profile:
+        # Chromium wants its pipes on descriptors 3 and 4, and quits when they close.
+        command = [
+            "sh", "-c", 'exec "$@" 3<&0 4>&1 >/dev/null 2>&1', "sh", program,
+            "--headless", "--no-sandbox", "--mute-audio", "--remote-debugging-pipe",
+            "--autoplay-policy=document-user-activation-required", f"--user-data-dir={profile}",
+        ]
+        with subprocess.Popen(command, stdin=subprocess.PIPE, stdout=subprocess.PIPE) as chromium:
+            yield lambda: Tab(chromium, f"http://127.0.0.1:{server.server_port}/")
+
+
+with browser() as open_game:
+    print("the stone is heard after Escape closes the first menu")
+    tab = open_game()
+    tab.press("Escape")
+    tab.wait_for("!document.querySelector('dialog')")
+    tab.key("keyDown", "ArrowRight")
+    tab.wait_for("document.querySelector('#time').textContent >= '0:01'")
+    assert tab.is_true("heard")
