@@ -6,6 +6,7 @@ A page test can't hear anything, and doesn't apply that rule.
 import contextlib
 import functools
 import http.server
+import itertools
 import json
 import os
 import shutil
@@ -64,12 +65,13 @@ class Tab:
             if reply.get("id") == self.sent:
                 return reply["result"]
 
-    def is_true(self, condition):
-        return self.call("Runtime.evaluate", expression=condition)["result"].get("value") is True
+    def evaluate(self, expression):
+        reply = self.call("Runtime.evaluate", expression=expression, returnByValue=True)
+        return reply["result"].get("value")
 
     def wait_for(self, condition):
         deadline = time.monotonic() + 30
-        while not self.is_true(condition):
+        while not self.evaluate(condition):
             assert time.monotonic() < deadline, f"never true: {condition}"
             time.sleep(0.05)
 
@@ -83,10 +85,19 @@ class Tab:
         self.key("keyDown", name)
         self.key("keyUp", name)
 
+    def mouse(self, change, selector):
+        box = self.evaluate(f"document.querySelector('{selector}').getBoundingClientRect().toJSON()")
+        x, y = box["x"] + box["width"] / 2, box["y"] + box["height"] / 2
+        self.call("Input.dispatchMouseEvent", type=change, x=x, y=y, button="left", clickCount=1)
+
+    def click(self, selector):
+        self.wait_for("document.getAnimations().length == 0")
+        self.mouse("mousePressed", selector)
+        self.mouse("mouseReleased", selector)
+
 
 @contextlib.contextmanager
-def browser():
-    """Gives a function that opens the game in a new tab."""
+def open_game():
     names = [os.getenv("CHROME"), os.getenv("CHROME_PATH"), "chrome-headless-shell", "chromium"]
     program = next(filter(shutil.which, filter(None, names)), "google-chrome")
     site = functools.partial(Site, directory=os.environ["SITE"])
@@ -100,14 +111,28 @@ def browser():
             "--autoplay-policy=document-user-activation-required", f"--user-data-dir={profile}",
         ]
         with subprocess.Popen(command, stdin=subprocess.PIPE, stdout=subprocess.PIPE) as chromium:
-            yield lambda: Tab(chromium, f"http://127.0.0.1:{server.server_port}/")
+            yield Tab(chromium, f"http://127.0.0.1:{server.server_port}/")
 
 
-with browser() as open_game:
-    print("the stone is heard after Escape closes the first menu")
-    tab = open_game()
-    tab.press("Escape")
-    tab.wait_for("!document.querySelector('dialog')")
-    tab.key("keyDown", "ArrowRight")
-    tab.wait_for("document.querySelector('#time').textContent >= '0:01'")
-    assert tab.is_true("heard")
+MENU_EXITS = {
+    "Play": lambda tab: tab.click("button.primary"),
+    "a cavern": lambda tab: tab.click("li button"),
+    "Escape": lambda tab: tab.press("Escape"),
+}
+
+TURNS = {
+    "a key": lambda tab: tab.key("keyDown", "ArrowRight"),
+    "a button": lambda tab: tab.mouse("mousePressed", ".turn:last-child"),
+}
+
+for menu_exit, turn, is_muted in itertools.product(MENU_EXITS, TURNS, [False, True]):
+    with open_game() as tab:
+        MENU_EXITS[menu_exit](tab)
+        tab.wait_for("!document.querySelector('dialog')")
+        if is_muted:
+            tab.click("[aria-label=Mute]")
+        TURNS[turn](tab)
+
+        # This is before the first glowworm, so only the carving can be heard.
+        tab.wait_for("heard || document.querySelector('#time').textContent >= '0:02'")
+        assert tab.evaluate("heard") != is_muted, f"{menu_exit=}, {turn=}, {is_muted=}"
