@@ -1,5 +1,6 @@
 // Which way the player is turning the stone.
 import ./handling { Turn }
+import ./sounds
 
 // Each key and finger that's down, oldest first. The latest one decides.
 var held: List<(Text, Turn)> = []
@@ -14,6 +15,7 @@ pub table turn_for_key(code: Str) -> Turn? {
 }
 
 pub fn press(source: Str, way: Turn) {
+  sounds.wake()
   if not @held.any(((other, _)) => other == source) { @held.push((source, way)) }
 }
 

@@ -15,15 +15,22 @@ pub live is_muted = @muting.value
 
 pub fn toggle() { @muting.set(not @is_muted) }
 
-// A browser only allows sound after a press, so this has to be called from one.
+// A browser only allows sound after a press, and Escape doesn't count. So each press tries again.
 pub fn wake() {
-  if @speakers is not none or not window.supports("AudioContext") { return }
+  if @speakers is some(output) { return resume(output.context) }
+  if not window.supports("AudioContext") { return }
   context = AudioContext()
   @speakers = Speakers {
     context,
     carving: noise(context, 420.0, 0.9),
     grinding: noise(context, 3600.0, 5.0),
   }
+}
+
+action resume(context: AudioContext) {
+  restart if running
+
+  if context.state != :running { await context.resume() }
 }
 
 fn noise(context: AudioContext, frequency: F64, resonance: F64) -> GainNode {
