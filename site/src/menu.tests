@@ -1,5 +1,5 @@
 import test_tabs { css, open_blank_tab, wait }
-import ./app { open_game }
+import ./app { hold, open_game }
 
 with test_tabs
 
@@ -46,4 +46,12 @@ test "records that can't be read are left out" {
   tab.store(:local, "records", `{"best":{"mill":{"tenths":-5,"percent_kept":900,"glowworms":3}}}`)
   tab.visit("/")
   expect tab.is_visible("The Mill, 0 stars")
+}
+
+test "R starts over from the menu that lists it" {
+  tab = open_game()
+  hold(tab, "right", 1s)
+  tab.press("escape")
+  tab.press("r")
+  expect tab.texts(css("#time")) == ["0:00.0"]
 }
