@@ -74,3 +74,30 @@ test "muting is remembered" {
   tab.click("Mute")
   expect tab.attribute("Mute", "aria-pressed") == "false"
 }
+
+type Screen = first_menu | playing | paused | finish | menu_over_finish
+
+fn open_screen(screen: Screen) -> BrowserTab {
+  if screen == :first_menu { return open_tab("/") }
+  tab = open_game()
+  tab.resize(200, 200)
+  has_finished = screen is :finish | :menu_over_finish
+  hold(tab, "right", if has_finished { 20s } else { 1s })
+  expect tab.is_visible("Out into the daylight") == has_finished
+  if screen is :paused | :menu_over_finish { tab.press("escape") }
+  tab
+}
+
+fn shows_menu(tab: BrowserTab) -> Bool { tab.count(css("dialog.menu")) == 1 }
+
+test "every shortcut works on every screen" {
+  set_time_limit(180s)
+  (tab, command) = (open_screen(each(Screen.all)), each(commands))
+  showed_menu = shows_menu(tab)
+  tab.press(command.keys)
+  match command.id {
+    :restart => expect tab.texts(css("#time")) == ["0:00.0"]
+    :pause => expect shows_menu(tab) != showed_menu
+    :mute => expect tab.stored(:local, "muted") == "true" and shows_menu(tab) == showed_menu
+  }
+}
