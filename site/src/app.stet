@@ -23,7 +23,7 @@ view Page() {
     <Stage/>
     <div class="vignette"></div>
     if game.is_in_menu {
-      <Menu/>
+      <Menu on.key={run_shortcut(value)}/>
     } else if game.current.is_over() {
       <Finish on.key={run_shortcut(value)}/>
     } else {
@@ -44,7 +44,7 @@ fn run_shortcut(event: KeyEvent) {
   shortcut = @listener.press(event, commands) else return
   match shortcut {
     :restart => game.restart()
-    :pause => game.open_menu()
+    :pause => if game.is_in_menu { game.close_menu() } else { game.open_menu() }
     :mute => sounds.toggle()
   }
 }

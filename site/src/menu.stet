@@ -8,10 +8,17 @@ import ./game
 import ./records
 import ./score { Award }
 
-pub view Menu() {
+// A key press never leaves a dialog by itself, so `on.key` passes it on.
+pub view Menu(on.key: KeyEvent) {
   live title = game.current.cavern.title
 
-  <dialog.Sheet side={:left} class="menu" aria-labelledby="name" on.close={game.close_menu()}>
+  <dialog.Sheet
+    side={:left}
+    class="menu"
+    aria-labelledby="name"
+    on.close={game.close_menu()}
+    on.keydown={on.key(event)}
+  >
     <h2 id="name">"Harder Than " <em>"the Hill"</em></h2>
     <p>
       "Roll a crystal down to the daylight. Its corners carve and climb anything softer. "
