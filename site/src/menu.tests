@@ -55,3 +55,11 @@ test "R starts over from the menu that lists it" {
   tab.press("r")
   expect tab.texts(css("#time")) == ["0:00.0"]
 }
+
+test "the game stays paused while Escape is held" {
+  tab = open_game()
+  hold(tab, "right", 1s)
+  tab.key_down("escape")
+  tab.key_repeat("escape")
+  expect tab.is_visible("Keep rolling")
+}
