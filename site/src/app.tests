@@ -90,14 +90,18 @@ fn open_screen(screen: Screen) -> BrowserTab {
 
 fn shows_menu(tab: BrowserTab) -> Bool { tab.count(css("dialog.menu")) == 1 }
 
-test "every shortcut works on every screen" {
+test "every shortcut works on every screen, and holding its key doesn't undo it" {
   set_time_limit(180s)
   (tab, command) = (open_screen(each(Screen.all)), each(commands))
   showed_menu = shows_menu(tab)
-  tab.press(command.keys)
-  match command.id {
-    :restart => expect tab.texts(css("#time")) == ["0:00.0"]
-    :pause => expect shows_menu(tab) != showed_menu
-    :mute => expect tab.stored(:local, "muted") == "true" and shows_menu(tab) == showed_menu
+  tab.key_down(command.keys)
+  for _ in 0..3 {
+    match command.id {
+      :restart => expect tab.texts(css("#time")) == ["0:00.0"]
+      :pause => expect shows_menu(tab) != showed_menu
+      :mute => expect tab.stored(:local, "muted") == "true" and shows_menu(tab) == showed_menu
+    }
+
+    tab.key_repeat(command.keys)
   }
 }
