@@ -40,7 +40,12 @@ fn press_key(event: KeyEvent) {
 }
 
 fn run_shortcut(event: KeyEvent) {
-  if event.repeat { return }
+  if event.repeat {
+    // The browser would close the dialog that this same press has just opened.
+    if event.key == "Escape" { event.prevent_default() }
+    return
+  }
+
   shortcut = @listener.press(event, commands) else return
   match shortcut {
     :restart => game.restart()
