@@ -72,3 +72,21 @@ test "a stone that's ground to dust wins nothing, and can be rolled again" {
   tab.press("r")
   expect tab.texts(css("#kept")) == ["100%"] and tab.count(css(".held")) == 0
 }
+
+// All of it is in the window and in the dialog, and it isn't behind the buttons.
+fn is_in_view(tab: BrowserTab, selector: Str) -> Bool {
+  box = tab.bounding_box(css(selector))
+  is_covered = selector != "footer" and box.overlaps(tab.bounding_box(css("footer")))
+  not is_covered and tab.bounding_boxes(css("main, dialog")).all(frame => {
+    frame.x <= box.x <= frame.x + frame.width - box.width
+      and frame.y <= box.y <= frame.y + frame.height - box.height
+  })
+}
+
+test "the finish shows the two outlines on a phone that's held sideways" {
+  set_time_limit(180s)
+  tab = open_game()
+  tab.resize(740, 340)
+  hold(tab, "right", 21s)
+  expect is_in_view(tab, "#specimen")
+}
