@@ -90,3 +90,39 @@ test "the finish shows the two outlines on a phone that's held sideways" {
   hold(tab, "right", 21s)
   expect is_in_view(tab, "#specimen")
 }
+
+// Each key is held until the stone has dropped to a depth, or is out. These are the widest cavern
+// and the tallest.
+const descents: List<(Text, List<(Text, Int)>)> = [
+  ("First Scratch", [("right", 2200)]),
+  ("The Mill", [("right", 1700), ("left", 2800), ("right", 3500)]),
+]
+
+fn is_above(tab: BrowserTab, depth: Int) -> Bool {
+  tab.count(css(".here")) == 1
+    and tab.attribute(css(".here"), "cy")?.to_int() is some(y)
+    and y < depth
+}
+
+test "the finish opens with its verdict, pictures and buttons in view, in any window" {
+  set_time_limit(180s)
+  (title, legs) = each(descents)
+  tab = open_game()
+  tab.press("escape")
+  tab.click("{title}, 0 stars")
+  tab.resize(200, 200)
+  for (key, depth) in legs {
+    tab.key_down(key)
+    while is_above(tab, depth) { wait(100ms) }
+    tab.key_up(key)
+  }
+
+  for (long, short) in [(568, 320), (640, 360), (844, 390), (800, 600), (1280, 500), (1920, 1080)] {
+    for (width, height) in [(long, short), (short, long)] {
+      tab.press("escape")
+      tab.resize(width, height)
+      tab.press("escape")
+      for part in ["#verdict", "#specimen", "#survey", "footer"] { expect is_in_view(tab, part) }
+    }
+  }
+}
