@@ -1,4 +1,4 @@
-.finish { width: min(72rem, 100vw - 1.5rem); max-width: none; background: #12152a }
+.finish { --panel: #12152a; --picture-height: 42vh; width: min(72rem, 100vw - 1.5rem); max-width: none; background: var(--panel) }
 
 hgroup p, dt { margin: 0; font-size: 0.75rem; letter-spacing: 0.1em; text-transform: uppercase; color: var(--dim) }
 h2 { margin: 0; font-family: var(--font-heading); font-size: clamp(1.5rem, 4vw, 2.2rem) }
@@ -9,8 +9,8 @@ figure { display: grid; grid-template: 1fr auto / minmax(0, 1fr); place-items: c
 figcaption { font-size: 0.85rem; text-align: center; color: var(--dim) }
 canvas { width: 100% }
 
-#specimen { aspect-ratio: 1; max-width: 42vh }
-#survey { border-radius: 10px }
+#specimen { aspect-ratio: 1; max-width: var(--picture-height) }
+#survey { max-width: calc(var(--picture-height) * var(--proportions)); aspect-ratio: var(--proportions); border-radius: 10px }
 .scars { color: #ff9463 }
 .streaks { color: var(--mineral) }
 
@@ -25,9 +25,15 @@ dd { margin: 0 }
 .earned .goal { color: var(--gold) }
 .earned :global(svg) { fill: currentColor }
 
+/* A button takes the focus, and would scroll the pictures away if it were out of sight. */
+footer { position: sticky; bottom: 0; background: var(--panel); box-shadow: 0 1.5rem 0 1.75rem var(--panel) }
+
+@media (max-height: 480px) {
+  .finish { max-height: calc(100dvh - 1rem); padding-block: 0.6rem }
+}
+
 @media (max-width: 560px) {
-  .pictures { grid-template-columns: minmax(0, 1fr); gap: 0.75rem }
-  #specimen { max-width: 9rem }
+  .pictures { --picture-height: clamp(4rem, 50vh - 11rem, 12rem); grid-template-columns: minmax(0, 1fr); gap: 0.75rem }
   dt { font-size: 0.65rem; letter-spacing: 0.03em }
   .goal { font-size: 0.7rem }
 }

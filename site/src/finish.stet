@@ -57,8 +57,7 @@ view Pictures() {
         id="survey"
         role="img"
         aria-label="The scarred course"
-        style.aspect-ratio="{@proportions}"
-        style.max-width="{42.0 * @proportions}vh"
+        style.--proportions="{@proportions}"
         on.mount={show_survey(element)}
       ></canvas>
       <figcaption>

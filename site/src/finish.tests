@@ -95,7 +95,7 @@ test "the finish shows the two outlines on a phone that's held sideways" {
 // and the tallest.
 const descents: List<(Text, List<(Text, Int)>)> = [
   ("First Scratch", [("right", 2200)]),
-  ("The Mill", [("right", 1700), ("left", 2800), ("right", 3500)]),
+  ("The Mill", [("right", 1700), ("left", 2500), ("right", 3500)]),
 ]
 
 fn is_above(tab: BrowserTab, depth: Int) -> Bool {
