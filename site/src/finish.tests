@@ -126,3 +126,14 @@ test "the finish opens with its verdict, pictures and buttons in view, in any wi
     }
   }
 }
+
+test "a finish keeps the best of each figure, even from a tab that has only just saved" {
+  set_time_limit(180s)
+  tab = open_game()
+  tab.resize(200, 200)
+  quicker = `"first_scratch":{"tenths":100,"percent_kept":99,"glowworms":`
+  elsewhere = `"mill":{"tenths":261,"percent_kept":57,"glowworms":3}`
+  tab.store(:local, "records", `{"best":{` + quicker + "0}," + elsewhere + "}}", is_heard: false)
+  hold(tab, "right", 21s)
+  expect tab.stored(:local, "records") == `{"best":{` + quicker + "2}," + elsewhere + "}}"
+}
