@@ -29,6 +29,13 @@ pub fn World.new(take stone: Crystal, take hill: Rock, start: Vector) -> World {
 // The stone's one outline, which is both what collides and what's drawn.
 pub fn World.outline(self) -> List<Vector> { @stone.outline(@body.position, @body.angle) }
 
+// It comes from what's left of the stone, and owes nothing to the shape that the stone began with.
+pub proof fn outline_is_worn(a: World, b: World) {
+  claim if identical(a.stone.spokes, b.stone.spokes) and identical(a.body, b.body) {
+    identical(a.outline(), b.outline())
+  }
+}
+
 pub fn World.step(edit self, turn: Turn) -> List<Touch> {
   claim is_worn_from(@stone, old @stone)
   claim is_carved_from(@hill, old @hill)
@@ -53,7 +60,7 @@ pub fn World.step(edit self, turn: Turn) -> List<Touch> {
     and every i, load in loads { identical(load.contact, contacts[i]) }
     and are_touches_of(result, loads, old @hill)
 
-  // The rock moves the stone by those touches, and in no other way.
+  // The rock pushes the stone by those touches alone. Its hold on the corners is in `unhindered`.
   claim identical(@body, struck_by(old @unhindered(turn), result, old @inertia()).moved())
 
   inertia = @inertia()
