@@ -37,8 +37,10 @@ test "the clock waits for the first turn, and the gauges follow the run" {
   expect gauges(tab) == ["0:00.0", "100%", "Sharp", "0 of 3"]
 }
 
-test "the scale says what each mineral will do" {
-  expect open_game().texts(css(".scale small"))
+test "the scale gives each mineral's Mohs number, and says what it will do" {
+  tab = open_game()
+  expect tab.texts(css(".scale b")) == ["1 Talc", "3 Calcite", "4 Fluorite", "7 Quartz", "8 Topaz"]
+  expect tab.texts(css(".scale small"))
     == ["you carve it", "you carve it", "your match", "grinds you", "grinds you"]
 }
 
