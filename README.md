@@ -14,6 +14,7 @@ Each cavern has three stars: for time, for how much of the stone you keep, and f
     stet run --watch    # serves it, and prints its address
     stet prove          # proves the claims
     stet test           # needs Node 22.15 or later, and Chromium
+    stet test --scripts # also listens to the game, which needs Python 3.10 or later
     stet release        # writes the site to site/dist
 
 It's written in Stet, whose pages are experimental. It has only been tried in Chromium.
@@ -27,6 +28,7 @@ It's written in Stet, whose pages are experimental. It has only been tried in Ch
 - Proved, for the stone: it wears at each spoke that touches harder rock, if any of that spoke is left, and at no other.
 - Proved, for the rock: softer rock wears at each place that's touched, and nothing else changes. No grain grows or becomes another mineral, and one only crumbles when it's worn through.
 - Only tested: that the search misses nothing, and names the right places. In every cavern, each overlap of the two shapes has a touch within 10 mm. How hard a touch pushes, how much it wears and how corners cling are only tested too.
+- Only tested: that each touch is with the mineral that's drawn there. A touch may begin a step early, so it's no further from that mineral than the stone moves in the step, plus half a millimeter. That's measured in generated rooms, and for rock that the stone can't carve, along the routes and in aimless play.
 
 **The crystal never regains lost material.**
 
@@ -35,19 +37,19 @@ It's written in Stet, whose pages are experimental. It has only been tried in Ch
 
 **Its collisions always use the same worn outline that is drawn on the screen.**
 
-- Proved: each step looks for contacts with the stone's current outline, `World.outline`, and the scene gives that same outline to the stone's painter.
+- Proved: each step looks for contacts with the stone's current outline, `World.outline`, and the scene gives that same outline to the stone's painter. That outline owes nothing to the stone's first shape.
 - Only tested: what the painter makes of it. For each cavern's stone, moving and paused, a test reads the pixels half a millimeter inside and outside all 72 edges.
-- Only tested: that the stone never gets a millimeter into rock that it can't carve, even a lip, a spike or rock that's buried. That's measured after every step of the routes, of aimless play and of generated rooms, by overlap.tests, which doesn't use the search. A corner does sink into softer rock while it carves, and up to 15 mm has been seen.
+- Only tested: that the stone never gets a millimeter into rock that it can't carve, even a lip, a spike or rock that's buried. That's measured after every step of the routes, of aimless play and of generated rooms, by overlap.tests, which doesn't use the search. A corner does sink into softer rock while it carves, and in the caverns, up to 17 mm has been seen for a moment after a hard landing.
 
 **Some gaps admit only a worn stone.**
 
 - Only tested, for all eight gaps: a fresh stone doesn't fit, and one that the walls can't wear isn't driven through. Seven admit their cavern's stone once it's worn, and the last cavern's crack never does. A new gap has to be added to gaps.tests by hand.
 
-It's also proved that merging two scores keeps the stars of each, and adds no others. Saving them is only tested.
+It's also proved that merging two scores keeps the stars of each, and adds no others, and that adding a run to the records loses no best figure in any cavern. Saving them is only tested.
 
 The proofs are about steps that return. That a step doesn't panic is only tested: its indexes, and that each contact is with a solid grain, are checked at run time.
 
-The rest is only tested. Recorded routes show that every cavern can be finished and every star won. Page tests cover the controls, pausing, the gauges, the records and the finish's two pictures. No test listens to the sounds.
+The rest is only tested. Recorded routes show that every cavern can be finished and every star won. Page tests cover the controls, each shortcut on each screen, pausing, the gauges, the records and the finish's two pictures, which have to open in view in twelve windows. test/sounds.py checks that carving is heard unless the game is muted. No test listens to the grinding or the chimes.
 
 ## The code
 
@@ -61,6 +63,6 @@ It's all in site/src. The first three rows have no vars or views.
 | State | `game`, `controls`, `records` and `sounds` |
 | Views | `app`, `stage`, `hud`, `menu`, `chart`, `finish` and `figures`, with the canvas's painters in paint/ |
 
-The physics takes 360 equal steps a second, so a run can be replayed exactly. It's chaotic, though, so after any change to it, even in rounding, the routes in caverns.tests may need adjusting.
+The physics takes 360 equal steps a second, so a run can be replayed exactly. It's chaotic, though, so after any change to it, even in rounding, the routes in caverns.tests and finish.tests, and the moments in outline.tests, may need adjusting.
 
 The page uses Stet's look, icons, dialogs and shortcuts. The turning keys are handled by hand, since shortcuts don't report that a key is held. The finish's map leaves out extra/zoomable, since it's an overview with its scars drawn larger than life, and has no more detail to show. The caverns are six picture buttons and not a table, so extra/data_table is left out too.
