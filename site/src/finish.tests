@@ -91,6 +91,22 @@ test "the finish shows the two outlines on a phone that's held sideways" {
   expect is_in_view(tab, "#specimen")
 }
 
+test "the finish shows First Scratch's figures and stars in a short window" {
+  set_time_limit(180s)
+  tab = open_game()
+  (width, height) = each((568, 320), (320, 568), (800, 390), (1280, 500))
+  tab.resize(200, 200)
+  hold(tab, "right", 19s)
+  tab.resize(width, height)
+  hold(tab, "right", 2s)
+  expect tab.texts(css("#verdict")) == ["Out into the daylight"]
+  expect tab.texts(css(".figure")) == ["0:19.3", "68%", "2"]
+  expect tab.texts(css(".earned .goal")) == ["Won for 20 seconds or less", "Won for at least 65%"]
+  expect tab.texts(css(":not(.earned) > .goal")) == ["Try for all 3"]
+  expect tab.texts(css("dialog button")) == ["All caverns", "Roll again", "Next cavern"]
+  expect is_in_view(tab, ".awards")
+}
+
 // Each key is held until the stone has dropped to a depth, or is out. These are the widest cavern
 // and the tallest.
 const descents: List<(Text, List<(Text, Int)>)> = [
