@@ -9,8 +9,8 @@ import ./vector { Vector }
 import ./world { allowed_overlap, expect_reaches_rock, firm_overlap }
 
 // A turn to hold until the stone comes near a place, or until the clock shows so many seconds.
-type Leg = (Turn, Goal)
-type Goal = near(Int, Int) | clock(Int) | end
+pub type Leg = (Turn, Goal)
+pub type Goal = near(Int, Int) | clock(Int) | end
 
 // Plays a route with a person's reactions, which are `lag` steps late.
 fn play(name: CavernName, route: [Leg], lag: Int = 30) -> Run {
@@ -36,7 +36,7 @@ pub fn step_clear_of_rock(edit run: Run, turn: Turn) {
   expect firm_overlap(run.world) < allowed_overlap
 }
 
-fn has_reached(run: Run, goal: Goal) -> Bool {
+pub fn has_reached(run: Run, goal: Goal) -> Bool {
   match goal {
     :near(x, y) => run.position().distance(Vector(F64(x), F64(y))) < 110.0
     :clock(seconds) => run.tenths() >= seconds * 10
@@ -45,7 +45,7 @@ fn has_reached(run: Run, goal: Goal) -> Bool {
 }
 
 // The quickest way through each cavern.
-table fast_route(name: CavernName) -> List<Leg> {
+pub table fast_route(name: CavernName) -> List<Leg> {
   :first_scratch        => [(:right, :end)]
   :like_for_like        => [(:right, :near(3330, 900)), (:left, :near(400, 1500)), (:right, :end)]
   :long_jump            => [(:left, :clock(7)), (:right, :end)]

@@ -1,6 +1,8 @@
-import test_tabs { BrowserTab, TestColor, css, wait }
+import test_tabs { BoundingBox, BrowserTab, TestColor, css, open_blank_tab, wait }
 import ./app { hold, open_game }
-import ./caverns { CavernName }
+import ./body { steps_per_second }
+import ./cavern { Cavern }
+import ./caverns { CavernName, Leg, fast_route, has_reached }
 import ./run { Run }
 import ./vector { Vector }
 
@@ -59,7 +61,7 @@ test "the finish shows the run's figures, its two outlines and its scars, and le
 }
 
 test "a stone that's ground to dust wins nothing, and can be rolled again" {
-  set_time_limit(180s)
+  set_time_limit(300s)
   tab = open_game()
   tab.press("escape")
   tab.click("The Long Jump, 0 stars")
@@ -69,18 +71,35 @@ test "a stone that's ground to dust wins nothing, and can be rolled again" {
   expect tab.is_visible("Ground to dust") and tab.count(css(".earned")) == 0
   expect tab.texts(css("dialog button")) == ["All caverns", "Roll again"]
   expect tab.stored(:local, "records") is none
+  expect_whole_result_in_any_window(tab, CavernName.long_jump.plan())
   tab.press("r")
   expect tab.texts(css("#kept")) == ["100%"] and tab.count(css(".held")) == 0
 }
 
-// All of it is in the window and in the dialog, and it isn't behind the buttons.
-fn is_in_view(tab: BrowserTab, selector: Str) -> Bool {
-  box = tab.bounding_box(css(selector))
-  is_covered = selector != "footer" and box.overlaps(tab.bounding_box(css("footer")))
-  not is_covered and tab.bounding_boxes(css("main, dialog")).all(frame => {
-    frame.x <= box.x <= frame.x + frame.width - box.width
-      and frame.y <= box.y <= frame.y + frame.height - box.height
-  })
+fn contains(frame: BoundingBox, box: BoundingBox) -> Bool {
+  frame.x <= box.x <= frame.x + frame.width - box.width
+    and frame.y <= box.y <= frame.y + frame.height - box.height
+}
+
+// Every part is in the window and in the dialog, none covers another, and the pictures are large
+// enough to read.
+fn expect_whole_result(tab: BrowserTab, cavern: Cavern) {
+  frames = tab.bounding_boxes(css("main, dialog"))
+  pictures = tab.bounding_boxes(css("dialog canvas"))
+  words = tab.bounding_boxes(css("dialog :is(hgroup > *, figcaption, dt, dd)"))
+  stars = tab.bounding_boxes(css(".goal svg"))
+  expect pictures.size == 2 and words.size == 13 and stars.size == 3
+  parts = pictures + words + [tab.bounding_box(css("footer"))]
+  for i, part in parts {
+    expect frames.all(frame => contains(frame, part))
+    expect not parts[..i].any(other => other.overlaps(part))
+  }
+
+  expect not tab.overflows_horizontally(css("dialog, dialog :is(div, h2, dt, dd, footer, button)"))
+  (specimen, survey) = (pictures[0], pictures[1])
+  expect specimen.width >= 90.0 and specimen.height.is_near(specimen.width, 1.0)
+  expect survey.width >= 160.0
+  expect survey.height.is_near(survey.width * F64(cavern.height) / F64(cavern.width), 1.0)
 }
 
 test "the finish shows the two outlines on a phone that's held sideways" {
@@ -88,7 +107,7 @@ test "the finish shows the two outlines on a phone that's held sideways" {
   tab = open_game()
   tab.resize(740, 340)
   hold(tab, "right", 21s)
-  expect is_in_view(tab, "#specimen")
+  expect_whole_result(tab, CavernName.first_scratch.plan())
 }
 
 test "the finish shows First Scratch's figures and stars in a short window" {
@@ -104,43 +123,58 @@ test "the finish shows First Scratch's figures and stars in a short window" {
   expect tab.texts(css(".earned .goal")) == ["Won for 20 seconds or less", "Won for at least 65%"]
   expect tab.texts(css(":not(.earned) > .goal")) == ["Try for all 3"]
   expect tab.texts(css("dialog button")) == ["All caverns", "Roll again", "Next cavern"]
-  expect is_in_view(tab, ".awards")
+  expect_whole_result(tab, CavernName.first_scratch.plan())
 }
 
-// Each key is held until the stone has dropped to a depth, or is out. These are the widest cavern
-// and the tallest.
-const descents: List<(Text, List<(Text, Int)>)> = [
-  ("First Scratch", [("right", 2200)]),
-  ("The Mill", [("right", 1700), ("left", 2500), ("right", 3500)]),
+// Plays a route on the page. The same run, with no page, says how long to hold each key.
+fn play_to_end(tab: BrowserTab, name: CavernName, route: [Leg]) {
+  var run = Run(name.plan())
+  tab.set_frame_rate(10)
+  tab.click("{run.cavern.title}, 0 stars")
+  tab.resize(200, 200)
+  for (turn, goal) in route {
+    var frames = 0
+    while not run.is_over() and not has_reached(run, goal) {
+      for _ in 0..steps_per_second / 10 { _ = run.step(turn) }
+      frames += 1
+    }
+
+    if turn == :coast { wait(100ms * frames) } else { hold(tab, turn.name, 100ms * frames) }
+  }
+}
+
+// Each is tried both ways up. Some are just to either side of a size where the layout changes.
+const windows = [
+  (568, 320), (640, 360), (700, 320), (701, 320), (800, 390), (844, 390), (568, 560), (568, 561),
+  (701, 560), (800, 600), (1280, 320), (1280, 500), (1280, 561), (1920, 1080),
 ]
 
-fn is_above(tab: BrowserTab, depth: Int) -> Bool {
-  tab.count(css(".here")) == 1
-    and tab.attribute(css(".here"), "cy")?.to_int() is some(y)
-    and y < depth
-}
-
-test "the finish opens with its verdict, pictures and buttons in view, in any window" {
-  set_time_limit(180s)
-  (title, legs) = each(descents)
-  tab = open_game()
-  tab.press("escape")
-  tab.click("{title}, 0 stars")
-  tab.resize(200, 200)
-  for (key, depth) in legs {
-    tab.key_down(key)
-    while is_above(tab, depth) { wait(100ms) }
-    tab.key_up(key)
-  }
-
-  for (long, short) in [(568, 320), (640, 360), (844, 390), (800, 600), (1280, 500), (1920, 1080)] {
+fn expect_whole_result_in_any_window(tab: BrowserTab, cavern: Cavern) {
+  for (long, short) in windows {
     for (width, height) in [(long, short), (short, long)] {
       tab.press("escape")
       tab.resize(width, height)
       tab.press("escape")
-      for part in ["#verdict", "#specimen", "#survey", "footer"] { expect is_in_view(tab, part) }
+      expect_whole_result(tab, cavern)
     }
   }
+}
+
+// A touch screen's buttons are taller.
+fn open_on(has_touch_screen: Bool) -> BrowserTab {
+  tab = open_blank_tab()
+  if has_touch_screen { tab.add_touch_screen() }
+  tab.visit("/")
+  tab
+}
+
+test "every cavern's finish opens with the whole result in view, in any window" {
+  set_time_limit(300s)
+  (name, has_touch_screen) = each(CavernName.all.map(it => (it, true)) + [(CavernName.mill, false)])
+  tab = open_on(has_touch_screen)
+  play_to_end(tab, name, fast_route(name))
+  expect tab.is_visible("Out into the daylight")
+  expect_whole_result_in_any_window(tab, name.plan())
 }
 
 test "a finish keeps the best of each figure, even from a tab that has only just saved" {
