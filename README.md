@@ -45,11 +45,15 @@ It's written in Stet, whose pages are experimental. It has only been tried in Ch
 
 - Only tested, for all eight gaps: a fresh stone doesn't fit, and one that the walls can't wear isn't driven through. Seven admit their cavern's stone once it's worn, and the last cavern's crack never does. A new gap has to be added to gaps.tests by hand.
 
+**The finish shows the whole result as soon as it opens.** That's the verdict, both pictures, the three figures with their stars and goals, and the buttons, in any window of at least 568 by 320, either way up. The stone's picture is at least 90 pixels across, and the course's at least 160 wide. A smaller window may have to scroll.
+
+- Only tested: for every cavern and for dust, in 28 windows.
+
 It's also proved that merging two scores keeps the stars of each, and adds no others, and that adding a run to the records loses no best figure in any cavern. Saving them is only tested.
 
 The proofs are about steps that return. That a step doesn't panic is only tested: its indexes, and that each contact is with a solid grain, are checked at run time.
 
-The rest is only tested. Recorded routes show that every cavern can be finished and every star won. Page tests cover the controls, each shortcut on each screen, pausing, the gauges, the records and the finish's two pictures, which have to open in view in twelve windows. test/sounds.py checks that carving is heard unless the game is muted. No test listens to the grinding or the chimes.
+The rest is only tested. Recorded routes show that every cavern can be finished and every star won. Page tests cover the controls, each shortcut on each screen, pausing, the gauges, the records and the finish's two pictures. test/sounds.py checks that carving is heard unless the game is muted. No test listens to the grinding or the chimes.
 
 ## The code
 

@@ -43,23 +43,26 @@ view Pictures() {
   live proportions = F64(@cavern.width) / F64(@cavern.height)
 
   <div class="pictures">
-    <figure>
-      <canvas
-        id="specimen"
-        role="img"
-        aria-label="The stone's final outline, inside its first one"
-        on.mount={show_specimen(element)}
-      ></canvas>
+    <figure class="stone">
+      <div class="frame">
+        <canvas
+          id="specimen"
+          role="img"
+          aria-label="The stone's final outline, inside its first one"
+          on.mount={show_specimen(element)}
+        ></canvas>
+      </div>
       <figcaption>"Your {@cavern.stone.name}, inside its first outline"</figcaption>
     </figure>
-    <figure>
-      <canvas
-        id="survey"
-        role="img"
-        aria-label="The scarred course"
-        style.--proportions="{@proportions}"
-        on.mount={show_survey(element)}
-      ></canvas>
+    <figure class="course" style.--proportions="{@proportions}">
+      <div class="frame">
+        <canvas
+          id="survey"
+          role="img"
+          aria-label="The scarred course"
+          on.mount={show_survey(element)}
+        ></canvas>
+      </div>
       <figcaption>
         "Where " <span class="scars">"you carved the hill"</span> ", and where "
         <span class="streaks mineral-{@cavern.stone.name}">"it ground you"</span>
