@@ -1,11 +1,10 @@
 // The stone on the screen has the outline that it collides with, all the way round and as it moves.
-import test_tabs { BrowserTab, TestColor, css, open_tab, wait }
-import ./body { steps_per_second }
+import test_tabs { TestColor }
 import ./caverns { CavernName }
 import ./handling { Turn }
 import ./overlap
-import ./paint/camera { follow }
-import ./run { Run, streak_radius }
+import ./replay { Replay }
+import ./run { streak_radius }
 import ./vector { Vector }
 
 with test_tabs
@@ -16,37 +15,6 @@ const slack = 0.5
 // In both of these windows a millimeter is two CSS pixels, and four of the canvas's.
 const wide = (1600, 1440)
 const tall = (1240, 1600)
-const pixels_per_mm = 2.0
-
-// A page at ten frames a second, beside the same run played with no page.
-type Replay { tab: BrowserTab, window: (Int, Int), run: Run, camera: Vector }
-
-fn Replay.new(name: CavernName, window: (Int, Int)) -> Replay {
-  tab = open_tab("/")
-  tab.set_frame_rate(10)
-  tab.click("{name.plan().title}, 0 stars")
-  Replay { tab, window, run: Run(name.plan()), camera: name.plan().start }
-}
-
-// `turn` is none while the game is paused. Large frames are slow, so only the last one is.
-fn Replay.play(edit self, turn: Turn?, frames: Int) {
-  @tab.resize(200, 200)
-  for frame in 1..=frames {
-    if frame == frames { @tab.resize(@window.0, @window.1, pixel_ratio: 2.0) }
-    wait(100ms)
-    if turn is some(way) {
-      for _ in 0..steps_per_second / 10 { _ = @run.step(way) }
-    }
-
-    @camera = follow(@camera, @run, 0.1)
-  }
-}
-
-fn Replay.color_at(self, place: Vector) -> TestColor {
-  middle = Vector(F64(@window.0), F64(@window.1)).times(0.5)
-  pixel = middle.plus(place.minus(@camera).times(pixels_per_mm))
-  @tab.color_at(css("#stage"), pixel.x, pixel.y)
-}
 
 // Two places beside each of the outline's edges, `mm` outside it.
 fn Replay.ring(self, mm: F64) -> List<Vector> {

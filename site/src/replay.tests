@@ -1,0 +1,42 @@
+// Reads the stage's pixels by their places in the cavern.
+import test_tabs { BrowserTab, TestColor, css, open_tab, wait }
+import ./body { steps_per_second }
+import ./caverns { CavernName }
+import ./handling { Turn }
+import ./paint/camera { follow }
+import ./run { Run }
+import ./vector { Vector }
+
+// A page at ten frames a second, beside the same run played with no page.
+pub data Replay { tab: BrowserTab, window: (Int, Int), run: Run, camera: Vector }
+
+pub fn Replay.new(name: CavernName, window: (Int, Int)) -> Replay {
+  tab = open_tab("/")
+  tab.set_frame_rate(10)
+  tab.click("{name.plan().title}, 0 stars")
+  Replay { tab, window, run: Run(name.plan()), camera: name.plan().start }
+}
+
+// `turn` is none while the game is paused. Large frames are slow, so only the last `watched` are.
+pub fn Replay.play(edit self, turn: Turn?, frames: Int, watched: Int = 1) {
+  if frames > watched { @tab.resize(200, 200) }
+  for frame in 1..=frames {
+    if frame == frames + 1 - watched { @tab.resize(@window.0, @window.1, pixel_ratio: 2.0) }
+    wait(100ms)
+    if turn is some(way) {
+      for _ in 0..steps_per_second / 10 { _ = @run.step(way) }
+    }
+
+    @camera = follow(@camera, @run, 0.1)
+  }
+}
+
+pub fn Replay.color_at(self, place: Vector) -> TestColor {
+  pixels_per_mm = min(F64(@window.0) / 620.0, F64(@window.1) / 720.0)
+  middle = Vector(F64(@window.0), F64(@window.1)).times(0.5)
+
+  // The picture only ever moves by whole pixels of the canvas, which are half a CSS pixel.
+  origin = middle.minus(@camera.times(pixels_per_mm)).times(2.0)
+  pixel = Vector(origin.x.round(), origin.y.round()).times(0.5).plus(place.times(pixels_per_mm))
+  @tab.color_at(css("#stage"), pixel.x, pixel.y)
+}
