@@ -29,13 +29,12 @@ fn Replay.ring(self, mm: F64) -> List<Vector> {
   places
 }
 
-// Whether a place is clear of rock, scars and streaks.
+// Whether a place is clear of rock and streaks.
 fn Replay.open_air(self, places: [Vector]) -> List<Vector> {
-  untouched = @run.cavern.untouched_rock()
   places.filter(place => {
     patch =
       [(-0.5, -0.5), (0.5, -0.5), (0.5, 0.5), (-0.5, 0.5)].map(((x, y)) => place.plus(Vector(x, y)))
-    overlap.depth(patch, untouched, :talc) == 0.0
+    overlap.depth(patch, @run.world.hill, :talc) == 0.0
       and @run.streaks.all(streak => streak.distance(place) > streak_radius + slack)
   })
 }

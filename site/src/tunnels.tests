@@ -2,7 +2,13 @@
 import test_tabs { TestColor, css }
 import ./caverns { CavernName }
 import ./handling { Turn }
+import ./mineral { Mineral }
+import ./overlap
+import ./paint/pen { hue_of }
 import ./replay { Replay }
+import ./rock { Rock, spacing }
+import ./run { streak_radius }
+import ./surface
 import ./vector { Vector }
 
 with test_tabs
@@ -39,4 +45,112 @@ test "the hole in the last cavern's plug has no edge across its mouth" {
   replay.tab.key_down("right")
   replay.play(:right, 50)
   expect replay.tab.texts(css(".figure")) == ["0:40.3", "100%", "2"]
+}
+
+fn mineral_at(hill: Rock, place: Vector) -> Mineral? {
+  Mineral.all.last_where(mineral => surface.is_solid(hill, place, mineral))
+}
+
+// A grid with `count` places each way, which goes `reach` millimeters from its center.
+fn square_around(center: Vector, reach: F64, count: Int) -> List<Vector> {
+  offsets = List.filled_by(count, i => reach * (2.0 * F64(i) / F64(count - 1) - 1.0))
+  offsets.flat_map(y => offsets.map(x => center.plus(Vector(x, y))))
+}
+
+// Whether a place is all of one mineral, or all air, for a millimeter and a half each way.
+fn is_amid(hill: Rock, place: Vector, mineral: Mineral?) -> Bool {
+  square_around(place, 1.5, 3).all(near => mineral_at(hill, near) == mineral)
+}
+
+// Whether a place is on the screen, and clear of the stone, its streaks and the other lights.
+fn Replay.shows(self, place: Vector) -> Bool {
+  outline = @run.world.outline()
+  (place.x - @camera.x).abs() < 630.0
+    and (place.y - @camera.y).abs() < 350.0
+    and not overlap.is_inside(outline, place)
+    and overlap.distance_to_edge(outline, place) > 1.5
+    and @run.streaks.all(streak => streak.distance(place) > streak_radius + 1.5)
+    and @run.glowworms_left.all(glowworm => glowworm.distance(place) > 70.0)
+    and @run.cavern.exit.distance(place) > 520.0
+}
+
+// Up to 200 places, spread over the screen, where there was rock and is now air.
+fn Replay.holes(self) -> List<Vector> {
+  (hill, untouched) = (@run.world.hill, @run.cavern.untouched_rock())
+  var holes = List<Vector>()
+  for grain, _ in hill.arms {
+    if hill.grains[grain] is not none { continue }
+    center = Vector(F64(grain % hill.columns), F64(grain / hill.columns)).times(F64(spacing))
+    holes.append(square_around(center, 2.0, 2).filter(place => {
+      @shows(place) and mineral_at(untouched, place) is not none and is_amid(hill, place, none)
+    }))
+  }
+
+  holes.chunks(holes.size / 200 + 1).map(neighbors => neighbors[0])
+}
+
+// A place that has always been air, and gets as much of the stone's light as `place` does.
+fn Replay.cave_like(self, place: Vector, untouched: Rock) -> Vector? {
+  hub = @run.position()
+  List
+    .filled_by(72, i => Vector.from_angle(F64(5 * i).to_radians()))
+    .map(direction => hub.plus(direction.times(hub.distance(place))))
+    .first_where(other => @shows(other) and is_amid(untouched, other, none))
+}
+
+fn hue_and_saturation(color: TestColor) -> (F64, F64) {
+  (r, g, b) = (F64(color.r), F64(color.g), F64(color.b))
+  (most, least) = (max(r, max(g, b)), min(r, min(g, b)))
+  sixths = if most == r {
+    (g - b) / (most - least)
+  } else if most == g {
+    (b - r) / (most - least) + 2.0
+  } else {
+    (r - g) / (most - least) + 4.0
+  }
+
+  ((60.0 * sixths).floor_mod(360.0), (most - least) / (255.0 - (most + least - 255.0).abs()))
+}
+
+fn looks_like(color: TestColor, mineral: Mineral) -> Bool {
+  hue_and_saturation(color).0.is_near(F64(hue_of(mineral)), 8.0)
+    and max(color.r, max(color.g, color.b)) > 65
+}
+
+// Between them, these cut every mineral that can be cut, with every kind of stone.
+const diggings: List<(CavernName, Turn, Int)> = [
+  (:first_scratch, :left, 30),
+  (:first_scratch, :right, 6),
+  (:like_for_like, :right, 12),
+  (:overhang, :right, 3),
+  (:harder_than_the_hill, :right, 36),
+]
+
+test "carved air is as dark as the cave, and the rock that's left has its mineral's color" {
+  set_time_limit(600s)
+  (name, turn, seconds) = each(diggings)
+  replay = carve(name, turn, seconds)
+  (hill, untouched) = (replay.run.world.hill, replay.run.cavern.untouched_rock())
+
+  var compared = 0
+  for hole in replay.holes() {
+    cave = replay.cave_like(hole, untouched) else continue
+    expect is_as_dark(replay.color_at(hole), replay.color_at(cave))
+    compared += 1
+  }
+
+  expect compared >= 10
+  for place in square_around(replay.run.position(), 110.0, 25).filter(near => replay.shows(near)) {
+    mineral = mineral_at(hill, place) else continue
+    if is_amid(hill, place, mineral) { expect looks_like(replay.color_at(place), mineral) }
+  }
+}
+
+test "the backdrop shows through the wide cut in the first cavern's talc" {
+  set_time_limit(300s)
+  replay = carve(:first_scratch, :left, 30)
+  colors =
+    replay.holes().map(hole => replay.color_at(hole)).map(color => (color.r, color.g, color.b))
+  expect colors.has((11, 13, 24))
+  expect colors.has((16, 20, 37)) or colors.has((22, 27, 49))
 }
