@@ -45,6 +45,10 @@ It's written in Stet, whose pages are experimental. It has only been tried in Ch
 
 - Only tested, for all eight gaps: a fresh stone doesn't fit, and one that the walls can't wear isn't driven through. Seven admit their cavern's stone once it's worn, and the last cavern's crack never does. A new gap has to be added to gaps.tests by hand.
 
+**What looks solid is solid, and what's been carved away looks open.** A hole shows the backdrop, as the cave does. A cut face has a vivid, scored band of its own mineral's hue, and a face that has only been uncovered has none. The two maps show the cavern as it began, and the finish's adds the scars in orange.
+
+- Only tested: at five moments, which have every kind of stone and every mineral that can be cut, tests read the pixels of the holes, the rock and the cut faces.
+
 **The finish shows the whole result as soon as it opens.** That's the verdict, both pictures, the three figures with their stars and goals, and the buttons, in any window of at least 568 by 320, either way up. The stone's picture is at least 90 pixels across, and the course's at least 160 wide. A smaller window may have to scroll.
 
 - Only tested: for every cavern and for dust, in 28 windows.

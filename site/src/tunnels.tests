@@ -8,7 +8,7 @@ import ./paint/pen { hue_of }
 import ./replay { Replay }
 import ./rock { Rock, spacing }
 import ./run { streak_radius }
-import ./surface
+import ./surface { Cells, Facet }
 import ./vector { Vector }
 
 with test_tabs
@@ -153,4 +153,45 @@ test "the backdrop shows through the wide cut in the first cavern's talc" {
     replay.holes().map(hole => replay.color_at(hole)).map(color => (color.r, color.g, color.b))
   expect colors.has((11, 13, 24))
   expect colors.has((16, 20, 37)) or colors.has((22, 27, 49))
+}
+
+// No untouched rock is as vivid as this.
+fn is_marked(color: TestColor) -> Bool { hue_and_saturation(color).1 > 0.7 }
+
+// The place that's `mm` into the rock from a facet's middle.
+fn behind(facet: Facet, mm: F64) -> Vector {
+  facet.from.at.toward(facet.to.at, 0.5).minus(facet.normal().times(mm))
+}
+
+test "each cut face is marked in its mineral's hue, and no other rock is" {
+  set_time_limit(600s)
+  (name, turn, seconds) = each(diggings)
+  replay = carve(name, turn, seconds)
+  (hill, untouched) = (replay.run.world.hill, replay.run.cavern.untouched_rock())
+  scars = surface.scars(hill, untouched)
+
+  var cut_faces = 0
+  for facet in surface.facets(hill, Cells.around(replay.run.position(), 200.0)) {
+    mineral = facet.mineral(hill)
+
+    // Some of these will be on a mark's dark scoring.
+    places = square_around(behind(facet, 5.0), 1.5, 3)
+    if not places.all(place => replay.shows(place) and is_amid(hill, place, mineral)) { continue }
+    is_worn = [facet.from.arm, facet.to.arm].any(arm => hill.reach(arm) < untouched.reach(arm))
+    is_spared = mineral.hardness >= replay.run.cavern.stone.hardness
+      or scars.all(scar => scar.from.at.distance(facet.from.at) > 25.0)
+
+    if is_worn {
+      expect places.any(place => {
+        color = replay.color_at(place)
+        is_marked(color) and looks_like(color, mineral)
+      })
+
+      cut_faces += 1
+    } else if is_spared {
+      expect not is_marked(replay.color_at(places[0]))
+    }
+  }
+
+  expect cut_faces >= 10
 }

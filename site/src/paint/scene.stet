@@ -24,7 +24,9 @@ pub fn Scene.advance(edit self, run: Run, touches: [Touch], seconds: F64) {
   @dust.advance(seconds)
   for touch in touches {
     @dust.raise(touch, run.world.stone.mineral)
-    if run.world.stone.mineral.against(touch.ground) == :harder { @tiles.mark_carved(touch.point) }
+    if run.world.stone.mineral.against(touch.ground) == :harder {
+      @tiles.mark_carved(touch.scrape.arm.grain)
+    }
   }
 }
 

@@ -4,8 +4,10 @@ import ../mineral { Mineral }
 import ../run { Run }
 import ../surface
 import ./pen { fill_circle, fill_polygon, fit, glow, shade, stroke }
-import ./terrain { scar_color, trace_facets }
+import ./terrain { trace_facets }
 import ./texture { lightness_of }
+
+const scar_color = "#ff7a3d"
 
 // The canvas has to have the cavern's proportions.
 pub fn paint(canvas: HTMLCanvasElement, run: Run) {

@@ -1,27 +1,27 @@
-// Paints the rock as it is now, and the scars where some of it used to be.
+// Paints the rock as it is now, with its cut faces marked. Nothing is painted where there's no rock.
 import browser
 import ../mineral { Mineral }
 import ../rock { Rock, spacing }
 import ../surface { Cells, Facet, all_corners }
 import ../vector { Vector }
-import ./pen { Pen, add_polygon, shade, stroke }
+import ./pen { Pen, add_polygon, hue_of, shade, stroke }
 import ./texture
-
-pub const scar_color = "#ff7a3d"
 
 // How far into the rock the light from a cave seems to soak, in millimeters.
 pub const glow_depth = 18.0
 
+// How far into the rock a cut face is marked.
+pub const mark_depth = 8.0
+
 // The cells have to be blank to begin with, since each pass is masked by the ones before it.
 pub fn paint(pen: Pen, hill: Rock, untouched: Rock, cells: Cells) {
-  paint_minerals(pen, hill, cells)
+  paint_minerals(pen, hill, untouched, cells)
   paint_rim(pen, hill, untouched, cells)
-  paint_scars(pen, untouched, cells)
 }
 
 // Each mineral is painted together with all the harder ones, which then cover their own parts. That
 // leaves no hairline cracks between them.
-fn paint_minerals(pen: Pen, hill: Rock, cells: Cells) {
+fn paint_minerals(pen: Pen, hill: Rock, untouched: Rock, cells: Cells) {
   for mineral in minerals_in(hill, cells) {
     pen.save()
     trace_solid(pen, hill, cells, mineral)
@@ -29,10 +29,32 @@ fn paint_minerals(pen: Pen, hill: Rock, cells: Cells) {
     pen.fill_style = shade(mineral, texture.lightness_of(mineral))
     pen.fill()
     texture.paint(pen, mineral, corner(cells.left, cells.top), corner(cells.right, cells.bottom))
-    trace_facets(pen, surface.facets(hill, cells, softest: mineral))
+    border = surface.facets(hill, cells, softest: mineral)
+    trace_facets(pen, border)
     stroke(pen, 4.0, shade(mineral, 16.0, opacity: 0.6))
+
+    // A face that has only been uncovered was already part of its mineral's border.
+    first_border = surface.facets(untouched, cells, softest: mineral)
+    cut = border.filter(facet => facet.mineral(hill) == mineral and not first_border.has(facet))
+    mark_cut(pen, cut, mineral)
     pen.restore()
   }
+}
+
+// A cut face has a vivid band of its own mineral's hue, scored across so that it needn't be told by
+// color alone.
+fn mark_cut(pen: Pen, facets: [Facet], mineral: Mineral) {
+  trace_facets(pen, facets)
+  stroke(pen, 2.0 * mark_depth, "hsl({hue_of(mineral)} 88% 60%)")
+  pen.begin_path()
+  for facet in facets {
+    middle = facet.from.at.toward(facet.to.at, 0.5)
+    end = middle.minus(facet.normal().times(mark_depth - 1.0))
+    pen.move_to(middle.x, middle.y)
+    pen.line_to(end.x, end.y)
+  }
+
+  stroke(pen, 1.0, shade(mineral, 20.0, opacity: 0.7))
 }
 
 fn paint_rim(pen: Pen, hill: Rock, untouched: Rock, cells: Cells) {
@@ -95,17 +117,6 @@ pub fn trace_facets(pen: Pen, facets: [Facet]) {
     pen.move_to(facet.from.at.x, facet.from.at.y)
     pen.line_to(facet.to.at.x, facet.to.at.y)
   }
-}
-
-// Shows a ghost of the untouched rock behind what's already painted, and so only in the grooves.
-fn paint_scars(pen: Pen, untouched: Rock, cells: Cells) {
-  pen.save()
-  pen.global_composite_operation = :destination_over
-  pen.global_alpha = 0.35
-  trace_solid(pen, untouched, cells, :talc)
-  pen.fill_style = scar_color
-  pen.fill()
-  pen.restore()
 }
 
 fn corner(column: Int, row: Int) -> Vector { Vector(F64(column * spacing), F64(row * spacing)) }

@@ -9,8 +9,9 @@ import ./terrain
 
 pub const tile_mm = 160.0
 
-// A touch changes the picture this many millimeters around it.
-const carved_reach = 14.0
+// Carving a grain changes the picture this many millimeters around it: as far as its arms reach,
+// the mark behind them, and a blurred edge.
+const carved_reach = F64(spacing) + terrain.mark_depth + 1.0
 
 // `carved` has the places where the rock has changed since the tile was painted.
 type Tile { canvas: HTMLCanvasElement, corner: Vector, carved: List<Vector> = [] }
@@ -19,7 +20,9 @@ pub type Tiles { untouched: Rock, painted: Map<(Int, Int), Tile> = Map() }
 
 pub fn Tiles.new(take untouched: Rock) -> Tiles { Tiles { untouched } }
 
-pub fn Tiles.mark_carved(edit self, point: Vector) {
+pub fn Tiles.mark_carved(edit self, grain: Int) {
+  (across, down) = (grain % @untouched.columns, grain / @untouched.columns)
+  point = Vector(F64(across * spacing), F64(down * spacing))
   for row in tile_at(point.y - carved_reach)..=tile_at(point.y + carved_reach) {
     for column in tile_at(point.x - carved_reach)..=tile_at(point.x + carved_reach) {
       if edit @painted.get((column, row)) is some(tile) { tile.carved.push(point) }
