@@ -3,17 +3,9 @@
 
 A page test can't hear anything, and doesn't apply that rule.
 """
-import contextlib
-import functools
-import http.server
 import itertools
-import json
-import os
-import shutil
-import subprocess
-import tempfile
-import threading
-import time
+
+from game_tab import open_game
 
 # This taps whatever goes to the speakers, and sets `heard` once that isn't silence.
 EAR = """
@@ -32,88 +24,6 @@ AudioNode.prototype.connect = function (target) {
 }
 """
 
-KEY_NUMBERS = {"Escape": 27, "ArrowRight": 39}
-
-
-class Site(http.server.SimpleHTTPRequestHandler):
-    def log_message(self, *_):
-        pass
-
-
-class Tab:
-    """A tab that's driven by the DevTools protocol, whose messages each end in a zero byte."""
-
-    def __init__(self, chromium, address):
-        self.chromium, self.sent, self.session = chromium, 0, {}
-        target = self.call("Target.createTarget", url="about:blank")
-        self.session = self.call("Target.attachToTarget", flatten=True, **target)
-        self.call("Page.enable")
-        self.call("Page.addScriptToEvaluateOnNewDocument", source=EAR)
-        self.call("Page.navigate", url=address)
-        self.wait_for("document.querySelector('dialog')?.open")
-
-    def call(self, method, **params):
-        self.sent += 1
-        message = {"id": self.sent, "method": method, "params": params, **self.session}
-        self.chromium.stdin.write(json.dumps(message).encode() + b"\0")
-        self.chromium.stdin.flush()
-        while True:
-            text = b""
-            while (byte := self.chromium.stdout.read(1)) not in (b"\0", b""):
-                text += byte
-            reply = json.loads(text)
-            if reply.get("id") == self.sent:
-                return reply["result"]
-
-    def evaluate(self, expression):
-        reply = self.call("Runtime.evaluate", expression=expression, returnByValue=True)
-        return reply["result"].get("value")
-
-    def wait_for(self, condition):
-        deadline = time.monotonic() + 30
-        while not self.evaluate(condition):
-            assert time.monotonic() < deadline, f"never true: {condition}"
-            time.sleep(0.05)
-
-    def key(self, change, name):
-        number = KEY_NUMBERS[name]
-        self.call(
-            "Input.dispatchKeyEvent", type=change, key=name, code=name, windowsVirtualKeyCode=number
-        )
-
-    def press(self, name):
-        self.key("keyDown", name)
-        self.key("keyUp", name)
-
-    def mouse(self, change, selector):
-        box = self.evaluate(f"document.querySelector('{selector}').getBoundingClientRect().toJSON()")
-        x, y = box["x"] + box["width"] / 2, box["y"] + box["height"] / 2
-        self.call("Input.dispatchMouseEvent", type=change, x=x, y=y, button="left", clickCount=1)
-
-    def click(self, selector):
-        self.wait_for("document.getAnimations().length == 0")
-        self.mouse("mousePressed", selector)
-        self.mouse("mouseReleased", selector)
-
-
-@contextlib.contextmanager
-def open_game():
-    names = [os.getenv("CHROME"), os.getenv("CHROME_PATH"), "chrome-headless-shell", "chromium"]
-    program = next(filter(shutil.which, filter(None, names)), "google-chrome")
-    site = functools.partial(Site, directory=os.environ["SITE"])
-    server = http.server.ThreadingHTTPServer(("127.0.0.1", 0), site)
-    threading.Thread(target=server.serve_forever, daemon=True).start()
-    with tempfile.TemporaryDirectory(ignore_cleanup_errors=True) as profile:
-        # Chromium wants its pipes on descriptors 3 and 4, and quits when they close.
-        command = [
-            "sh", "-c", 'exec "$@" 3<&0 4>&1 >/dev/null 2>&1', "sh", program,
-            "--headless", "--no-sandbox", "--mute-audio", "--remote-debugging-pipe",
-            "--autoplay-policy=document-user-activation-required", f"--user-data-dir={profile}",
-        ]
-        with subprocess.Popen(command, stdin=subprocess.PIPE, stdout=subprocess.PIPE) as chromium:
-            yield Tab(chromium, f"http://127.0.0.1:{server.server_port}/")
-
-
 MENU_EXITS = {
     "Play": lambda tab: tab.click("button.primary"),
     "a cavern": lambda tab: tab.click("li button"),
@@ -126,7 +36,7 @@ TURNS = {
 }
 
 for menu_exit, turn, is_muted in itertools.product(MENU_EXITS, TURNS, [False, True]):
-    with open_game() as tab:
+    with open_game(EAR) as tab:
         MENU_EXITS[menu_exit](tab)
         tab.wait_for("!document.querySelector('dialog')")
         if is_muted:
