@@ -57,7 +57,7 @@ It's also proved that merging two scores keeps the stars of each, and adds no ot
 
 The proofs are about steps that return. That a step doesn't panic is only tested: its indexes, and that each contact is with a solid grain, are checked at run time.
 
-The rest is only tested. Recorded routes show that every cavern can be finished and every star won. Page tests cover the controls, each shortcut on each screen, pausing, the gauges, the records and the finish's two pictures. test/sounds.py checks that carving is heard unless the game is muted. No test listens to the grinding or the chimes.
+The rest is only tested. Recorded routes show that every cavern can be finished and every star won. Page tests cover the controls, each shortcut on each screen, pausing, the gauges, the records and the finish's two pictures. test/sounds.py checks that carving, grinding and a glowworm's chime are each heard unless the game is muted. No test listens to the chime at the exit.
 
 ## The code
 

@@ -7,17 +7,19 @@ import itertools
 
 from game_tab import open_game
 
-# This taps whatever goes to the speakers, and sets `heard` once that isn't silence.
+# This taps whatever goes to the speakers, and adds "chime" or "noise" to `heard` once that isn't
+# silence. A chime is whatever comes from an oscillator.
 EAR = """
-window.heard = false
+window.heard = new Set()
 const connect = AudioNode.prototype.connect
 AudioNode.prototype.connect = function (target) {
+  target.isChime = this.isChime || this instanceof OscillatorNode
   if (target instanceof AudioDestinationNode) {
     const tap = connect.call(this, new AnalyserNode(this.context, { fftSize: 32768 }))
     const samples = new Float32Array(tap.fftSize)
     setInterval(() => {
       tap.getFloatTimeDomainData(samples)
-      heard ||= samples.some(sample => Math.abs(sample) > 0.001)
+      if (samples.some(sample => Math.abs(sample) > 0.001)) heard.add(this.isChime ? "chime" : "noise")
     }, 100)
   }
   return connect.call(this, target)
@@ -35,14 +37,41 @@ TURNS = {
     "a button": lambda tab: tab.mouse("mousePressed", ".turn:last-child"),
 }
 
+
+def listen(tab, sound, seconds):
+    """All that's heard until that sound is, or until the game's clock shows so many seconds."""
+    clock = "document.querySelector('#time').textContent"
+    tab.wait_for(f"heard.has('{sound}') || {clock} >= '0:{seconds:02}'")
+    return tab.evaluate("[...heard].sort()")
+
+
+def enter(tab, leave_menu, is_muted):
+    leave_menu(tab)
+    tab.wait_for("!document.querySelector('dialog')")
+    if is_muted:
+        tab.click("[aria-label=Mute]")
+
+
 for menu_exit, turn, is_muted in itertools.product(MENU_EXITS, TURNS, [False, True]):
     with open_game(EAR) as tab:
-        MENU_EXITS[menu_exit](tab)
-        tab.wait_for("!document.querySelector('dialog')")
-        if is_muted:
-            tab.click("[aria-label=Mute]")
+        enter(tab, MENU_EXITS[menu_exit], is_muted)
         TURNS[turn](tab)
 
         # This is before the first glowworm, so only the carving can be heard.
-        tab.wait_for("heard || document.querySelector('#time').textContent >= '0:02'")
-        assert tab.evaluate("heard") != is_muted, f"{menu_exit=}, {turn=}, {is_muted=}"
+        heard = listen(tab, "noise", 2)
+        assert heard == ([] if is_muted else ["noise"]), f"{menu_exit=}, {turn=}, {is_muted=}"
+
+# run.tests checks what the stone meets in these two runs.
+for is_muted in [False, True]:
+    with open_game(EAR) as tab:
+        enter(tab, MENU_EXITS["Play"], is_muted)
+        tab.key("keyDown", "ArrowRight")
+        heard = listen(tab, "chime", 4)
+        assert tab.evaluate("document.querySelector('#found').textContent") == "1 of 3"
+        assert heard == ([] if is_muted else ["chime", "noise"]), f"a glowworm: {heard=}, {is_muted=}"
+
+    with open_game(EAR) as tab:
+        enter(tab, lambda tab: tab.click('[aria-label^="The Long Jump"]'), is_muted)
+        tab.key("keyDown", "ArrowRight")
+        heard = listen(tab, "noise", 2)
+        assert heard == ([] if is_muted else ["noise"]), f"grinding: {heard=}, {is_muted=}"

@@ -1,4 +1,5 @@
 import ./cavern { Sign }
+import ./caverns { CavernName }
 import ./cuts { Cut }
 import ./layer { hollow }
 import ./mineral { Mineral }
@@ -43,4 +44,18 @@ test "a stone that's ground for too long turns to dust" {
   run.hold(:left, 60)
   expect run.stage == :dust and run.percent_kept() < 90
   expect run.streaks.any(streak => streak.y.is_near(403.5, 1.0))
+}
+
+// test/sounds.py listens to these two runs, and relies on what's met in them.
+test "the first cavern's first glowworm is found at 2.4 seconds" {
+  var run = Run(CavernName.first_scratch.plan())
+  while run.glowworms_found() == 0 and run.tenths() < 40 { _ = run.step(:right) }
+  expect run.tenths() == 24
+}
+
+test "the long jump's first two seconds are all grinding" {
+  var run = Run(CavernName.long_jump.plan())
+  run.hold(:right, 2)
+  expect run.last_touched.keys() == [:quartz]
+  expect run.glowworms_found() == 0 and run.percent_kept() == 96
 }
