@@ -53,15 +53,15 @@ class Tab:
             assert time.monotonic() < deadline, f"never true: {condition}"
             time.sleep(0.05)
 
-    def key(self, change, name):
-        number = KEY_NUMBERS[name]
-        self.call(
-            "Input.dispatchKeyEvent", type=change, key=name, code=name, windowsVirtualKeyCode=number
-        )
+    def key(self, change, code, **details):
+        """`code` is the key's place. For a letter, `details` has the `key` that it types."""
+        if code in KEY_NUMBERS:
+            details.update(key=code, windowsVirtualKeyCode=KEY_NUMBERS[code])
+        self.call("Input.dispatchKeyEvent", type=change, code=code, **details)
 
-    def press(self, name):
-        self.key("keyDown", name)
-        self.key("keyUp", name)
+    def press(self, code, **details):
+        self.key("keyDown", code, **details)
+        self.key("keyUp", code, **details)
 
     def mouse(self, change, selector):
         box = self.evaluate(f"document.querySelector('{selector}').getBoundingClientRect().toJSON()")
