@@ -1,16 +1,94 @@
 #!/usr/bin/env python3
-"""Presses the built site's shortcuts with other keyboard layouts.
+"""Presses the built site's shortcuts with other keyboard layouts, on every screen.
 
 A page test can't say which place a key is in, apart from what it types.
 """
 from game_tab import open_game
 
-with open_game("") as tab:
-    tab.click("button.primary")
+# Each frame lasts a tenth of a second to the game, so that the finish comes sooner. The last key is
+# kept, to see whether it was left to the browser.
+SETUP = """
+let now = 0
+const requestFrame = requestAnimationFrame
+window.requestAnimationFrame = draw => requestFrame(() => draw(now += 100))
+addEventListener("keydown", event => window.lastKey = event, true)
+"""
+
+ALT, CTRL, META, SHIFT = 1, 2, 4, 8
+
+# A key's place, what it types, the modifiers that are held, and what it should do.
+PRESSES = [
+    # Russian and Greek, whose capitals come with Caps Lock or with Shift.
+    *[("KeyM", letter, 0, "mute") for letter in "ьЬμΜ"],
+    *[("KeyM", letter, SHIFT, "mute") for letter in "ЬΜ"],
+    *[("KeyR", letter, 0, "restart") for letter in "кКρΡ"],
+    *[("KeyR", letter, SHIFT, "restart") for letter in "КΡ"],
+    # These look or sound like M and R, but are in other places.
+    ("KeyV", "м", 0, None),
+    ("KeyH", "р", 0, None),
+    # Hebrew, Arabic, Thai and Hindi.
+    *[("KeyM", letter, 0, "mute") for letter in "צةทस"],
+    ("KeyR", "\N{DEVANAGARI VOWEL SIGN II}", 0, "restart"),
+    # French and Dvorak.
+    ("Semicolon", "m", 0, "mute"),
+    ("KeyM", ",", 0, None),
+    ("KeyO", "r", 0, "restart"),
+    ("KeyR", "p", 0, None),
+    # Turkish F has Latin letters outside ASCII, and German has a micro sign on its M.
+    ("KeyR", "ı", 0, None),
+    ("KeyM", "\N{MICRO SIGN}", 0, None),
+    *[("KeyM", "ь", modifier, None) for modifier in (ALT, CTRL, META)],
+    *[("KeyR", "к", modifier, None) for modifier in (ALT, CTRL, META)],
+]
+
+CLOCK = "document.querySelector('#time')?.textContent"
+
+
+def roll_until(tab, condition):
     tab.key("keyDown", "ArrowRight")
-    tab.wait_for("document.querySelector('#time')?.textContent > '0:00.0'")
+    tab.wait_for(condition)
     tab.key("keyUp", "ArrowRight")
-    tab.press("KeyM", key="ь")
-    assert tab.evaluate("localStorage.muted") == "true", "a Russian M doesn't mute"
-    tab.press("KeyR", key="к")
-    tab.wait_for("document.querySelector('#time').textContent == '0:00.0'")
+
+
+def roll(tab):
+    roll_until(tab, f"{CLOCK} > '0:00.0'")
+
+
+def pause(tab):
+    roll(tab)
+    tab.press("Escape")
+    tab.wait_for("document.querySelector('dialog.menu')?.open")
+
+
+def finish(tab):
+    roll_until(tab, "document.querySelector('dialog.finish')?.open")
+
+
+def effect_of(tab, code, key, modifiers):
+    """Holds a key until it has repeated once, which mustn't undo it."""
+    was_muted = tab.evaluate("localStorage.muted")
+    tab.key("keyDown", code, key=key, modifiers=modifiers)
+    is_taken = tab.evaluate("lastKey.defaultPrevented")
+    tab.press(code, key=key, modifiers=modifiers, autoRepeat=True)
+    tab.evaluate("window.isDrawn = false; requestAnimationFrame(() => isDrawn = true)")
+    tab.wait_for("isDrawn")
+    if tab.evaluate(f"{CLOCK} == '0:00.0'"):
+        return "restart"
+    if tab.evaluate("localStorage.muted") != was_muted:
+        return "mute"
+    return "kept from the browser" if is_taken else None
+
+
+for open_screen in [roll, pause, finish]:
+    with open_game(SETUP) as tab:
+        tab.click("button.primary")
+        tab.wait_for("!document.querySelector('dialog')")
+        tab.call(
+            "Emulation.setDeviceMetricsOverride",
+            width=200, height=200, deviceScaleFactor=1, mobile=False,
+        )
+        for code, key, modifiers, expected in PRESSES:
+            if tab.evaluate(f"{CLOCK} == '0:00.0'"):
+                open_screen(tab)
+            effect = effect_of(tab, code, key, modifiers)
+            assert effect == expected, f"{open_screen.__name__}: {code=}, {key=}, {modifiers=}, {effect=}"
