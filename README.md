@@ -9,12 +9,14 @@ A game for a web page, drawn on a 2D canvas. You turn a jagged crystal through s
 | Pause, or choose a cavern | Esc |
 | Mute | M |
 
+A and D go by their place on the keyboard. R and M go by what a key types, except that a letter that isn't Latin, capital or not, counts as the one in its place on a US keyboard. With Ctrl, Alt or Meta, a key is left to the browser.
+
 Each cavern has three stars: for time, for how much of the stone you keep, and for finding its glowworms. They needn't be won in one run, and the browser keeps your best. A stone that has lost its corners too soon may have to start over, and one that's ground too thin turns to dust.
 
     stet run --watch    # serves it, and prints its address
     stet prove          # proves the claims
     stet test           # needs Node 22.15 or later, and Chromium
-    stet test --scripts # also listens to the game, which needs Python 3.10 or later
+    stet test --scripts # also runs the scripts in test/, which need Python 3.10 or later
     stet release        # writes the site to site/dist
 
 It's written in Stet, whose pages are experimental. It has only been tried in Chromium.
@@ -57,17 +59,18 @@ It's also proved that merging two scores keeps the stars of each, and adds no ot
 
 The proofs are about steps that return. That a step doesn't panic is only tested: its indexes, and that each contact is with a solid grain, are checked at run time.
 
-The rest is only tested. Recorded routes show that every cavern can be finished and every star won. Page tests cover the controls, each shortcut on each screen, pausing, the gauges, the records and the finish's two pictures. test/sounds.py checks that carving, grinding and a glowworm's chime are each heard unless the game is muted. No test listens to the chime at the exit.
+The rest is only tested. Recorded routes show that every cavern can be finished and every star won. Page tests cover the controls, each shortcut on each screen, pausing, the gauges, the records and the finish's two pictures. test/keys.py presses R and M with ten keyboard layouts. test/sounds.py checks that carving, grinding and a glowworm's chime are each heard unless the game is muted. No test listens to the chime at the exit.
 
 ## The code
 
-It's all in site/src. The first three rows have no vars or views.
+It's all in site/src. The first four rows have no vars or views.
 
 | Part | Files |
 |-|-|
 | Wear | `mineral`, `length`, `crystal`, `cuts`, `rock` and `wear` |
 | Motion | `vector`, `surface`, `contact`, `body`, `handling` and `world` |
 | Courses | `layer`, `quarry`, `cavern`, `caverns`, `run` and `score` |
+| Keyboards | `letters` |
 | State | `game`, `controls`, `records` and `sounds` |
 | Views | `app`, `stage`, `hud`, `menu`, `chart`, `finish` and `figures`, with the canvas's painters in paint/ |
 

@@ -4,6 +4,7 @@ import ./controls
 import ./finish { Finish }
 import ./game
 import ./hud { Hud }
+import ./letters
 import ./menu { Menu }
 import ./sounds
 import ./stage { Stage }
@@ -46,7 +47,7 @@ fn run_shortcut(event: KeyEvent) {
     return
   }
 
-  shortcut = @listener.press(event, commands) else return
+  shortcut = @listener.press(letters.as_latin(event), commands) else return
   match shortcut {
     :restart => game.restart()
     :pause => if game.is_in_menu { game.close_menu() } else { game.open_menu() }
