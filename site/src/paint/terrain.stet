@@ -1,4 +1,4 @@
-// Paints the rock as it is now, with its cut faces marked. Nothing is painted where there's no rock.
+// Paints the rock as it is now, with its cut faces marked. The air is left blank.
 import browser
 import ../mineral { Mineral }
 import ../rock { Rock, spacing }
