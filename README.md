@@ -51,9 +51,9 @@ It's written in Stet, whose pages are experimental. It has only been tried in Ch
 
 - Only tested: at five moments, which have every kind of stone and every mineral that can be cut, tests read the pixels of the holes, the rock and the cut faces.
 
-**The finish shows the whole result as soon as it opens.** That's the verdict, both pictures, the three figures with their stars and goals, and the buttons, in any window of at least 568 by 320, either way up. The stone's picture is at least 90 pixels across, and the course's at least 160 wide. A smaller window may have to scroll.
+**The finish shows the whole result as soon as it opens.** That's the verdict, both pictures, the three figures with their stars and goals, and the buttons, in any window of at least 568 by 320, either way up. The stone's picture is at least 90 pixels across, and the course's at least 160 wide. No text is under 12 pixels. A smaller window may have to scroll.
 
-- Only tested: for every cavern and for dust, in 28 windows.
+- Only tested: for every cavern and for dust, in 28 windows. test/finish_text.py measures the text, in one window for each layout.
 
 It's also proved that merging two scores keeps the stars of each, and adds no others, and that adding a run to the records loses no best figure in any cavern. Saving them is only tested.
 

@@ -10,6 +10,13 @@ import tempfile
 import threading
 import time
 
+# With this script, each frame lasts a tenth of a second to the game, so the finish comes sooner.
+HURRY = """
+let now = 0
+const requestFrame = requestAnimationFrame
+window.requestAnimationFrame = draw => requestFrame(() => draw(now += 100))
+"""
+
 KEY_NUMBERS = {"Escape": 27, "ArrowRight": 39}
 
 
@@ -52,6 +59,10 @@ class Tab:
         while not self.evaluate(condition):
             assert time.monotonic() < deadline, f"never true: {condition}"
             time.sleep(0.05)
+
+    def resize(self, width, height):
+        size = {"width": width, "height": height, "deviceScaleFactor": 1, "mobile": False}
+        self.call("Emulation.setDeviceMetricsOverride", **size)
 
     def key(self, change, code, **details):
         """`code` is the key's place. For a letter, `details` has the `key` that it types."""

@@ -3,16 +3,10 @@
 
 A page test can't say which place a key is in, apart from what it types.
 """
-from game_tab import open_game
+from game_tab import HURRY, open_game
 
-# Each frame lasts a tenth of a second to the game, so that the finish comes sooner. The last key is
-# kept, to see whether it was left to the browser.
-SETUP = """
-let now = 0
-const requestFrame = requestAnimationFrame
-window.requestAnimationFrame = draw => requestFrame(() => draw(now += 100))
-addEventListener("keydown", event => window.lastKey = event, true)
-"""
+# The last key is kept, to see whether it was left to the browser.
+SETUP = HURRY + "addEventListener('keydown', event => window.lastKey = event, true)"
 
 ALT, CTRL, META, SHIFT = 1, 2, 4, 8
 
@@ -83,10 +77,7 @@ for open_screen in [roll, pause, finish]:
     with open_game(SETUP) as tab:
         tab.click("button.primary")
         tab.wait_for("!document.querySelector('dialog')")
-        tab.call(
-            "Emulation.setDeviceMetricsOverride",
-            width=200, height=200, deviceScaleFactor=1, mobile=False,
-        )
+        tab.resize(200, 200)
         for code, key, modifiers, expected in PRESSES:
             if tab.evaluate(f"{CLOCK} == '0:00.0'"):
                 open_screen(tab)
