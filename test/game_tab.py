@@ -81,6 +81,7 @@ class Tab:
 
     def click(self, selector):
         self.wait_for("document.getAnimations().length == 0")
+        self.evaluate(f"document.querySelector('{selector}').scrollIntoView({{ block: 'nearest' }})")
         self.mouse("mousePressed", selector)
         self.mouse("mouseReleased", selector)
 
