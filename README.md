@@ -9,7 +9,7 @@ A game for a web page, drawn on a 2D canvas. You turn a jagged crystal through s
 | Pause, or choose a cavern | Esc |
 | Mute | M |
 
-A and D go by their place on the keyboard. R and M go by what a key types, except that a letter that isn't Latin, capital or not, counts as the one in its place on a US keyboard. With Ctrl, Alt or Meta, a key is left to the browser.
+A and D go by their place on the keyboard. R and M go by what a key types, except that a letter that isn't Latin, capital or not, counts as the one in its place on a US keyboard. With Ctrl, Alt or Meta, a key is left to the browser. Muting lets a chime that has begun ring out.
 
 Each cavern has three stars: for time, for how much of the stone you keep, and for finding its glowworms. They needn't be won in one run, and the browser keeps your best. A stone that has lost its corners too soon may have to start over, and one that's ground too thin turns to dust.
 
