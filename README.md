@@ -1,6 +1,6 @@
 # Harder Than the Hill
 
-A game for a web page, drawn on a 2D canvas. You turn a jagged crystal through six caverns of talc, calcite, quartz and topaz. Its corners carve softer rock, and let it climb walls, hang from roofs and bore through plugs. Harder rock grinds it rounder, faster and smaller, which is the only way through some gaps. The finish shows what's left of it inside its first outline, beside the scarred course.
+A game for a web page, drawn on a 2D canvas. You turn a jagged crystal through nine caverns of talc, calcite, fluorite, quartz and topaz. Its corners carve softer rock, and let it climb walls, hang from roofs and bore through plugs. Harder rock grinds it rounder, faster and smaller, which is the only way through some gaps. The finish shows what's left of it inside its first outline, beside the scarred course.
 
 | To | Use |
 |-|-|
@@ -9,9 +9,22 @@ A game for a web page, drawn on a 2D canvas. You turn a jagged crystal through s
 | Pause, or choose a cavern | Esc |
 | Mute | M |
 
-A and D go by their place on the keyboard. R and M go by what a key types, except that a letter that isn't Latin, capital or not, counts as the one in its place on a US keyboard. With Ctrl, Alt or Meta, a key is left to the browser. Muting lets a chime that has begun ring out.
+A and D go by their place on the keyboard. R and M work with or without Shift. They go by what a key types, except that a letter that isn't Latin counts as the one in its place on a US keyboard, and so does a sign that Shift puts on its key, as in Arabic and Thai. With Ctrl, Alt or Meta, a key is left to the browser. Muting lets a chime that has begun ring out.
 
 Each cavern has three stars: for time, for how much of the stone you keep, and for finding its glowworms. They needn't be won in one run, and the browser keeps your best. A stone that has lost its corners too soon may have to start over, and one that's ground too thin turns to dust.
+
+The first six caverns have one stone each. In the last three you choose:
+
+| Cavern | Stones |
+|-|-|
+| The Parting | fluorite, quartz, topaz |
+| The Sieve | calcite, fluorite, quartz |
+| The Assay | calcite, quartz, topaz |
+
+- The hill, the start, the glowworms and the first outline are the same for all three stones. Each has its own way, which takes 20 to 60 seconds, and is shown only the signs that are true of it. Holding one key finishes none of them.
+- Each stone has its own goals, stars and best figures, and can win all three stars. A run counts only for the cavern and the stone that it began with. The cavern's card adds up the stars, as in "4 of 9".
+- Picking one of these caverns, "Next cavern" and "Change stone" open the choice. Your paused or finished run is kept until you choose, and Esc or "Back" returns to where you came from. The focus starts on the stone that you last chose there since loading the page, or else on the softest.
+- R and "Roll again" keep your stone. In the choice, as in the menu, R starts over the run that you were on.
 
     stet run --watch    # serves it, and prints its address
     stet prove          # proves the claims
