@@ -9,6 +9,7 @@ from game_tab import HURRY, open_game
 SETUP = HURRY + "addEventListener('keydown', event => window.lastKey = event, true)"
 
 ALT, CTRL, META, SHIFT = 1, 2, 4, 8
+COMMA_NUMBER = 188
 
 # A key's place, what it types, the modifiers that are held, and what it should do.
 PRESSES = [
@@ -33,6 +34,20 @@ PRESSES = [
     ("KeyM", "\N{MICRO SIGN}", 0, None),
     *[("KeyM", "ь", modifier, None) for modifier in (ALT, CTRL, META)],
     *[("KeyR", "к", modifier, None) for modifier in (ALT, CTRL, META)],
+    # Shift on US, French and Dvorak keyboards. With Caps Lock too, it types a small letter.
+    *[("KeyM", letter, SHIFT, "mute") for letter in "Mm"],
+    *[("KeyR", letter, SHIFT, "restart") for letter in "Rr"],
+    ("Semicolon", "M", SHIFT, "mute"),
+    ("KeyO", "R", SHIFT, "restart"),
+    ("KeyR", "P", SHIFT, None),
+    *[("KeyR", "R", SHIFT | modifier, None) for modifier in (ALT, CTRL, META)],
+    # Shift types signs in Arabic. Thai and French both have a question mark in the place of M, so
+    # these end with the key's number.
+    ("KeyM", "\N{RIGHT SINGLE QUOTATION MARK}", SHIFT, "mute"),
+    ("KeyR", "\N{ARABIC DAMMATAN}", SHIFT, "restart"),
+    ("KeyR", "\N{ARABIC DAMMATAN}", SHIFT | CTRL, None),
+    ("KeyM", "?", SHIFT, "mute", ord("M")),
+    ("KeyM", "?", SHIFT, None, COMMA_NUMBER),
 ]
 
 CLOCK = "document.querySelector('#time')?.textContent"
@@ -58,12 +73,13 @@ def finish(tab):
     roll_until(tab, "document.querySelector('dialog.finish')?.open")
 
 
-def effect_of(tab, code, key, modifiers):
+def effect_of(tab, code, key, modifiers, number=0):
     """Holds a key until it has repeated once, which mustn't undo it."""
     was_muted = tab.evaluate("localStorage.muted")
-    tab.key("keyDown", code, key=key, modifiers=modifiers)
+    details = {"key": key, "modifiers": modifiers, "windowsVirtualKeyCode": number}
+    tab.key("keyDown", code, **details)
     is_taken = tab.evaluate("lastKey.defaultPrevented")
-    tab.press(code, key=key, modifiers=modifiers, autoRepeat=True)
+    tab.press(code, **details, autoRepeat=True)
     tab.evaluate("window.isDrawn = false; requestAnimationFrame(() => isDrawn = true)")
     tab.wait_for("isDrawn")
     if tab.evaluate(f"{CLOCK} == '0:00.0'"):
@@ -78,8 +94,8 @@ for open_screen in [roll, pause, finish]:
         tab.click("button.primary")
         tab.wait_for("!document.querySelector('dialog')")
         tab.resize(200, 200)
-        for code, key, modifiers, expected in PRESSES:
+        for code, key, modifiers, expected, *number in PRESSES:
             if tab.evaluate(f"{CLOCK} == '0:00.0'"):
                 open_screen(tab)
-            effect = effect_of(tab, code, key, modifiers)
+            effect = effect_of(tab, code, key, modifiers, *number)
             assert effect == expected, f"{open_screen.__name__}: {code=}, {key=}, {modifiers=}, {effect=}"

@@ -1,4 +1,5 @@
 // The page, and its keys.
+import browser
 import widgets/shortcuts { Command }
 import ./controls
 import ./finish { Finish }
@@ -13,8 +14,10 @@ type Shortcut = restart | pause | mute
 
 const commands: List<Command<Shortcut>> = [
   Command { id: :restart, label: "Start over", keys: "r" },
+  Command { id: :restart, label: "Start over", keys: "shift+r" },
   Command { id: :pause, label: "Pause", keys: "escape" },
   Command { id: :mute, label: "Mute", keys: "m" },
+  Command { id: :mute, label: "Mute", keys: "shift+m" },
 ]
 
 var listener = shortcuts.Listener()
@@ -47,7 +50,8 @@ fn run_shortcut(event: KeyEvent) {
     return
   }
 
-  shortcut = @listener.press(letters.as_latin(event), commands) else return
+  number = browser.event_of(event.handle)?.as<KeyboardEvent>()?.key_code else 0
+  shortcut = @listener.press(letters.as_latin(event, number), commands) else return
   match shortcut {
     :restart => game.restart()
     :pause => if game.is_in_menu { game.close_menu() } else { game.open_menu() }

@@ -93,10 +93,11 @@ fn open_screen(screen: Screen) -> BrowserTab {
 fn shows_menu(tab: BrowserTab) -> Bool { tab.count(css("dialog.menu")) == 1 }
 
 test "every shortcut works on every screen, and holding its key doesn't undo it" {
-  set_time_limit(180s)
+  set_time_limit(300s)
   (tab, command) = (open_screen(each(Screen.all)), each(commands))
   showed_menu = shows_menu(tab)
-  tab.key_down(command.keys)
+  keys = command.keys.split('+').list()
+  for key in keys { tab.key_down(key) }
   for _ in 0..3 {
     match command.id {
       :restart => expect tab.texts(css("#time")) == ["0:00.0"]
@@ -104,6 +105,18 @@ test "every shortcut works on every screen, and holding its key doesn't undo it"
       :mute => expect tab.stored(:local, "muted") == "true" and shows_menu(tab) == showed_menu
     }
 
-    tab.key_repeat(command.keys)
+    tab.key_repeat(keys[keys.size - 1])
   }
+}
+
+test "Shift with M mutes, and Shift with R starts over, but not with Ctrl too" {
+  tab = open_game()
+  tab.resize(200, 200)
+  hold(tab, "right", 1s)
+  tab.press("shift+m")
+  expect tab.attribute("Mute", "aria-pressed") == "true"
+  tab.press("ctrl+shift+r")
+  expect tab.texts(css("#time")) == ["0:01.0"]
+  tab.press("shift+r")
+  expect tab.texts(css("#time")) == ["0:00.0"]
 }
