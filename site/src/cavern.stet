@@ -8,25 +8,28 @@ import ./vector { Vector }
 
 pub data Cavern {
   title: Text,
-  stone: Mineral,
+  // These are softest first. The rest of the plan is the same whichever is rolled.
+  offers: List<Offer>,
   cut: Cut,
   width: Int,
   height: Int,
-  // This is no softer than the stone, which could otherwise dig its way out of the world.
+  // This is no softer than any of the stones, which could otherwise dig its way out of the world.
   bedrock: Mineral,
   layers: List<Layer>,
   start: Vector,
   exit: Vector,
   glowworms: List<Vector>,
   signs: List<Sign>,
-  // What it takes to earn the awards for time and for size.
-  par_seconds: u16,
-  par_percent: Int,
 }
 
-// Advice that's shown while the stone is near a place.
-pub data Sign { at: Vector, text: Text }
+// A stone that can be rolled in a cavern, and what it takes to earn its awards for time and size.
+pub data Offer { stone: Mineral, par_seconds: u16, par_percent: Int }
 
-pub fn Sign.new(x: Int, y: Int, text: Str) -> Sign { Sign { at: Vector(F64(x), F64(y)), text } }
+// Advice that's shown while the stone is near a place, if it's one of those that it's true of.
+pub data Sign { at: Vector, text: Text, stones: List<Mineral> }
+
+pub fn Sign.new(x: Int, y: Int, text: Str, only: [Mineral] = Mineral.all) -> Sign {
+  Sign { at: Vector(F64(x), F64(y)), text, stones: only }
+}
 
 pub fn Cavern.untouched_rock(self) -> Rock { quarry.build(@width, @height, @bedrock, @layers) }

@@ -1,5 +1,5 @@
 // The caverns, in the order that they're meant to be played.
-import ./cavern { Cavern }
+import ./cavern { Cavern, Offer }
 import ./caverns/first_scratch
 import ./caverns/harder_than_the_hill
 import ./caverns/like_for_like
@@ -25,5 +25,7 @@ pub fn CavernName.plan(self) -> Cavern {
     :harder_than_the_hill => harder_than_the_hill.plan()
   }
 }
+
+pub fn CavernName.softest(self) -> Offer { @plan().offers[0] }
 
 pub fn CavernName.next(self) -> CavernName? { CavernName.all.get(Int(self) + 1) }

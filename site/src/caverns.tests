@@ -2,11 +2,31 @@ import random
 import ./body { steps_per_second }
 import ./contact
 import ./handling { Turn }
+import ./mineral { Mineral }
 import ./overlap
 import ./rock { Rock, spacing }
 import ./run { Run }
 import ./vector { Vector }
 import ./world { allowed_overlap, expect_reaches_rock, firm_overlap }
+
+// A cavern, and one of its stones.
+pub data Course { name: CavernName, stone: Mineral }
+
+pub fn Course.new(name: CavernName, stone: Mineral? = none) -> Course {
+  Course { name, stone: stone else name.softest().stone }
+}
+
+pub fn Course.start(self) -> Run {
+  cavern = @name.plan()
+  offer = cavern.offers.first_where(other => other.stone == @stone) else panic("it isn't offered")
+  Run(cavern, offer)
+}
+
+pub fn courses_in(name: CavernName) -> List<Course> {
+  name.plan().offers.map(offer => Course { name, stone: offer.stone })
+}
+
+pub fn all_courses() -> List<Course> { CavernName.all.flat_map(courses_in) }
 
 // A turn to hold until the stone comes near a place, or until the clock shows so many seconds.
 pub type Leg = (Turn, Goal)
@@ -14,7 +34,7 @@ pub type Goal = near(Int, Int) | clock(Int) | end
 
 // Plays a route with a person's reactions, which are `lag` steps late.
 fn play(name: CavernName, route: [Leg], lag: Int = 30) -> Run {
-  var run = Run(name.plan())
+  var run = Course(name).start()
   for (turn, goal) in route {
     while not run.is_over() and run.tenths() < 900 and not has_reached(run, goal) {
       step_clear_of_rock(edit run, turn)
@@ -29,7 +49,7 @@ fn play(name: CavernName, route: [Leg], lag: Int = 30) -> Run {
 // A corner can pass right through a lip in a tenth of a second, so every step is looked at.
 pub fn step_clear_of_rock(edit run: Run, turn: Turn) {
   for touch in run.step(turn) {
-    is_carved = touch.ground.hardness < run.cavern.stone.hardness
+    is_carved = touch.ground.hardness < run.offer.stone.hardness
     if not is_carved { expect_reaches_rock(touch, run.world.hill, run.world.body) }
   }
 
@@ -75,18 +95,18 @@ test "every cavern's pars can be met, and its glowworms found" {
   name = each(CavernName.all)
   (fast, scenic) = (play(name, fast_route(name)), play(name, scenic_route(name)))
   expect fast.stage == :finished and scenic.stage == :finished
-  expect fast.tenths() <= fast.cavern.par_seconds * 10
-  expect max(fast.percent_kept(), scenic.percent_kept()) >= fast.cavern.par_percent
+  expect fast.tenths() <= fast.offer.par_seconds * 10
+  expect max(fast.percent_kept(), scenic.percent_kept()) >= fast.offer.par_percent
   expect scenic.glowworms_found() == 3
 }
 
 test "no stone can dig through its cavern's border" {
-  cavern = each(CavernName.all).plan()
-  hill = cavern.untouched_rock()
+  course = each(all_courses())
+  hill = course.name.plan().untouched_rock()
   for i in 0..max(hill.columns, hill.rows) {
     for (column, row) in [(i, 0), (i, hill.rows - 1), (0, i), (hill.columns - 1, i)] {
       ground = hill.grains[hill.grain_at(column, row)]
-      expect ground is some(mineral) and mineral.hardness >= cavern.stone.hardness
+      expect ground is some(mineral) and mineral.hardness >= course.stone.hardness
     }
   }
 }
@@ -108,15 +128,15 @@ test "a stone that keeps its corners falls short of the long jump, but can still
 
 test "a minute of aimless play never gets the stone into rock that it can't carve" {
   set_time_limit(180s)
-  var run = Run(each(CavernName.all).plan()), rng = random.new(each(1, 2))
+  var run = each(all_courses()).start(), rng = random.new(each(1, 2))
   turns: List<Turn> = [:left, :coast, :right, :right]
   for _ in 0..60 {
     turn = turns[rng.below(turns.size)]
     for _ in 0..steps_per_second { step_clear_of_rock(edit run, turn) }
     hill = run.world.hill
-    for found in contact.find(run.world.outline(), run.position(), hill, run.cavern.stone) {
+    for found in contact.find(run.world.outline(), run.position(), hill, run.offer.stone) {
       ground = hill.grains[found.arm.grain] else panic("a contact is with a solid grain")
-      if ground.hardness >= run.cavern.stone.hardness { expect found.gap > -2.0 }
+      if ground.hardness >= run.offer.stone.hardness { expect found.gap > -2.0 }
     }
   }
 }
@@ -135,7 +155,7 @@ fn center_of(hill: Rock, grain: Int) -> Vector {
 // The claims start from the contacts that the search finds. This checks those against the picture.
 test "each overlap is a touch, and each touch names a spoke and a grain that are there" {
   set_time_limit(180s)
-  var run = Run(each(CavernName.all).plan())
+  var run = each(all_courses()).start()
   (turn, two_grains) = (each(Turn.left, Turn.right), F64(2 * spacing))
   while not run.is_over() and run.tenths() < 200 {
     outline = run.world.outline()

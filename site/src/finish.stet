@@ -30,7 +30,9 @@ pub view Finish(on.key: KeyEvent) {
       <button class="ghost" on.click={game.open_menu()}>"All caverns"</button>
       if @is_out and game.cavern_name.next() is some(next) {
         <button on.click={game.restart()}>"Roll again"</button>
-        <button class="primary" autofocus on.click={game.start(next)}>"Next cavern"</button>
+        <button class="primary" autofocus on.click={game.start(next, next.softest())}>
+          "Next cavern"
+        </button>
       } else {
         <button class="primary" autofocus on.click={game.restart()}>"Roll again"</button>
       }
@@ -40,6 +42,7 @@ pub view Finish(on.key: KeyEvent) {
 
 view Pictures() {
   live cavern = game.current.cavern
+  live stone = game.current.offer.stone
   live proportions = F64(@cavern.width) / F64(@cavern.height)
 
   <div class="pictures">
@@ -52,7 +55,7 @@ view Pictures() {
           on.mount={show_specimen(element)}
         ></canvas>
       </div>
-      <figcaption>"Your {@cavern.stone.name}, inside its first outline"</figcaption>
+      <figcaption>"Your {@stone.name}, inside its first outline"</figcaption>
     </figure>
     <figure class="course" style.--proportions="{@proportions}">
       <div class="frame">
@@ -65,7 +68,7 @@ view Pictures() {
       </div>
       <figcaption>
         "Where " <span class="scars">"you carved the hill"</span> ", and where "
-        <span class="streaks mineral-{@cavern.stone.name}">"it ground you"</span>
+        <span class="streaks mineral-{@stone.name}">"it ground you"</span>
       </figcaption>
     </figure>
   </div>
@@ -81,6 +84,7 @@ fn show_survey(canvas: HTMLCanvasElement) {
 
 view Awards() {
   live cavern = game.current.cavern
+  live offer = game.current.offer
   live outcome = Score(game.current)
 
   <dl class="awards">
@@ -88,13 +92,13 @@ view Awards() {
       award={:swift}
       label="Time"
       figure={time_text(@outcome.tenths)}
-      goal="{@cavern.par_seconds} seconds or less"
+      goal="{@offer.par_seconds} seconds or less"
     />
     <Figure
       award={:whole}
       label="Stone kept"
       figure="{@outcome.percent_kept}%"
-      goal="at least {@cavern.par_percent}%"
+      goal="at least {@offer.par_percent}%"
     />
     <Figure
       award={:bright}
@@ -106,8 +110,8 @@ view Awards() {
 }
 
 view Figure(award: Award, label: Str, figure: Str, goal: Str) {
-  live is_earned =
-    game.current.stage == :finished and Score(game.current).earns(award, game.current.cavern)
+  live is_earned = game.current.stage == :finished
+    and Score(game.current).earns(award, game.current.cavern, game.current.offer)
 
   <div class.earned={@is_earned}>
     <dt>{label}</dt>

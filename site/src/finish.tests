@@ -2,8 +2,7 @@ import test_tabs { BoundingBox, BrowserTab, TestColor, css, open_blank_tab, wait
 import ./app { hold, open_game }
 import ./body { steps_per_second }
 import ./cavern { Cavern }
-import ./caverns { CavernName, Leg, fast_route, has_reached }
-import ./run { Run }
+import ./caverns { CavernName, Course, Leg, fast_route, has_reached }
 import ./vector { Vector }
 
 with test_tabs
@@ -25,7 +24,7 @@ fn is_scarred(tab: BrowserTab, place: Vector) -> Bool {
 
 test "the finish shows the run's figures, its two outlines and its scars, and leads on" {
   set_time_limit(180s)
-  var run = Run(CavernName.first_scratch.plan())
+  var run = Course(:first_scratch).start()
   while not run.is_over() { _ = run.step(:right) }
   tab = open_game()
   tab.resize(800, 600)
@@ -128,7 +127,7 @@ test "the finish shows First Scratch's figures and stars in a short window" {
 
 // Plays a route on the page. The same run, with no page, says how long to hold each key.
 fn play_to_end(tab: BrowserTab, name: CavernName, route: [Leg]) {
-  var run = Run(name.plan())
+  var run = Course(name).start()
   tab.set_frame_rate(10)
   tab.click("{run.cavern.title}, 0 stars")
   tab.resize(200, 200)

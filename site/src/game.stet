@@ -1,5 +1,6 @@
 // The run that's being played.
 import ./body { step_seconds }
+import ./cavern { Offer }
 import ./caverns { CavernName }
 import ./controls
 import ./records
@@ -9,7 +10,7 @@ import ./sounds
 import ./world { Touch }
 
 pub var cavern_name = CavernName.first_scratch
-pub var current = Run(CavernName.first_scratch.plan())
+pub var current = Run(CavernName.first_scratch.plan(), CavernName.first_scratch.softest())
 pub var is_in_menu = true
 
 // This counts the runs, so that a view can start over with each.
@@ -18,14 +19,14 @@ pub var attempt = 0
 // How far the page's clock is ahead of the run's, which is within half a step.
 var spare_seconds = 0.0
 
-pub fn start(name: CavernName) {
+pub fn start(name: CavernName, offer: Offer) {
   @cavern_name = name
-  @current = Run(name.plan())
+  @current = Run(name.plan(), offer)
   @attempt += 1
   close_menu()
 }
 
-pub fn restart() { start(@cavern_name) }
+pub fn restart() { start(@cavern_name, @current.offer) }
 
 pub fn open_menu() {
   @is_in_menu = true

@@ -1,6 +1,6 @@
 // Some gaps admit only a worn stone. These are all the gaps in all the caverns.
-import ./cavern { Cavern }
-import ./caverns { CavernName, step_clear_of_rock }
+import ./cavern { Cavern, Offer }
+import ./caverns { CavernName, Course, step_clear_of_rock }
 import ./crystal { Crystal }
 import ./handling { Turn }
 import ./length { to_mm }
@@ -76,7 +76,7 @@ fn Gap.across(self) -> Vector { @onward().turned() }
 
 // Drives a fresh stone at a gap for half a minute, and gives it as it was on passing the middle.
 fn Gap.admitted(self, stone: Mineral) -> Crystal? {
-  var run = Run(Cavern { ..@cavern.plan(), stone, start: @mouth })
+  var run = Run(Cavern { ..@cavern.plan(), start: @mouth }, Offer { ..@cavern.softest(), stone })
   while not run.is_over() and run.tenths() < 300 {
     step_clear_of_rock(edit run, @turn)
     offset = run.position().minus(@middle)
@@ -96,14 +96,14 @@ test "each gap has its width, and walls that the stone can't carve" {
   widths = one_wall.flat_map(tip => other_wall.map(other => other.at.distance(tip.at)))
   expect widths.min()?.round() == gap.width
   expect tips.all(tip => hill.grains[tip.arm.grain] == gap.walls)
-  expect gap.walls.hardness >= gap.cavern.plan().stone.hardness
+  expect gap.walls.hardness >= gap.cavern.softest().stone.hardness
 }
 
 // The Mill's first drain is the nearest thing to a fit. It's too tight by only 0.7 mm a side.
 test "a fresh stone doesn't fit a gap, at any angle or any place across it" {
   set_time_limit(180s)
   gap = each(passable + [crack])
-  run = Run(gap.cavern.plan())
+  run = Course(gap.cavern).start()
   for degrees in 0..360 by 3 {
     // Any further from the middle, and even the shortest spoke would be in a wall.
     for mm in -10..=10 {
@@ -117,7 +117,7 @@ test "a fresh stone doesn't fit a gap, at any angle or any place across it" {
 test "a gap admits its cavern's stone once that's worn to fit" {
   set_time_limit(180s)
   gap = each(passable)
-  stone = gap.admitted(gap.cavern.plan().stone) else panic("the stone never got through")
+  stone = gap.admitted(gap.cavern.softest().stone) else panic("the stone never got through")
   expect stone.share_kept() < 1.0
   expect any i in 0..36 {
     to_mm(stone.spokes[i]) + to_mm(stone.spokes[i + 36]) <= gap.width + 0.5

@@ -80,7 +80,7 @@ table effect_of(rank: Rank) -> Str {
 
 // This is the key to the cavern's colors. It lights up the minerals that the stone is touching.
 view HardnessScale() {
-  live stone = game.current.cavern.stone
+  live stone = game.current.offer.stone
 
   <ol class="scale" aria-label="Hardness">
     for mineral in Mineral.all {

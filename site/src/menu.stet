@@ -45,22 +45,23 @@ pub view Menu(on.key: KeyEvent) {
 
 view CavernCard(name: CavernName) {
   live cavern = name.plan()
+  live offer = name.softest()
   live best = records.best_in(name)
-  live stars = Award.all.count(award => @best?.earns(award, @cavern) else false)
+  live stars = Award.all.count(award => @best?.earns(award, @cavern, @offer) else false)
 
   <button
     class="plain"
     aria-label="{@cavern.title}, {@stars.with_noun("star", "stars")}"
-    on.click={game.start(name)}
+    on.click={game.start(name, @offer)}
   >
     <span class="thumbnail"><Chart cavern={@cavern}/></span>
     <b>{@cavern.title}</b>
-    <span class="record mineral-{@cavern.stone.name}">
+    <span class="record mineral-{@offer.stone.name}">
       <small>
         if @best is some(best) {
           "{time_text(best.tenths)} · {best.percent_kept}% kept"
         } else {
-          "Roll a {@cavern.stone.name}"
+          "Roll a {@offer.stone.name}"
         }
       </small>
       for star in 0..Award.all.size {

@@ -1,7 +1,7 @@
 // Reads the stage's pixels by their places in the cavern.
 import test_tabs { BrowserTab, TestColor, css, open_tab, wait }
 import ./body { steps_per_second }
-import ./caverns { CavernName }
+import ./caverns { CavernName, Course }
 import ./handling { Turn }
 import ./paint/camera { follow }
 import ./run { Run }
@@ -14,7 +14,7 @@ pub fn Replay.new(name: CavernName, window: (Int, Int)) -> Replay {
   tab = open_tab("/")
   tab.set_frame_rate(10)
   tab.click("{name.plan().title}, 0 stars")
-  Replay { tab, window, run: Run(name.plan()), camera: name.plan().start }
+  Replay { tab, window, run: Course(name).start(), camera: name.plan().start }
 }
 
 // `turn` is none while the game is paused. Large frames are slow, so only the last `watched` are.

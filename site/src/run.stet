@@ -1,6 +1,6 @@
 // One attempt at a cavern, from the first turn to the way out.
 import ./body { steps_per_second }
-import ./cavern { Cavern }
+import ./cavern { Cavern, Offer }
 import ./crystal { Crystal }
 import ./handling { Turn }
 import ./mineral { Mineral }
@@ -34,6 +34,7 @@ pub table Corners | title: Str | least_bite: F64 {
 
 pub type Run {
   pub readonly cavern: Cavern,
+  pub readonly offer: Offer,
   pub readonly world: World,
   pub readonly stage: Stage = :waiting,
   pub readonly glowworms_left: List<Vector>,
@@ -45,11 +46,13 @@ pub type Run {
   last_touched: Map<Mineral, Int> = Map(),
 }
   // The mineral that the page names, and ranks on its scale, is the one that's rolled.
-  claim @world.stone.mineral == @cavern.stone
+  claim @world.stone.mineral == @offer.stone
 
-pub fn Run.new(take cavern: Cavern) -> Run {
-  world = World(Crystal(cavern.stone, cavern.cut), cavern.untouched_rock(), cavern.start)
-  Run { world, glowworms_left: cavern.glowworms, trail: [cavern.start], cavern }
+pub fn Run.new(take cavern: Cavern, offer: Offer) -> Run {
+  claim result.offer == offer and identical(result.cavern, cavern)
+
+  world = World(Crystal(offer.stone, cavern.cut), cavern.untouched_rock(), cavern.start)
+  Run { world, glowworms_left: cavern.glowworms, trail: [cavern.start], cavern, offer }
 }
 
 // Nothing moves or wears until the player's first turn, or after the end.
@@ -59,6 +62,7 @@ pub fn Run.step(edit self, turn: Turn) -> List<Touch> {
   claim spares_hard_rock(@world.hill, old @world.hill, @world.stone.mineral.hardness)
   claim is_ground_at(result, @world.stone, old @world.stone, old @world.hill)
   claim is_carved_at(result, @world.hill, old @world.hill, @world.stone.mineral)
+  claim @offer == old @offer and identical(@cavern, old @cavern)
   claim if old @is_over() { identical(self, old self) }
 
   if @stage == :waiting and turn != :coast { @stage = :rolling }
@@ -68,7 +72,7 @@ pub fn Run.step(edit self, turn: Turn) -> List<Touch> {
   @steps += 1
   for touch in touches {
     @last_touched[touch.ground] = @steps
-    if @cavern.stone.against(touch.ground) == :softer { add_streak(edit @streaks, touch) }
+    if @offer.stone.against(touch.ground) == :softer { add_streak(edit @streaks, touch) }
   }
 
   here = @position()
@@ -104,6 +108,11 @@ pub fn Run.is_touching(self, mineral: Mineral) -> Bool {
 }
 
 pub fn Run.nearest_sign(self) -> Text? {
-  sign = try @cavern.signs.min_by(other => other.at.distance(@position()))
+  claim if result is some(text) {
+    any sign in @cavern.signs { sign.text == text and sign.stones.has(@offer.stone) }
+  }
+
+  true_signs = @cavern.signs.filter(other => other.stones.has(@offer.stone))
+  sign = try true_signs.min_by(other => other.at.distance(@position()))
   if sign.at.distance(@position()) < sign_reach { sign.text } else { none }
 }

@@ -1,13 +1,14 @@
 import ./cavern { Sign }
-import ./caverns { CavernName }
+import ./caverns { Course }
 import ./cuts { Cut }
 import ./layer { hollow }
 import ./mineral { Mineral }
 
-fn corridor(floor: Mineral, cut: Cut, exit: Vector) -> Run {
-  Run(Cavern {
+fn corridor(floor: Mineral, cut: Cut, exit: Vector, stone: Mineral = :calcite) -> Run {
+  offer = Offer { stone, par_seconds: 5, par_percent: 90 }
+  cavern = Cavern {
     title: "Corridor",
-    stone: :calcite,
+    offers: [offer],
     cut,
     width: 1400,
     height: 500,
@@ -16,10 +17,10 @@ fn corridor(floor: Mineral, cut: Cut, exit: Vector) -> Run {
     start: Vector(200.0, 348.0),
     exit,
     glowworms: [Vector(600.0, 350.0), Vector(600.0, 150.0)],
-    signs: [Sign(200, 350, "Go right.")],
-    par_seconds: 5,
-    par_percent: 90,
-  })
+    signs: [Sign(200, 350, "Go right."), Sign(200, 348, "You're the hardest.", only: [:topaz])],
+  }
+
+  Run(cavern, offer)
 }
 
 fn Run.hold(edit self, turn: Turn, seconds: Int) {
@@ -39,6 +40,11 @@ test "the clock runs from the first turn to the exit" {
   expect run.streaks.is_empty()
 }
 
+test "a sign is shown only to its own stones, and doesn't hide one that's further off" {
+  (stone, text) = each((Mineral.quartz, "Go right."), (Mineral.topaz, "You're the hardest."))
+  expect corridor(:topaz, cuts.burr, Vector {}, stone: stone).nearest_sign() == text
+}
+
 test "a stone that's ground for too long turns to dust" {
   var run = corridor(:topaz, List.filled_by(72, i => (i, 14.0)), Vector {})
   run.hold(:left, 60)
@@ -48,13 +54,13 @@ test "a stone that's ground for too long turns to dust" {
 
 // test/sounds.py listens to these two runs, and relies on what's met in them.
 test "the first cavern's first glowworm is found at 2.4 seconds" {
-  var run = Run(CavernName.first_scratch.plan())
+  var run = Course(:first_scratch).start()
   while run.glowworms_found() == 0 and run.tenths() < 40 { _ = run.step(:right) }
   expect run.tenths() == 24
 }
 
 test "the long jump's first two seconds are all grinding" {
-  var run = Run(CavernName.long_jump.plan())
+  var run = Course(:long_jump).start()
   run.hold(:right, 2)
   expect run.last_touched.keys() == [:quartz]
   expect run.glowworms_found() == 0 and run.percent_kept() == 96

@@ -1,6 +1,6 @@
 // What a finished run is judged by.
 import json { Json }
-import ./cavern { Cavern }
+import ./cavern { Cavern, Offer }
 import ./run { Run }
 
 pub data Score { tenths: Int, percent_kept: Int, glowworms: Int }
@@ -14,10 +14,10 @@ pub fn Score.new(run: Run) -> Score {
   Score { tenths: run.tenths(), percent_kept: run.percent_kept(), glowworms: run.glowworms_found() }
 }
 
-pub fn Score.earns(self, award: Award, cavern: Cavern) -> Bool {
+pub fn Score.earns(self, award: Award, cavern: Cavern, offer: Offer) -> Bool {
   match award {
-    :swift => @tenths <= Int(cavern.par_seconds) * 10
-    :whole => @percent_kept >= cavern.par_percent
+    :swift => @tenths <= Int(offer.par_seconds) * 10
+    :whole => @percent_kept >= offer.par_percent
     :bright => @glowworms >= cavern.glowworms.size
   }
 }
@@ -32,6 +32,7 @@ pub fn Score.best_with(self, other: Score) -> Score {
 }
 
 // A record has just the awards that its runs have earned.
-pub proof fn keeps_awards(a: Score, b: Score, award: Award, cavern: Cavern) {
-  claim a.best_with(b).earns(award, cavern) == (a.earns(award, cavern) or b.earns(award, cavern))
+pub proof fn keeps_awards(a: Score, b: Score, award: Award, cavern: Cavern, offer: Offer) {
+  claim a.best_with(b).earns(award, cavern, offer)
+    == (a.earns(award, cavern, offer) or b.earns(award, cavern, offer))
 }

@@ -40,7 +40,7 @@ fn animate(canvas: HTMLCanvasElement) {
 fn advance_aloud(seconds: F64) -> List<Touch> {
   (found_before, was_over) = (game.current.glowworms_found(), game.current.is_over())
   touches = game.advance(seconds)
-  sounds.scrape(touches, game.current.cavern.stone)
+  sounds.scrape(touches, game.current.offer.stone)
   if game.current.glowworms_found() > found_before { sounds.chime(glowworm_notes) }
   if game.current.stage == :finished and not was_over { sounds.chime(daylight_notes) }
   touches

@@ -1,7 +1,7 @@
 import test_tabs { BrowserTab, css, wait }
 import ./app { hold, open_game }
 import ./body { steps_per_second }
-import ./caverns { CavernName }
+import ./caverns { Course }
 import ./run { Run }
 import ./surface
 import ./vector { Vector }
@@ -14,7 +14,7 @@ fn roll_and_rest(tab: BrowserTab, rolling: Int, resting: Int) -> Run {
   tab.resize(720, 720)
   hold(tab, "right", 1s * rolling)
   wait(1s * resting)
-  var run = Run(CavernName.first_scratch.plan())
+  var run = Course(:first_scratch).start()
   for _ in 0..rolling * steps_per_second { _ = run.step(:right) }
   for _ in 0..resting * steps_per_second { _ = run.step(:coast) }
   run

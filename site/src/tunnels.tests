@@ -178,7 +178,7 @@ test "each cut face is marked in its mineral's hue, and no other rock is" {
     places = square_around(behind(facet, 5.0), 1.5, 3)
     if not places.all(place => replay.shows(place) and is_amid(hill, place, mineral)) { continue }
     is_worn = [facet.from.arm, facet.to.arm].any(arm => hill.reach(arm) < untouched.reach(arm))
-    is_spared = mineral.hardness >= replay.run.cavern.stone.hardness
+    is_spared = mineral.hardness >= replay.run.offer.stone.hardness
       or scars.all(scar => scar.from.at.distance(facet.from.at) > 25.0)
 
     if is_worn {

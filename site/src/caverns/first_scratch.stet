@@ -1,5 +1,5 @@
 // One lesson at a time: a soft floor, a soft wall, a hard slope and a gap.
-import ../cavern { Cavern, Sign }
+import ../cavern { Cavern, Offer, Sign }
 import ../cuts
 import ../layer { block, gallery, hollow, stratum, vein }
 import ../vector { Vector }
@@ -7,7 +7,7 @@ import ../vector { Vector }
 pub fn plan() -> Cavern {
   Cavern {
     title: "First Scratch",
-    stone: :fluorite,
+    offers: [Offer { stone: :fluorite, par_seconds: 20, par_percent: 65 }],
     cut: cuts.burr,
     width: 7400,
     height: 2200,
@@ -46,7 +46,5 @@ pub fn plan() -> Cavern {
       Sign(3400, 620, "Quartz is harder. It grinds you rounder, faster and smaller, for good."),
       Sign(6000, 1450, "Only a worn stone fits through. Keep turning until you do."),
     ],
-    par_seconds: 20,
-    par_percent: 65,
   }
 }

@@ -1,5 +1,5 @@
 // Nothing here can wear a topaz, so it will never fit a gap, and has to make its own way.
-import ../cavern { Cavern, Sign }
+import ../cavern { Cavern, Offer, Sign }
 import ../cuts
 import ../layer { block, gallery, hollow, stratum, vein }
 import ../vector { Vector }
@@ -7,7 +7,7 @@ import ../vector { Vector }
 pub fn plan() -> Cavern {
   Cavern {
     title: "Harder Than the Hill",
-    stone: :topaz,
+    offers: [Offer { stone: :topaz, par_seconds: 46, par_percent: 100 }],
     cut: cuts.dogtooth,
     width: 6400,
     height: 2400,
@@ -48,7 +48,5 @@ pub fn plan() -> Cavern {
       Sign(1650, 850, "You'll never wear down to fit that crack. Make your own way."),
       Sign(3400, 1000, "Even quartz is soft to you."),
     ],
-    par_seconds: 46,
-    par_percent: 100,
   }
 }

@@ -1,5 +1,5 @@
 // A soft stone in a hill of its own kind, with a plug to bore and a wall to save its corners for.
-import ../cavern { Cavern, Sign }
+import ../cavern { Cavern, Offer, Sign }
 import ../cuts
 import ../layer { block, gallery, hollow, stratum, vein }
 import ../vector { Vector }
@@ -7,7 +7,7 @@ import ../vector { Vector }
 pub fn plan() -> Cavern {
   Cavern {
     title: "Like for Like",
-    stone: :calcite,
+    offers: [Offer { stone: :calcite, par_seconds: 45, par_percent: 74 }],
     cut: cuts.dogtooth,
     width: 4600,
     height: 3000,
@@ -43,7 +43,5 @@ pub fn plan() -> Cavern {
       Sign(3450, 1400, "There's a wall to climb beyond the quartz. Don't spend all your corners."),
       Sign(1250, 1700, "If your corners are too blunt for this wall, start over."),
     ],
-    par_seconds: 45,
-    par_percent: 74,
   }
 }

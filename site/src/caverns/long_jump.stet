@@ -1,5 +1,5 @@
 // Corners are only a drag here. A stone that keeps them falls short, and takes the slow way out.
-import ../cavern { Cavern, Sign }
+import ../cavern { Cavern, Offer, Sign }
 import ../cuts
 import ../layer { block, gallery, hollow, stratum, vein }
 import ../vector { Vector }
@@ -7,7 +7,7 @@ import ../vector { Vector }
 pub fn plan() -> Cavern {
   Cavern {
     title: "The Long Jump",
-    stone: :fluorite,
+    offers: [Offer { stone: :fluorite, par_seconds: 20, par_percent: 70 }],
     cut: cuts.cluster,
     width: 7200,
     height: 2400,
@@ -47,7 +47,5 @@ pub fn plan() -> Cavern {
       ),
       Sign(3900, 1900, "You fell short. There's a way out down here, but it will cost you."),
     ],
-    par_seconds: 20,
-    par_percent: 70,
   }
 }

@@ -1,5 +1,5 @@
 // Three bowls of topaz, each with a narrower drain than the last.
-import ../cavern { Cavern, Sign }
+import ../cavern { Cavern, Offer, Sign }
 import ../cuts
 import ../layer { gallery, hollow, stratum, vein }
 import ../vector { Vector }
@@ -7,7 +7,7 @@ import ../vector { Vector }
 pub fn plan() -> Cavern {
   Cavern {
     title: "The Mill",
-    stone: :quartz,
+    offers: [Offer { stone: :quartz, par_seconds: 26, par_percent: 58 }],
     cut: cuts.burr,
     width: 4200,
     height: 3500,
@@ -51,7 +51,5 @@ pub fn plan() -> Cavern {
       Sign(1900, 950, "Spin in the drain until you're small enough to drop through."),
       Sign(2900, 1750, "Ease off, or you'll skip over the drain."),
     ],
-    par_seconds: 26,
-    par_percent: 58,
   }
 }

@@ -1,5 +1,5 @@
 // The way across the chasm is along its roof.
-import ../cavern { Cavern, Sign }
+import ../cavern { Cavern, Offer, Sign }
 import ../cuts
 import ../layer { block, gallery, hollow, stratum, vein }
 import ../vector { Vector }
@@ -7,7 +7,7 @@ import ../vector { Vector }
 pub fn plan() -> Cavern {
   Cavern {
     title: "The Overhang",
-    stone: :quartz,
+    offers: [Offer { stone: :quartz, par_seconds: 19, par_percent: 90 }],
     cut: cuts.cluster,
     width: 5800,
     height: 2500,
@@ -43,7 +43,5 @@ pub fn plan() -> Cavern {
       Sign(1650, 1100, "If your corners are too blunt for this wall, go back to the chasm."),
       Sign(3600, 1850, "The low road is quick, but it's all topaz, and a tight fit."),
     ],
-    par_seconds: 19,
-    par_percent: 90,
   }
 }

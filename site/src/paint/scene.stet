@@ -61,7 +61,7 @@ pub fn Scene.paint(edit self, pen: Pen, size: Vector, run: Run) {
 }
 
 fn paint_streaks(pen: Pen, run: Run, from: Vector, to: Vector) {
-  color = shade(run.cavern.stone, 74.0, opacity: 0.6)
+  color = shade(run.offer.stone, 74.0, opacity: 0.6)
   for streak in run.streaks {
     if from.x < streak.x < to.x and from.y < streak.y < to.y {
       fill_circle(pen, streak, streak_radius, color)

@@ -24,15 +24,15 @@ pub fn paint(canvas: HTMLCanvasElement, run: Run) {
 
   pen.begin_path()
   for point in run.trail { pen.line_to(point.x, point.y) }
-  stroke(pen, pixel, shade(cavern.stone, 88.0, opacity: 0.4))
-  fill_circle(pen, run.position(), 4.0 * pixel, shade(cavern.stone, 80.0))
+  stroke(pen, pixel, shade(run.offer.stone, 88.0, opacity: 0.4))
+  fill_circle(pen, run.position(), 4.0 * pixel, shade(run.offer.stone, 80.0))
 
   // A groove would be about a pixel deep, so the scars are drawn larger than life.
   trace_facets(pen, surface.scars(run.world.hill, cavern.untouched_rock()))
   stroke(pen, 9.0 * pixel, "rgb(255 122 61 / 0.25)")
   stroke(pen, 3.0 * pixel, scar_color)
   for streak in run.streaks {
-    fill_circle(pen, streak, 1.6 * pixel, shade(cavern.stone, 78.0))
+    fill_circle(pen, streak, 1.6 * pixel, shade(run.offer.stone, 78.0))
   }
 }
 
