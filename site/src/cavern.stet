@@ -28,8 +28,13 @@ pub data Offer { stone: Mineral, par_seconds: u16, par_percent: Int }
 // Advice that's shown while the stone is near a place, if it's one of those that it's true of.
 pub data Sign { at: Vector, text: Text, stones: List<Mineral> }
 
-pub fn Sign.new(x: Int, y: Int, text: Str, only: [Mineral] = Mineral.all) -> Sign {
-  Sign { at: Vector(F64(x), F64(y)), text, stones: only }
+pub fn Sign.new(x: Int, y: Int, text: Str) -> Sign {
+  Sign { at: Vector(F64(x), F64(y)), text, stones: Mineral.all }
+}
+
+// Signs that are true of just one stone.
+pub fn signs_for(stone: Mineral, signs: [(Int, Int, Str)]) -> List<Sign> {
+  signs.map(((x, y, text)) => Sign { ..Sign(x, y, text), stones: [stone] })
 }
 
 pub fn Cavern.untouched_rock(self) -> Rock { quarry.build(@width, @height, @bedrock, @layers) }

@@ -6,6 +6,7 @@ import ./caverns/like_for_like
 import ./caverns/long_jump
 import ./caverns/mill
 import ./caverns/overhang
+import ./caverns/parting
 
 pub type CavernName =
   | first_scratch
@@ -14,6 +15,7 @@ pub type CavernName =
   | overhang
   | mill
   | harder_than_the_hill
+  | parting
 
 pub fn CavernName.plan(self) -> Cavern {
   match self {
@@ -23,9 +25,12 @@ pub fn CavernName.plan(self) -> Cavern {
     :overhang => overhang.plan()
     :mill => mill.plan()
     :harder_than_the_hill => harder_than_the_hill.plan()
+    :parting => parting.plan()
   }
 }
 
 pub fn CavernName.softest(self) -> Offer { @plan().offers[0] }
+
+pub fn CavernName.has_choice(self) -> Bool { self is :parting }
 
 pub fn CavernName.next(self) -> CavernName? { CavernName.all.get(Int(self) + 1) }

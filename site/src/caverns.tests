@@ -28,13 +28,14 @@ pub fn courses_in(name: CavernName) -> List<Course> {
 
 pub fn all_courses() -> List<Course> { CavernName.all.flat_map(courses_in) }
 
-// A turn to hold until the stone comes near a place, or until the clock shows so many seconds.
+// A turn to hold until the stone comes near a place, or falls to a depth, or until the clock shows
+// so many seconds.
 pub type Leg = (Turn, Goal)
-pub type Goal = near(Int, Int) | clock(Int) | end
+pub type Goal = near(Int, Int) | below(Int) | clock(Int) | end
 
 // Plays a route with a person's reactions, which are `lag` steps late.
-fn play(name: CavernName, route: [Leg], lag: Int = 30) -> Run {
-  var run = Course(name).start()
+pub fn play(course: Course, route: [Leg], lag: Int = 30) -> Run {
+  var run = course.start()
   for (turn, goal) in route {
     while not run.is_over() and run.tenths() < 900 and not has_reached(run, goal) {
       step_clear_of_rock(edit run, turn)
@@ -59,41 +60,51 @@ pub fn step_clear_of_rock(edit run: Run, turn: Turn) {
 pub fn has_reached(run: Run, goal: Goal) -> Bool {
   match goal {
     :near(x, y) => run.position().distance(Vector(F64(x), F64(y))) < 110.0
+    :below(y) => run.position().y >= F64(y)
     :clock(seconds) => run.tenths() >= seconds * 10
     :end => false
   }
 }
 
-// The quickest way through each cavern.
-pub table fast_route(name: CavernName) -> List<Leg> {
-  :first_scratch        => [(:right, :end)]
-  :like_for_like        => [(:right, :near(3330, 900)), (:left, :near(400, 1500)), (:right, :end)]
-  :long_jump            => [(:left, :clock(7)), (:right, :end)]
-  :overhang             => [(:left, :end)]
-  :mill                 => [(:right, :near(2900, 1750)), (:left, :near(1500, 2560)), (:right, :end)]
-  :harder_than_the_hill => [(:right, :near(3950, 480)), (:coast, :clock(30)), (:right, :end)]
+// The quickest way through each cavern, for each of its stones.
+table fast_route(name: CavernName, stone: Mineral) -> List<Leg> {
+  :first_scratch        | _         => [(:right, :end)]
+  :like_for_like        | _         => [(:right, :near(3330, 900)), (:left, :near(400, 1500)), (:right, :end)]
+  :long_jump            | _         => [(:left, :clock(7)), (:right, :end)]
+  :overhang             | _         => [(:left, :end)]
+  :mill                 | _         => [(:right, :near(2900, 1750)), (:left, :near(1500, 2560)), (:right, :end)]
+  :harder_than_the_hill | _         => [(:right, :near(3950, 480)), (:coast, :clock(30)), (:right, :end)]
+  :parting              | :fluorite => [(:right, :below(800)), (:left, :below(2100)), (:right, :end)]
+  :parting              | :quartz   => [(:right, :near(5850, 1200)), (:left, :below(2900)), (:right, :end)]
+  :parting              | _         => [(:right, :below(900)), (:left, :below(1500)), (:right, :end)]
 }
 
+pub fn Course.fast_route(self) -> List<Leg> { fast_route(@name, @stone) }
+
 // A way through that passes every glowworm.
-table scenic_route(name: CavernName) -> List<Leg> {
-  :first_scratch        => [(:left, :near(250, 270)), (:right, :end)]
-  :like_for_like        => [(:right, :near(3730, 1300)), (:right, :near(3730, 650)), (:left, :near(400, 1500)), (:right, :end)]
-  :long_jump            => [(:left, :clock(7)), (:right, :near(5500, 1410)), (:left, :near(5430, 2030)), (:right, :end)]
-  :overhang             => [(:left, :near(4050, 890)), (:right, :near(2450, 950)), (:left, :near(1090, 1700)), (:right, :near(1760, 2120)), (:left, :end)]
-  :mill                 => [(:left, :near(1500, 320)), (:coast, :near(1900, 980)), (:right, :near(3530, 1510)), (:coast, :near(3000, 1790)), (:left, :near(850, 2300)), (:coast, :near(1400, 2600)), (:left, :near(1400, 2800)), (:right, :end)]
-  :harder_than_the_hill => [(:right, :near(2750, 980)), (:left, :near(2350, 900)), (:right, :end)]
+table scenic_route(name: CavernName, stone: Mineral) -> List<Leg> {
+  :first_scratch        | _         => [(:left, :near(250, 270)), (:right, :end)]
+  :like_for_like        | _         => [(:right, :near(3730, 1300)), (:right, :near(3730, 650)), (:left, :near(400, 1500)), (:right, :end)]
+  :long_jump            | _         => [(:left, :clock(7)), (:right, :near(5500, 1410)), (:left, :near(5430, 2030)), (:right, :end)]
+  :overhang             | _         => [(:left, :near(4050, 890)), (:right, :near(2450, 950)), (:left, :near(1090, 1700)), (:right, :near(1760, 2120)), (:left, :end)]
+  :mill                 | _         => [(:left, :near(1500, 320)), (:coast, :near(1900, 980)), (:right, :near(3530, 1510)), (:coast, :near(3000, 1790)), (:left, :near(850, 2300)), (:coast, :near(1400, 2600)), (:left, :near(1400, 2800)), (:right, :end)]
+  :harder_than_the_hill | _         => [(:right, :near(2750, 980)), (:left, :near(2350, 900)), (:right, :end)]
+  :parting              | :fluorite => [(:left, :below(2100)), (:right, :below(2900)), (:left, :near(1680, 3180)), (:right, :end)]
+  :parting              | :quartz   => [(:left, :below(800)), (:right, :near(5850, 1200)), (:left, :near(1680, 3180)), (:right, :end)]
+  :parting              | _         => [(:left, :below(1500)), (:right, :below(2900)), (:left, :near(1680, 3180)), (:right, :end)]
 }
 
 test "every cavern can be finished, with quick reactions or slow ones" {
   set_time_limit(180s)
-  name = each(CavernName.all)
-  expect play(name, fast_route(name), lag: each(10, 50, 70)).stage == :finished
+  course = each(all_courses())
+  expect play(course, course.fast_route(), lag: each(10, 50, 70)).stage == :finished
 }
 
 test "every cavern's pars can be met, and its glowworms found" {
   set_time_limit(180s)
-  name = each(CavernName.all)
-  (fast, scenic) = (play(name, fast_route(name)), play(name, scenic_route(name)))
+  course = each(all_courses())
+  fast = play(course, course.fast_route())
+  scenic = play(course, scenic_route(course.name, course.stone))
   expect fast.stage == :finished and scenic.stage == :finished
   expect fast.tenths() <= fast.offer.par_seconds * 10
   expect max(fast.percent_kept(), scenic.percent_kept()) >= fast.offer.par_percent
@@ -112,7 +123,7 @@ test "no stone can dig through its cavern's border" {
 }
 
 test "the stone that passes the first cavern's 66 mm gap has been worn to fit it" {
-  stone = play(:first_scratch, fast_route(:first_scratch)).world.stone
+  stone = play(Course(:first_scratch), Course(:first_scratch).fast_route()).world.stone
   expect every i in 0..36 {
     stone.first_spokes[i] + stone.first_spokes[i + 36] > 66_000_000
   }
@@ -121,7 +132,7 @@ test "the stone that passes the first cavern's 66 mm gap has been worn to fit it
 }
 
 test "a stone that keeps its corners falls short of the long jump, but can still get out" {
-  run = play(:long_jump, [(:right, :end)])
+  run = play(Course(:long_jump), [(:right, :end)])
   expect run.trail.any(point => point.x < 4000.0 and point.y > 1800.0)
   expect run.stage == :finished
 }
@@ -144,7 +155,7 @@ test "a minute of aimless play never gets the stone into rock that it can't carv
 // A corner once swept through the quartz lip at (195, 280), after 40.4 seconds.
 test "a stone that digs out the first cavern's talc wall stays clear of the lip above it" {
   set_time_limit(180s)
-  run = play(:first_scratch, [(:left, :clock(60))])
+  run = play(Course(:first_scratch), [(:left, :clock(60))])
   expect run.streaks.any(streak => streak.distance(Vector(198.0, 282.0)) < 8.0)
 }
 

@@ -2,7 +2,7 @@ import test_tabs { BoundingBox, BrowserTab, TestColor, css, open_blank_tab, wait
 import ./app { hold, open_game }
 import ./body { steps_per_second }
 import ./cavern { Cavern }
-import ./caverns { CavernName, Course, Leg, fast_route, has_reached }
+import ./caverns { CavernName, Course, Leg, has_reached }
 import ./vector { Vector }
 
 with test_tabs
@@ -126,8 +126,8 @@ test "the finish shows First Scratch's figures and stars in a short window" {
 }
 
 // Plays a route on the page. The same run, with no page, says how long to hold each key.
-fn play_to_end(tab: BrowserTab, name: CavernName, route: [Leg]) {
-  var run = Course(name).start()
+fn play_to_end(tab: BrowserTab, course: Course, route: [Leg]) {
+  var run = course.start()
   tab.set_frame_rate(10)
   tab.click("{run.cavern.title}, 0 stars")
   tab.resize(200, 200)
@@ -171,7 +171,7 @@ test "every cavern's finish opens with the whole result in view, in any window" 
   set_time_limit(300s)
   (name, has_touch_screen) = each(CavernName.all.map(it => (it, true)) + [(CavernName.mill, false)])
   tab = open_on(has_touch_screen)
-  play_to_end(tab, name, fast_route(name))
+  play_to_end(tab, Course(name), Course(name).fast_route())
   expect tab.is_visible("Out into the daylight")
   expect_whole_result_in_any_window(tab, name.plan())
 }

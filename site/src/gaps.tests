@@ -20,6 +20,8 @@ data Gap {
   mouth: Vector,
   turn: Turn = :right,
   walls: Mineral = :topaz,
+  // Where there's a choice, this is the stone whose way it's on.
+  stone: Mineral? = none,
 }
 
 const passable: List<Gap> = [
@@ -56,6 +58,24 @@ const passable: List<Gap> = [
   drain(84.0, Vector(1900.0, 1075.0)),
   drain(70.0, Vector(3000.0, 1910.0)),
   drain(59.0, Vector(1400.0, 2710.0)),
+  Gap {
+    cavern: :parting,
+    width: 63.0,
+    middle: Vector(600.0, 1943.0),
+    heading: 173.0,
+    mouth: Vector(1100.0, 1855.0),
+    turn: :left,
+    stone: :fluorite,
+  },
+  Gap {
+    cavern: :parting,
+    width: 66.0,
+    middle: Vector(4990.0, 1948.0),
+    heading: 173.0,
+    mouth: Vector(5300.0, 1885.0),
+    turn: :left,
+    stone: :quartz,
+  },
 ]
 
 // Nothing wears the last cavern's topaz, so it never fits this one.
@@ -87,7 +107,7 @@ fn Gap.admitted(self, stone: Mineral) -> Crystal? {
   none
 }
 
-test "each gap has its width, and walls that the stone can't carve" {
+test "each gap has its width, and walls that none of its cavern's stones can carve" {
   gap = each(passable + [crack])
   hill = gap.cavern.plan().untouched_rock()
   tips = surface.facets(hill, Cells.around(gap.middle, 50.0)).map(facet => facet.from)
@@ -96,7 +116,7 @@ test "each gap has its width, and walls that the stone can't carve" {
   widths = one_wall.flat_map(tip => other_wall.map(other => other.at.distance(tip.at)))
   expect widths.min()?.round() == gap.width
   expect tips.all(tip => hill.grains[tip.arm.grain] == gap.walls)
-  expect gap.walls.hardness >= gap.cavern.softest().stone.hardness
+  expect gap.cavern.plan().offers.all(offer => gap.walls.hardness >= offer.stone.hardness)
 }
 
 // The Mill's first drain is the nearest thing to a fit. It's too tight by only 0.7 mm a side.
@@ -117,7 +137,8 @@ test "a fresh stone doesn't fit a gap, at any angle or any place across it" {
 test "a gap admits its cavern's stone once that's worn to fit" {
   set_time_limit(180s)
   gap = each(passable)
-  stone = gap.admitted(gap.cavern.softest().stone) else panic("the stone never got through")
+  stone = gap.admitted(Course(gap.cavern, stone: gap.stone).stone)
+    else panic("the stone never got through")
   expect stone.share_kept() < 1.0
   expect any i in 0..36 {
     to_mm(stone.spokes[i]) + to_mm(stone.spokes[i + 36]) <= gap.width + 0.5

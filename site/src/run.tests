@@ -1,4 +1,4 @@
-import ./cavern { Sign }
+import ./cavern { Sign, signs_for }
 import ./caverns { Course }
 import ./cuts { Cut }
 import ./layer { hollow }
@@ -17,7 +17,7 @@ fn corridor(floor: Mineral, cut: Cut, exit: Vector, stone: Mineral = :calcite) -
     start: Vector(200.0, 348.0),
     exit,
     glowworms: [Vector(600.0, 350.0), Vector(600.0, 150.0)],
-    signs: [Sign(200, 350, "Go right."), Sign(200, 348, "You're the hardest.", only: [:topaz])],
+    signs: [Sign(200, 350, "Go right.")] + signs_for(:topaz, [(200, 348, "You're the hardest.")]),
   }
 
   Run(cavern, offer)

@@ -1,0 +1,83 @@
+// Where there's a choice, each stone has its own way.
+import ./caverns { CavernName, Course, Leg, courses_in, has_reached }
+import ./mineral { Mineral }
+import ./run { Run }
+import ./vector { Vector }
+
+fn caverns_with_choice() -> List<CavernName> { CavernName.all.filter(name => name.has_choice()) }
+fn chosen_courses() -> List<Course> { caverns_with_choice().flat_map(courses_in) }
+
+// A run, and each sign that was shown in it.
+data Outing { run: Run, advice: List<Text> }
+
+// Follows a route for at most so many seconds.
+fn follow(course: Course, route: [Leg], seconds: Int) -> Outing {
+  var run = course.start(), advice = List<Text>()
+  for (turn, goal) in route {
+    while not run.is_over() and run.tenths() < 10 * seconds and not has_reached(run, goal) {
+      for _ in 0..36 { _ = run.step(turn) }
+      if run.nearest_sign() is some(text) and not advice.has(text) { advice.push(text) }
+    }
+  }
+
+  Outing { run, advice }
+}
+
+// A place on each stone's way: in its gap or its plug, or on its wall.
+table passage(name: CavernName, stone: Mineral) -> Vector {
+  :parting | :fluorite => Vector(600.0, 1945.0)
+  :parting | :quartz   => Vector(4715.0, 950.0)
+  :parting | :topaz    => Vector(2850.0, 1790.0)
+  _        | _         => panic("there's no such choice")
+}
+
+fn Run.has_passed(self, place: Vector) -> Bool {
+  @trail.any(point => point.distance(place) < 100.0)
+}
+
+// Advice that only applies if something has gone wrong begins with "If", and doesn't count.
+fn is_turning_back(advice: Str) -> Bool {
+  advice.contains("Start over") or advice.contains("Go back")
+}
+
+test "the caverns with a choice offer three stones, softest first, and the others one" {
+  expect caverns_with_choice()
+      .map(name => (name.plan().title, name.plan().offers.map(it => it.stone)))
+    == [("The Parting", [:fluorite, :quartz, :topaz])]
+  expect CavernName.all.all(name => name.has_choice() == (name.plan().offers.size > 1))
+}
+
+test "a stone's quickest route takes 20 to 60 seconds, and uses its own passage alone" {
+  set_time_limit(180s)
+  course = each(chosen_courses())
+  Outing { run, advice } = follow(course, course.fast_route(), 60)
+  expect run.stage == :finished and 200 <= run.tenths() <= run.offer.par_seconds * 10
+  for other in courses_in(course.name) {
+    expect run.has_passed(passage(other.name, other.stone)) == (other == course)
+  }
+
+  expect not advice.any(is_turning_back)
+}
+
+test "a stone that takes another's way doesn't get out, and is told to go back or start over" {
+  set_time_limit(300s)
+  course = each(chosen_courses())
+  other = each(courses_in(course.name).filter(it => it != course))
+  Outing { run, advice } = follow(course, other.fast_route(), 45)
+  expect run.stage == :rolling and advice.any(is_turning_back)
+}
+
+test "holding one key for two minutes doesn't reach the daylight" {
+  set_time_limit(600s)
+  expect follow(each(chosen_courses()), [(each(:left, :right), :end)], 120).run.stage != :finished
+}
+
+test "the stones start alike, but each with its own hint" {
+  runs = courses_in(each(caverns_with_choice())).map(course => course.start())
+  for run in runs {
+    expect run.world.outline() == runs[0].world.outline()
+    expect run.world.hill.grains == runs[0].world.hill.grains
+    expect run.glowworms_left == runs[0].glowworms_left and run.glowworms_left.size == 3
+    expect run.nearest_sign()?.starts_with("You're {run.offer.stone.name}.") == true
+  }
+}
