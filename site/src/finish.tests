@@ -129,7 +129,7 @@ test "the finish shows First Scratch's figures and stars in a short window" {
 fn play_to_end(tab: BrowserTab, course: Course, route: [Leg]) {
   var run = course.start()
   tab.set_frame_rate(10)
-  tab.click("{run.cavern.title}, 0 stars")
+  tab.click(css("li b", text: run.cavern.title))
   tab.resize(200, 200)
   for (turn, goal) in route {
     var frames = 0

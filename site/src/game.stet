@@ -49,7 +49,7 @@ pub fn advance(seconds: F64) -> List<Touch> {
   }
 
   if @current.is_over() { controls.release_all() }
-  if @current.stage == :finished { records.add(@cavern_name, Score(@current)) }
+  if @current.stage == :finished { records.add(@cavern_name, @current.offer.stone, Score(@current)) }
   touches
 }
 

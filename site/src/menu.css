@@ -14,10 +14,8 @@ li button:hover { border-color: hsl(276 85% 78%) }
 
 .thumbnail { height: 4.8rem; margin-bottom: 0.2rem }
 .record { display: flex; align-items: center }
-.record small { flex: 1; color: var(--mineral) }
-.star { color: #565c7d; font-size: 0.8rem }
-.won { color: var(--gold) }
-.won :global(svg) { fill: currentColor }
+.record small { flex: 1; color: var(--mineral, var(--dim)) }
+.total { margin-inline-end: 0.2em; font-size: 0.8rem; white-space: nowrap }
 
 .keys { display: flex; flex-wrap: wrap; justify-content: space-between; gap: 0.5rem; font-size: 0.85rem }
 

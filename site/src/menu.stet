@@ -1,12 +1,12 @@
 // The first screen, which is also where the game pauses.
-import icons { Icon }
 import widgets/dialog
 import ./caverns { CavernName }
 import ./chart { Chart }
-import ./figures { time_text }
+import ./figures { best_text }
 import ./game
 import ./records
 import ./score { Award }
+import ./stars { Stars }
 
 // A key press never leaves a dialog by itself, so `on.key` passes it on.
 pub view Menu(on.key: KeyEvent) {
@@ -45,28 +45,35 @@ pub view Menu(on.key: KeyEvent) {
 
 view CavernCard(name: CavernName) {
   live cavern = name.plan()
-  live offer = name.softest()
-  live best = records.best_in(name)
-  live stars = Award.all.count(award => @best?.earns(award, @cavern, @offer) else false)
+  live stone = name.softest().stone
+  live stars = @cavern.offers.sum(offer => records.stars_in(name, offer))
+  live total = "{@stars} of {@cavern.offers.size * Award.all.size}"
+  live spoken = if name.has_choice() { "{@total} stars" } else { @stars.with_noun("star", "stars") }
 
   <button
     class="plain"
-    aria-label="{@cavern.title}, {@stars.with_noun("star", "stars")}"
-    on.click={game.start(name, @offer)}
+    aria-label="{@cavern.title}, {@spoken}"
+    on.click={game.start(name, name.softest())}
   >
     <span class="thumbnail"><Chart cavern={@cavern}/></span>
     <b>{@cavern.title}</b>
-    <span class="record mineral-{@offer.stone.name}">
-      <small>
-        if @best is some(best) {
-          "{time_text(best.tenths)} · {best.percent_kept}% kept"
-        } else {
-          "Roll a {@offer.stone.name}"
-        }
-      </small>
-      for star in 0..Award.all.size {
-        <span class="star" class.won={star < @stars}><Icon name={icons.star}/></span>
-      }
-    </span>
+    if name.has_choice() {
+      <span class="record">
+        <small>"Choose a stone"</small>
+        <span class="total">{@total}</span>
+        <Stars won={min(@stars, 1)} count={1}/>
+      </span>
+    } else {
+      <span class="record mineral-{@stone.name}">
+        <small>
+          if records.best_in(name, @stone) is some(best) {
+            {best_text(best)}
+          } else {
+            "Roll a {@stone.name}"
+          }
+        </small>
+        <Stars won={@stars}/>
+      </span>
+    }
   </button>
 }

@@ -32,13 +32,25 @@ test "the menu shows each cavern's record, and any cavern can be chosen" {
   tab.visit("/")
   expect tab.texts(css(".record")) == [
     "0:20.0 · 65% kept", "Roll a calcite", "Roll a fluorite", "Roll a quartz", "0:26.1 · 57% kept",
-    "Roll a topaz", "Roll a fluorite",
+    "Roll a topaz", "Choose a stone 0 of 9",
   ]
   expect tab.is_visible("First Scratch, 3 stars") and tab.count(css(".won")) == 3
   tab.click("The Mill, 0 stars")
   expect tab.texts(css("h1")) == ["The Mill"] and tab.count(css("dialog")) == 0
   expect tab.texts(css(".scale .mineral-quartz small")) == ["your match"]
   expect tab.attribute(css(".here"), "cx") == "750" and tab.attribute(css(".here"), "cy") == "600"
+}
+
+test "a card with a choice adds up its own stones' stars, each by that stone's goals" {
+  tab = open_blank_tab()
+  same = `{"tenths":300,"percent_kept":60,"glowworms":3}`
+  keys = ["parting/fluorite", "parting/topaz", "parting", "mill/quartz"]
+  tab.store(:local, "records", `{"best":{` + keys.map(key => "\"{key}\":{same}").join(",") + "}}")
+  tab.visit("/")
+
+  // Fluorite is too slow, and topaz is too small.
+  expect tab.is_visible("The Parting, 4 of 9 stars") and tab.texts(css(".total"))[0] == "4 of 9"
+  expect tab.is_visible("The Mill, 0 stars")
 }
 
 test "records that can't be read are left out" {
