@@ -69,6 +69,12 @@ def pause(tab):
     tab.wait_for("document.querySelector('dialog.menu')?.open")
 
 
+def choice(tab):
+    pause(tab)
+    tab.click('[aria-label^="The Parting"]')
+    tab.wait_for("document.querySelector('dialog.choice')?.open")
+
+
 def finish(tab):
     roll_until(tab, "document.querySelector('dialog.finish')?.open")
 
@@ -89,7 +95,7 @@ def effect_of(tab, code, key, modifiers, number=0):
     return "kept from the browser" if is_taken else None
 
 
-for open_screen in [roll, pause, finish]:
+for open_screen in [roll, pause, choice, finish]:
     with open_game(SETUP) as tab:
         tab.click("button.primary")
         tab.wait_for("!document.querySelector('dialog')")

@@ -1,6 +1,7 @@
 // The page, and its keys.
 import browser
 import widgets/shortcuts { Command }
+import ./choice { Choice }
 import ./controls
 import ./finish { Finish }
 import ./game
@@ -26,7 +27,9 @@ view Page() {
   <main class="dark" on.keydown={press_key(event)} on.keyup={controls.release(event.code)}>
     <Stage/>
     <div class="vignette"></div>
-    if game.is_in_menu {
+    if game.choosing is some(name) {
+      <Choice name={name} on.key={run_shortcut(value)}/>
+    } else if game.is_in_menu {
       <Menu on.key={run_shortcut(value)}/>
     } else if game.current.is_over() {
       <Finish on.key={run_shortcut(value)}/>
@@ -54,6 +57,7 @@ fn run_shortcut(event: KeyEvent) {
   shortcut = @listener.press(letters.as_latin(event, number), commands) else return
   match shortcut {
     :restart => game.restart()
+    :pause if game.choosing is not none => game.close_choice()
     :pause => if game.is_in_menu { game.close_menu() } else { game.open_menu() }
     :mute => sounds.toggle()
   }

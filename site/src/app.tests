@@ -77,7 +77,7 @@ test "muting is remembered" {
   expect tab.attribute("Mute", "aria-pressed") == "false"
 }
 
-type Screen = first_menu | playing | paused | finish | menu_over_finish
+type Screen = first_menu | playing | paused | choice | finish | menu_over_finish
 
 fn open_screen(screen: Screen) -> BrowserTab {
   if screen == :first_menu { return open_tab("/") }
@@ -86,7 +86,8 @@ fn open_screen(screen: Screen) -> BrowserTab {
   has_finished = screen is :finish | :menu_over_finish
   hold(tab, "right", if has_finished { 20s } else { 1s })
   expect tab.is_visible("Out into the daylight") == has_finished
-  if screen is :paused | :menu_over_finish { tab.press("escape") }
+  if screen is :paused | :choice | :menu_over_finish { tab.press("escape") }
+  if screen == :choice { tab.click("The Parting, 0 of 9 stars") }
   tab
 }
 

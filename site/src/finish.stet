@@ -30,9 +30,7 @@ pub view Finish(on.key: KeyEvent) {
       <button class="ghost" on.click={game.open_menu()}>"All caverns"</button>
       if @is_out and game.cavern_name.next() is some(next) {
         <button on.click={game.restart()}>"Roll again"</button>
-        <button class="primary" autofocus on.click={game.start(next, next.softest())}>
-          "Next cavern"
-        </button>
+        <button class="primary" autofocus on.click={game.pick(next)}>"Next cavern"</button>
       } else {
         <button class="primary" autofocus on.click={game.restart()}>"Roll again"</button>
       }

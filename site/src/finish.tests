@@ -3,6 +3,7 @@ import ./app { hold, open_game }
 import ./body { steps_per_second }
 import ./cavern { Cavern }
 import ./caverns { CavernName, Course, Leg, has_reached }
+import ./choice { choose, pick }
 import ./vector { Vector }
 
 with test_tabs
@@ -80,20 +81,22 @@ fn contains(frame: BoundingBox, box: BoundingBox) -> Bool {
     and frame.y <= box.y <= frame.y + frame.height - box.height
 }
 
-// Every part is in the window and in the dialog, none covers another, and the pictures are large
-// enough to read.
-fn expect_whole_result(tab: BrowserTab, cavern: Cavern) {
+// Every part is in the window and in the dialog, and none covers another.
+pub fn expect_in_view(tab: BrowserTab, parts: [BoundingBox]) {
   frames = tab.bounding_boxes(css("main, dialog"))
-  pictures = tab.bounding_boxes(css("dialog canvas"))
-  words = tab.bounding_boxes(css("dialog :is(hgroup > *, figcaption, dt, dd)"))
-  stars = tab.bounding_boxes(css(".goal svg"))
-  expect pictures.size == 2 and words.size == 13 and stars.size == 3
-  parts = pictures + words + [tab.bounding_box(css("footer"))]
   for i, part in parts {
     expect frames.all(frame => contains(frame, part))
     expect not parts[..i].any(other => other.overlaps(part))
   }
+}
 
+// It's all in view, and the pictures are large enough to read.
+fn expect_whole_result(tab: BrowserTab, cavern: Cavern) {
+  pictures = tab.bounding_boxes(css("dialog canvas"))
+  words = tab.bounding_boxes(css("dialog :is(hgroup > *, figcaption, dt, dd)"))
+  stars = tab.bounding_boxes(css(".goal svg"))
+  expect pictures.size == 2 and words.size == 13 and stars.size == 3
+  expect_in_view(tab, pictures + words + [tab.bounding_box(css("footer"))])
   expect not tab.overflows_horizontally(css("dialog, dialog :is(div, h2, dt, dd, footer, button)"))
   (specimen, survey) = (pictures[0], pictures[1])
   expect specimen.width >= 90.0 and specimen.height.is_near(specimen.width, 1.0)
@@ -129,7 +132,8 @@ test "the finish shows First Scratch's figures and stars in a short window" {
 fn play_to_end(tab: BrowserTab, course: Course, route: [Leg]) {
   var run = course.start()
   tab.set_frame_rate(10)
-  tab.click(css("li b", text: run.cavern.title))
+  pick(tab, run.cavern.title)
+  if course.name.has_choice() { choose(tab, course.stone.title) }
   tab.resize(200, 200)
   for (turn, goal) in route {
     var frames = 0
@@ -148,19 +152,19 @@ const windows = [
   (701, 560), (800, 600), (1280, 320), (1280, 500), (1280, 561), (1920, 1080),
 ]
 
+pub fn all_windows() -> List<(Int, Int)> { windows + windows.map(((long, short)) => (short, long)) }
+
 fn expect_whole_result_in_any_window(tab: BrowserTab, cavern: Cavern) {
-  for (long, short) in windows {
-    for (width, height) in [(long, short), (short, long)] {
-      tab.press("escape")
-      tab.resize(width, height)
-      tab.press("escape")
-      expect_whole_result(tab, cavern)
-    }
+  for (width, height) in all_windows() {
+    tab.press("escape")
+    tab.resize(width, height)
+    tab.press("escape")
+    expect_whole_result(tab, cavern)
   }
 }
 
 // A touch screen's buttons are taller.
-fn open_on(has_touch_screen: Bool) -> BrowserTab {
+pub fn open_on(has_touch_screen: Bool) -> BrowserTab {
   tab = open_blank_tab()
   if has_touch_screen { tab.add_touch_screen() }
   tab.visit("/")

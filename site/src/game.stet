@@ -13,16 +13,31 @@ pub var cavern_name = CavernName.first_scratch
 pub var current = Run(CavernName.first_scratch.plan(), CavernName.first_scratch.softest())
 pub var is_in_menu = true
 
+// The cavern whose choice of stones is open. It covers the menu or the finish, which stay as they
+// are.
+pub var choosing: CavernName? = none
+var last_chosen = Map<CavernName, Offer>()
+
 // This counts the runs, so that a view can start over with each.
 pub var attempt = 0
 
 // How far the page's clock is ahead of the run's, which is within half a step.
 var spare_seconds = 0.0
 
+pub fn pick(name: CavernName) {
+  if name.has_choice() { @choosing = name } else { start(name, name.softest()) }
+}
+
+pub fn close_choice() { @choosing = none }
+
+pub fn suggested_in(name: CavernName) -> Offer { @last_chosen.get(name) else name.softest() }
+
 pub fn start(name: CavernName, offer: Offer) {
   @cavern_name = name
   @current = Run(name.plan(), offer)
   @attempt += 1
+  @last_chosen[name] = offer
+  close_choice()
   close_menu()
 }
 
@@ -49,7 +64,10 @@ pub fn advance(seconds: F64) -> List<Touch> {
   }
 
   if @current.is_over() { controls.release_all() }
-  if @current.stage == :finished { records.add(@cavern_name, @current.offer.stone, Score(@current)) }
+  if @current.stage == :finished {
+    records.add(@cavern_name, @current.offer.stone, Score(@current))
+  }
+
   touches
 }
 

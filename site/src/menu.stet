@@ -50,11 +50,7 @@ view CavernCard(name: CavernName) {
   live total = "{@stars} of {@cavern.offers.size * Award.all.size}"
   live spoken = if name.has_choice() { "{@total} stars" } else { @stars.with_noun("star", "stars") }
 
-  <button
-    class="plain"
-    aria-label="{@cavern.title}, {@spoken}"
-    on.click={game.start(name, name.softest())}
-  >
+  <button class="plain" aria-label="{@cavern.title}, {@spoken}" on.click={game.pick(name)}>
     <span class="thumbnail"><Chart cavern={@cavern}/></span>
     <b>{@cavern.title}</b>
     if name.has_choice() {
