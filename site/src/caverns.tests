@@ -81,6 +81,8 @@ table fast_route(name: CavernName, stone: Mineral) -> List<Leg> {
 
 pub fn Course.fast_route(self) -> List<Leg> { fast_route(@name, @stone) }
 
+pub fn Course.scenic_route(self) -> List<Leg> { scenic_route(@name, @stone) }
+
 // A way through that passes every glowworm.
 table scenic_route(name: CavernName, stone: Mineral) -> List<Leg> {
   :first_scratch        | _         => [(:left, :near(250, 270)), (:right, :end)]
@@ -104,7 +106,7 @@ test "every cavern's pars can be met, and its glowworms found" {
   set_time_limit(180s)
   course = each(all_courses())
   fast = play(course, course.fast_route())
-  scenic = play(course, scenic_route(course.name, course.stone))
+  scenic = play(course, course.scenic_route())
   expect fast.stage == :finished and scenic.stage == :finished
   expect fast.tenths() <= fast.offer.par_seconds * 10
   expect max(fast.percent_kept(), scenic.percent_kept()) >= fast.offer.par_percent

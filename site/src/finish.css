@@ -65,6 +65,7 @@ footer { position: sticky; bottom: 0; background: var(--panel); box-shadow: 0 1.
 
 @media (max-width: 560px) {
   footer button { flex: auto; padding-inline: 0.4rem; font-size: 0.875rem }
+  footer:has(> :nth-child(4)) { display: grid; grid-template-columns: 1fr 1fr }
 }
 
 /* A narrow one has one picture above the other, if it's tall enough. */

@@ -28,6 +28,9 @@ pub view Finish(on.key: KeyEvent) {
     <Awards/>
     <footer>
       <button class="ghost" on.click={game.open_menu()}>"All caverns"</button>
+      if game.cavern_name.has_choice() {
+        <button on.click={game.pick(game.cavern_name)}>"Change stone"</button>
+      }
       if @is_out and game.cavern_name.next() is some(next) {
         <button on.click={game.restart()}>"Roll again"</button>
         <button class="primary" autofocus on.click={game.pick(next)}>"Next cavern"</button>

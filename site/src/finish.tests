@@ -3,7 +3,7 @@ import ./app { hold, open_game }
 import ./body { steps_per_second }
 import ./cavern { Cavern }
 import ./caverns { CavernName, Course, Leg, has_reached }
-import ./choice { choose, pick }
+import ./choice { choose, pick, playing, shows_choice }
 import ./vector { Vector }
 
 with test_tabs
@@ -58,6 +58,39 @@ test "the finish shows the run's figures, its two outlines and its scars, and le
   expect tab.texts(css("h1")) == ["Like for Like"] and tab.texts(css("#time")) == ["0:00.0"]
   tab.reload()
   expect tab.is_visible("First Scratch, 2 stars")
+}
+
+test "dust in a cavern with a choice changes no record, and the stone can be kept or changed" {
+  set_time_limit(300s)
+  tab = open_on(true)
+  tab.set_frame_rate(10)
+  saved = `{"best":{"parting/fluorite":{"tenths":9999,"percent_kept":1,"glowworms":0}}}`
+  tab.store(:local, "records", saved)
+  pick(tab, "The Parting")
+  choose(tab, "Fluorite")
+  tab.resize(200, 200)
+  hold(tab, "left", 90s)
+  expect tab.is_visible("Ground to dust") and tab.count(css(".earned")) == 0
+  expect tab.texts(css("dialog button")) == ["All caverns", "Change stone", "Roll again"]
+  expect_whole_result_in_any_window(tab, CavernName.parting.plan())
+  tab.click("Change stone")
+  expect shows_choice(tab, "The Parting")
+  tab.press("escape")
+  tab.click("Roll again")
+  expect playing(tab) == ["The Parting", "0:00.0", "100%", "4 Fluorite"]
+  expect tab.stored(:local, "records") == saved
+}
+
+test "Harder Than the Hill leads to The Parting's choice, and Escape goes back to its finish" {
+  set_time_limit(300s)
+  tab = open_on(false)
+  play_to_end(tab, Course(:harder_than_the_hill), [(:right, :end)])
+  expect tab.texts(css(".figure")) == ["0:40.3", "100%", "2"]
+  expect tab.texts(css("dialog button")) == ["All caverns", "Roll again", "Next cavern"]
+  tab.click("Next cavern")
+  expect shows_choice(tab, "The Parting") and tab.is_focused("Fluorite, hardness 4, 0 stars")
+  tab.press("escape")
+  expect tab.texts(css(".finish .figure")) == ["0:40.3", "100%", "2"]
 }
 
 test "a stone that's ground to dust wins nothing, and can be rolled again" {
@@ -129,7 +162,7 @@ test "the finish shows First Scratch's figures and stars in a short window" {
 }
 
 // Plays a route on the page. The same run, with no page, says how long to hold each key.
-fn play_to_end(tab: BrowserTab, course: Course, route: [Leg]) {
+pub fn play_to_end(tab: BrowserTab, course: Course, route: [Leg]) {
   var run = course.start()
   tab.set_frame_rate(10)
   pick(tab, run.cavern.title)
@@ -177,6 +210,8 @@ test "every cavern's finish opens with the whole result in view, in any window" 
   tab = open_on(has_touch_screen)
   play_to_end(tab, Course(name), Course(name).fast_route())
   expect tab.is_visible("Out into the daylight")
+  expect tab.is_visible("Change stone") == name.has_choice()
+  expect tab.is_visible("Next cavern") == (name != CavernName.all.last())
   expect_whole_result_in_any_window(tab, name.plan())
 }
 

@@ -4,7 +4,10 @@ import ./mineral { Mineral }
 import ./run { Run }
 import ./vector { Vector }
 
-pub fn caverns_with_choice() -> List<CavernName> { CavernName.all.filter(name => name.has_choice()) }
+pub fn caverns_with_choice() -> List<CavernName> {
+  CavernName.all.filter(name => name.has_choice())
+}
+
 fn chosen_courses() -> List<Course> { caverns_with_choice().flat_map(courses_in) }
 
 // A run, and each sign that was shown in it.
