@@ -7,6 +7,7 @@ import ./caverns/long_jump
 import ./caverns/mill
 import ./caverns/overhang
 import ./caverns/parting
+import ./caverns/sieve
 
 pub type CavernName =
   | first_scratch
@@ -16,6 +17,7 @@ pub type CavernName =
   | mill
   | harder_than_the_hill
   | parting
+  | sieve
 
 pub fn CavernName.plan(self) -> Cavern {
   match self {
@@ -26,11 +28,12 @@ pub fn CavernName.plan(self) -> Cavern {
     :mill => mill.plan()
     :harder_than_the_hill => harder_than_the_hill.plan()
     :parting => parting.plan()
+    :sieve => sieve.plan()
   }
 }
 
 pub fn CavernName.softest(self) -> Offer { @plan().offers[0] }
 
-pub fn CavernName.has_choice(self) -> Bool { self is :parting }
+pub fn CavernName.has_choice(self) -> Bool { self is :parting | :sieve }
 
 pub fn CavernName.next(self) -> CavernName? { CavernName.all.get(Int(self) + 1) }

@@ -77,6 +77,9 @@ table fast_route(name: CavernName, stone: Mineral) -> List<Leg> {
   :parting              | :fluorite => [(:right, :below(800)), (:left, :below(2100)), (:right, :end)]
   :parting              | :quartz   => [(:right, :near(5850, 1200)), (:left, :below(2900)), (:right, :end)]
   :parting              | _         => [(:right, :below(900)), (:left, :below(1500)), (:right, :end)]
+  :sieve                | :calcite  => [(:left, :below(800)), (:right, :below(2900)), (:left, :end)]
+  :sieve                | :fluorite => [(:left, :below(1400)), (:right, :below(2200)), (:left, :end)]
+  :sieve                | _         => [(:left, :below(800)), (:right, :near(4100, 1100)), (:left, :end)]
 }
 
 pub fn Course.fast_route(self) -> List<Leg> { fast_route(@name, @stone) }
@@ -94,6 +97,9 @@ table scenic_route(name: CavernName, stone: Mineral) -> List<Leg> {
   :parting              | :fluorite => [(:left, :below(2100)), (:right, :below(2900)), (:left, :near(1680, 3180)), (:right, :end)]
   :parting              | :quartz   => [(:left, :below(800)), (:right, :near(5850, 1200)), (:left, :near(1680, 3180)), (:right, :end)]
   :parting              | _         => [(:left, :below(1500)), (:right, :below(2900)), (:left, :near(1680, 3180)), (:right, :end)]
+  :sieve                | :calcite  => [(:right, :near(4300, 430)), (:left, :near(1050, 1120)), (:right, :near(4300, 3200)), (:left, :end)]
+  :sieve                | :fluorite => [(:right, :near(4300, 430)), (:left, :below(1400)), (:right, :below(2200)), (:left, :below(2900)), (:right, :near(4300, 3200)), (:left, :end)]
+  :sieve                | _         => [(:right, :near(4300, 430)), (:left, :near(1050, 1120)), (:right, :near(4100, 1100)), (:left, :below(2900)), (:right, :near(4300, 3200)), (:left, :end)]
 }
 
 test "every cavern can be finished, with quick reactions or slow ones" {

@@ -110,6 +110,9 @@ test "R keeps the chosen stone, the choice remembers it, and another starts in t
   expect_fresh_outline(tab)
   expect first_floor(tab) == unscarred
 
+  tab.press("escape")
+  pick(tab, "The Sieve")
+  expect focused_stone(tab) == "Calcite"
   tab.reload()
   pick(tab, "The Parting")
   expect focused_stone(tab) == "Fluorite"
@@ -121,15 +124,15 @@ test "a paused run is kept until a stone is chosen" {
   tab.resize(568, 320)
   hold(tab, "right", 5s)
   tab.press("escape")
-  pick(tab, "The Parting")
+  pick(tab, "The Sieve")
   hold(tab, "right", 1s)
   tab.hide()
   tab.show()
-  expect shows_choice(tab, "The Parting")
+  expect shows_choice(tab, "The Sieve")
   match each("escape", "back", "choose", "r") {
     "choose" => {
-      choose(tab, "Fluorite")
-      expect playing(tab) == ["The Parting", "0:00.0", "100%", "4 Fluorite"]
+      choose(tab, "Calcite")
+      expect playing(tab) == ["The Sieve", "0:00.0", "100%", "3 Calcite"]
     }
     "r" => {
       tab.press("r")

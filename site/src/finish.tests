@@ -93,6 +93,22 @@ test "Harder Than the Hill leads to The Parting's choice, and Escape goes back t
   expect tab.texts(css(".finish .figure")) == ["0:40.3", "100%", "2"]
 }
 
+test "The Parting's finish has four buttons, with the whole result in view, and leads on" {
+  set_time_limit(300s)
+  tab = open_on(true)
+  course = Course(:parting, stone: :quartz)
+  play_to_end(tab, course, course.fast_route())
+  expect tab.texts(css("dialog button"))
+    == ["All caverns", "Change stone", "Roll again", "Next cavern"]
+  for (width, height) in [(568, 320), (320, 568)] {
+    tab.resize(width, height)
+    expect_whole_result(tab, CavernName.parting.plan())
+  }
+
+  tab.press("enter")
+  expect shows_choice(tab, "The Sieve") and tab.is_focused("Calcite, hardness 3, 0 stars")
+}
+
 test "a stone that's ground to dust wins nothing, and can be rolled again" {
   set_time_limit(300s)
   tab = open_game()

@@ -76,6 +76,17 @@ const passable: List<Gap> = [
     turn: :left,
     stone: :quartz,
   },
+  Gap {
+    cavern: :sieve,
+    width: 63.0,
+    middle: Vector(1380.0, 1952.0),
+    heading: 6.0,
+    mouth: Vector(1100.0, 1895.0),
+    walls: :quartz,
+    stone: :fluorite,
+  },
+  last_mesh_hole(2680.0),
+  last_mesh_hole(2970.0),
 ]
 
 // Nothing wears the last cavern's topaz, so it never fits this one.
@@ -89,6 +100,18 @@ const crack = Gap {
 
 fn drain(width: F64, middle: Vector) -> Gap {
   Gap { cavern: :mill, width, middle, heading: 90.0, mouth: middle.minus(Vector(0.0, 250.0)) }
+}
+
+// A quartz can carve the three meshes above this one, so their holes aren't gaps.
+fn last_mesh_hole(x: F64) -> Gap {
+  Gap {
+    cavern: :sieve,
+    width: 54.0,
+    middle: Vector(x, 2710.0),
+    heading: 90.0,
+    mouth: Vector(x, 2560.0),
+    walls: :quartz,
+  }
 }
 
 fn Gap.onward(self) -> Vector { Vector.from_angle(@heading.to_radians()) }
