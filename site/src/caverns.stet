@@ -1,5 +1,6 @@
 // The caverns, in the order that they're meant to be played.
 import ./cavern { Cavern, Offer }
+import ./caverns/assay
 import ./caverns/first_scratch
 import ./caverns/harder_than_the_hill
 import ./caverns/like_for_like
@@ -18,6 +19,7 @@ pub type CavernName =
   | harder_than_the_hill
   | parting
   | sieve
+  | assay
 
 pub fn CavernName.plan(self) -> Cavern {
   match self {
@@ -29,11 +31,12 @@ pub fn CavernName.plan(self) -> Cavern {
     :harder_than_the_hill => harder_than_the_hill.plan()
     :parting => parting.plan()
     :sieve => sieve.plan()
+    :assay => assay.plan()
   }
 }
 
 pub fn CavernName.softest(self) -> Offer { @plan().offers[0] }
 
-pub fn CavernName.has_choice(self) -> Bool { self is :parting | :sieve }
+pub fn CavernName.has_choice(self) -> Bool { self is :parting | :sieve | :assay }
 
 pub fn CavernName.next(self) -> CavernName? { CavernName.all.get(Int(self) + 1) }

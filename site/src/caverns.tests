@@ -80,6 +80,9 @@ table fast_route(name: CavernName, stone: Mineral) -> List<Leg> {
   :sieve                | :calcite  => [(:left, :below(800)), (:right, :below(2900)), (:left, :end)]
   :sieve                | :fluorite => [(:left, :below(1400)), (:right, :below(2200)), (:left, :end)]
   :sieve                | _         => [(:left, :below(800)), (:right, :near(4100, 1100)), (:left, :end)]
+  :assay                | :calcite  => [(:right, :clock(6)), (:left, :below(1900)), (:right, :end)]
+  :assay                | :quartz   => [(:left, :below(1600)), (:right, :end)]
+  :assay                | _         => [(:right, :near(1850, 600)), (:left, :below(1900)), (:right, :end)]
 }
 
 pub fn Course.fast_route(self) -> List<Leg> { fast_route(@name, @stone) }
@@ -100,6 +103,9 @@ table scenic_route(name: CavernName, stone: Mineral) -> List<Leg> {
   :sieve                | :calcite  => [(:right, :near(4300, 430)), (:left, :near(1050, 1120)), (:right, :near(4300, 3200)), (:left, :end)]
   :sieve                | :fluorite => [(:right, :near(4300, 430)), (:left, :below(1400)), (:right, :below(2200)), (:left, :below(2900)), (:right, :near(4300, 3200)), (:left, :end)]
   :sieve                | _         => [(:right, :near(4300, 430)), (:left, :near(1050, 1120)), (:right, :near(4100, 1100)), (:left, :below(2900)), (:right, :near(4300, 3200)), (:left, :end)]
+  :assay                | :calcite  => [(:right, :clock(7)), (:left, :near(300, 2530)), (:right, :end)]
+  :assay                | :quartz   => [(:right, :clock(3)), (:left, :below(1600)), (:right, :below(2400)), (:left, :near(300, 2530)), (:right, :end)]
+  :assay                | _         => [(:left, :near(3700, 1160)), (:right, :near(1850, 600)), (:left, :near(300, 2530)), (:right, :end)]
 }
 
 test "every cavern can be finished, with quick reactions or slow ones" {

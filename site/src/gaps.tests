@@ -87,6 +87,22 @@ const passable: List<Gap> = [
   },
   last_mesh_hole(2680.0),
   last_mesh_hole(2970.0),
+  Gap {
+    cavern: :assay,
+    width: 67.0,
+    middle: Vector(1410.0, 1660.0),
+    heading: 174.0,
+    mouth: Vector(1700.0, 1605.0),
+    turn: :left,
+  },
+  Gap {
+    cavern: :assay,
+    width: 68.0,
+    middle: Vector(4840.0, 2148.0),
+    heading: 2.0,
+    mouth: Vector(4550.0, 2112.0),
+    stone: :quartz,
+  },
 ]
 
 // Nothing wears the last cavern's topaz, so it never fits this one.

@@ -32,7 +32,7 @@ test "the menu shows each cavern's record, and any cavern can be chosen" {
   tab.visit("/")
   expect tab.texts(css(".record")) == [
     "0:20.0 · 65% kept", "Roll a calcite", "Roll a fluorite", "Roll a quartz", "0:26.1 · 57% kept",
-    "Roll a topaz", "Choose a stone 0 of 9", "Choose a stone 0 of 9",
+    "Roll a topaz", "Choose a stone 0 of 9", "Choose a stone 0 of 9", "Choose a stone 0 of 9",
   ]
   expect tab.is_visible("First Scratch, 3 stars") and tab.count(css(".won")) == 3
   tab.click("The Mill, 0 stars")

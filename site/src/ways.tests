@@ -26,8 +26,8 @@ fn follow(course: Course, route: [Leg], seconds: Int) -> Outing {
   Outing { run, advice }
 }
 
-// A place on each stone's way: in its gap or its plug, or on its wall. The Sieve's last two holes
-// are to either side of calcite's.
+// A place on each stone's way: in its gap or its plug, on its wall or past its roof. The Sieve's
+// last two holes are to either side of calcite's.
 table passage(name: CavernName, stone: Mineral) -> Vector {
   :parting | :fluorite => Vector(600.0, 1945.0)
   :parting | :quartz   => Vector(4715.0, 950.0)
@@ -35,6 +35,9 @@ table passage(name: CavernName, stone: Mineral) -> Vector {
   :sieve   | :calcite  => Vector(2825.0, 2710.0)
   :sieve   | :fluorite => Vector(935.0, 1070.0)
   :sieve   | :quartz   => Vector(3515.0, 1200.0)
+  :assay   | :calcite  => Vector(1350.0, 1665.0)
+  :assay   | :quartz   => Vector(4900.0, 2150.0)
+  :assay   | :topaz    => Vector(1200.0, 880.0)
   _        | _         => panic("there's no such choice")
 }
 
@@ -53,6 +56,7 @@ test "the caverns with a choice offer three stones, softest first, and the other
     == [
       ("The Parting", [:fluorite, :quartz, :topaz]),
       ("The Sieve", [:calcite, :fluorite, :quartz]),
+      ("The Assay", [:calcite, :quartz, :topaz]),
     ]
   expect CavernName.all.all(name => name.has_choice() == (name.plan().offers.size > 1))
 }
@@ -75,8 +79,10 @@ test "a stone that takes another's way can't get through, and is told to go back
   other = each(courses_in(course.name).filter(it => it != course))
   Outing { run, advice } = follow(course, other.fast_route(), 45)
 
-  // Missing a jump or a climb can drop a stone into its own way.
-  if run.has_passed(passage(course.name, course.stone)) {
+  // Missing a jump or a climb can drop a stone into its own way. And in The Assay, the wall that
+  // topaz climbs is the one that calcite is meant to spin on.
+  is_at_own_wall = course == Course(:assay, stone: :calcite) and other.stone == :topaz
+  if is_at_own_wall or run.has_passed(passage(course.name, course.stone)) {
     expect not run.has_passed(passage(other.name, other.stone))
   } else {
     expect run.stage == :rolling and advice.any(is_turning_back)
