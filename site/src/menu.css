@@ -19,4 +19,9 @@ li button:hover { border-color: hsl(276 85% 78%) }
 
 .keys { display: flex; flex-wrap: wrap; justify-content: space-between; gap: 0.5rem; font-size: 0.85rem }
 
+@media (min-width: 700px) {
+  .menu { width: 37rem }
+  ol { grid-template-columns: repeat(3, minmax(0, 1fr)) }
+}
+
 @media (hover: none) and (pointer: coarse) { .keys { display: none } }

@@ -1,5 +1,6 @@
 import test_tabs { css, open_blank_tab, wait }
 import ./app { hold, open_game }
+import ./finish { expect_in_view }
 
 with test_tabs
 
@@ -39,6 +40,27 @@ test "the menu shows each cavern's record, and any cavern can be chosen" {
   expect tab.texts(css("h1")) == ["The Mill"] and tab.count(css("dialog")) == 0
   expect tab.texts(css(".scale .mineral-quartz small")) == ["your match"]
   expect tab.attribute(css(".here"), "cx") == "750" and tab.attribute(css(".here"), "cy") == "600"
+}
+
+test "at 1280 by 720 all nine caverns are in view, with or without records" {
+  tab = open_blank_tab()
+  if each(false, true) {
+    entries = CavernName.all.map(
+      name => "\"{name.name}\":" + `{"tenths":7265,"percent_kept":100,"glowworms":3}`
+    )
+    tab.store(:local, "records", `{"best":{` + entries.join(",") + "}}")
+  }
+
+  tab.resize(1280, 720)
+  tab.visit("/")
+  wait(1s)
+  expect tab.texts(css("li b")) == [
+    "First Scratch", "Like for Like", "The Long Jump", "The Overhang", "The Mill",
+    "Harder Than the Hill", "The Parting", "The Sieve", "The Assay",
+  ]
+  expect tab.texts(css(".total")) == ["0 of 9", "0 of 9", "0 of 9"]
+  expect_in_view(tab, tab.bounding_boxes(css(".menu :is(h2, p, button)")))
+  expect not tab.overflows_horizontally(css(".menu, .menu :is(button, .record)"))
 }
 
 test "a card with a choice adds up its own stones' stars, each by that stone's goals" {
