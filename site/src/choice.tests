@@ -10,6 +10,12 @@ with test_tabs
 pub fn pick(tab: BrowserTab, title: Str) { tab.click(css(".menu b", text: title)) }
 pub fn choose(tab: BrowserTab, stone: Str) { tab.click(css(".choice b", text: stone)) }
 
+// Starts a run from the menu.
+pub fn begin(tab: BrowserTab, course: Course) {
+  pick(tab, course.name.plan().title)
+  if course.name.has_choice() { choose(tab, course.stone.title) }
+}
+
 pub fn shows_choice(tab: BrowserTab, title: Str) -> Bool {
   tab.count(css("dialog")) == 1 and tab.texts(css(".choice hgroup p")) == [title]
 }

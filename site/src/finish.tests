@@ -3,7 +3,7 @@ import ./app { hold, open_game }
 import ./body { steps_per_second }
 import ./cavern { Cavern }
 import ./caverns { CavernName, Course, Leg, has_reached }
-import ./choice { choose, pick, playing, shows_choice }
+import ./choice { begin, playing, shows_choice }
 import ./vector { Vector }
 
 with test_tabs
@@ -66,8 +66,7 @@ test "dust in a cavern with a choice changes no record, and the stone can be kep
   tab.set_frame_rate(10)
   saved = `{"best":{"parting/fluorite":{"tenths":9999,"percent_kept":1,"glowworms":0}}}`
   tab.store(:local, "records", saved)
-  pick(tab, "The Parting")
-  choose(tab, "Fluorite")
+  begin(tab, Course(:parting, stone: :fluorite))
   tab.resize(200, 200)
   hold(tab, "left", 90s)
   expect tab.is_visible("Ground to dust") and tab.count(css(".earned")) == 0
@@ -181,8 +180,7 @@ test "the finish shows First Scratch's figures and stars in a short window" {
 pub fn play_to_end(tab: BrowserTab, course: Course, route: [Leg]) {
   var run = course.start()
   tab.set_frame_rate(10)
-  pick(tab, run.cavern.title)
-  if course.name.has_choice() { choose(tab, course.stone.title) }
+  begin(tab, course)
   tab.resize(200, 200)
   for (turn, goal) in route {
     var frames = 0

@@ -1,6 +1,6 @@
 // The stone on the screen has the outline that it collides with, all the way round and as it moves.
 import test_tabs { TestColor }
-import ./caverns { CavernName }
+import ./caverns { Course }
 import ./handling { Turn }
 import ./overlap
 import ./replay { Replay }
@@ -49,21 +49,22 @@ fn Replay.expect_outline(self) {
 }
 
 // The stone is carving talc, being ground, boring, spinning on a wall, hanging from a roof, in a
-// drain, and climbing.
-const moments: List<(CavernName, Turn, Int, (Int, Int))> = [
-  (:first_scratch, :right, 10, wide),
-  (:first_scratch, :right, 120, tall),
-  (:like_for_like, :right, 50, wide),
-  (:long_jump, :left, 60, tall),
-  (:overhang, :right, 65, wide),
-  (:mill, :right, 88, tall),
-  (:harder_than_the_hill, :right, 45, wide),
+// drain, and climbing. The last is a stone that was chosen.
+const moments: List<(Course, Turn, Int, (Int, Int))> = [
+  (Course(:first_scratch), :right, 10, wide),
+  (Course(:first_scratch), :right, 120, tall),
+  (Course(:like_for_like), :right, 50, wide),
+  (Course(:long_jump), :left, 60, tall),
+  (Course(:overhang), :right, 65, wide),
+  (Course(:mill), :right, 88, tall),
+  (Course(:harder_than_the_hill), :right, 45, wide),
+  (Course(:assay, stone: :topaz), :right, 40, tall),
 ]
 
 test "every kind of stone is drawn within half a millimeter of its outline, while it moves" {
   set_time_limit(600s)
-  (name, turn, frames, window) = each(moments)
-  var replay = Replay(name, window)
+  (course, turn, frames, window) = each(moments)
+  var replay = Replay(course, window)
   replay.tab.key_down(turn.name)
   replay.play(turn, frames)
   expect replay.run.world.body.spin.abs() > 1.0

@@ -1,7 +1,8 @@
 // Reads the stage's pixels by their places in the cavern.
 import test_tabs { BrowserTab, TestColor, css, open_tab, wait }
 import ./body { steps_per_second }
-import ./caverns { CavernName, Course }
+import ./caverns { Course }
+import ./choice { begin }
 import ./handling { Turn }
 import ./paint/camera { follow }
 import ./run { Run }
@@ -10,11 +11,12 @@ import ./vector { Vector }
 // A page at ten frames a second, beside the same run played with no page.
 pub data Replay { tab: BrowserTab, window: (Int, Int), run: Run, camera: Vector }
 
-pub fn Replay.new(name: CavernName, window: (Int, Int)) -> Replay {
+pub fn Replay.new(course: Course, window: (Int, Int)) -> Replay {
   tab = open_tab("/")
   tab.set_frame_rate(10)
-  tab.click("{name.plan().title}, 0 stars")
-  Replay { tab, window, run: Course(name).start(), camera: name.plan().start }
+  begin(tab, course)
+  run = course.start()
+  Replay { tab, window, camera: run.position(), run }
 }
 
 // `turn` is none while the game is paused. Large frames are slow, so only the last `watched` are.

@@ -1,6 +1,6 @@
 // What looks solid is solid, and what's been carved away looks open.
 import test_tabs { TestColor, css }
-import ./caverns { CavernName }
+import ./caverns { Course }
 import ./handling { Turn }
 import ./mineral { Mineral }
 import ./overlap
@@ -15,8 +15,8 @@ with test_tabs
 
 // Holds a turn, and then pauses until the dust has settled. The last two seconds are watched, so
 // their carving is patched into rock that's already painted.
-fn carve(name: CavernName, turn: Turn, seconds: Int) -> Replay {
-  var replay = Replay(name, (1280, 720))
+fn carve(course: Course, turn: Turn, seconds: Int) -> Replay {
+  var replay = Replay(course, (1280, 720))
   replay.tab.key_down(turn.name)
   replay.play(turn, 10 * seconds, watched: 20)
   replay.tab.press("escape")
@@ -31,7 +31,7 @@ fn is_as_dark(one: TestColor, other: TestColor) -> Bool {
 
 test "the hole in the last cavern's plug has no edge across its mouth" {
   set_time_limit(300s)
-  var replay = carve(:harder_than_the_hill, :right, 36)
+  var replay = carve(Course(:harder_than_the_hill), :right, 36)
   expect 5310.0 < replay.run.position().x < 5430.0
 
   // The calcite's face was at x = 5310.
@@ -118,18 +118,19 @@ fn looks_like(color: TestColor, mineral: Mineral) -> Bool {
 }
 
 // Between them, these cut every mineral that can be cut, with every kind of stone.
-const diggings: List<(CavernName, Turn, Int)> = [
-  (:first_scratch, :left, 30),
-  (:first_scratch, :right, 6),
-  (:like_for_like, :right, 12),
-  (:overhang, :right, 3),
-  (:harder_than_the_hill, :right, 36),
+const diggings: List<(Course, Turn, Int)> = [
+  (Course(:first_scratch), :left, 30),
+  (Course(:first_scratch), :right, 6),
+  (Course(:like_for_like), :right, 12),
+  (Course(:overhang), :right, 3),
+  (Course(:harder_than_the_hill), :right, 36),
+  (Course(:parting, stone: :quartz), :right, 10),
 ]
 
 test "carved air is as dark as the cave, and the rock that's left has its mineral's color" {
   set_time_limit(600s)
-  (name, turn, seconds) = each(diggings)
-  replay = carve(name, turn, seconds)
+  (course, turn, seconds) = each(diggings)
+  replay = carve(course, turn, seconds)
   (hill, untouched) = (replay.run.world.hill, replay.run.cavern.untouched_rock())
 
   var compared = 0
@@ -148,7 +149,7 @@ test "carved air is as dark as the cave, and the rock that's left has its minera
 
 test "the backdrop shows through the wide cut in the first cavern's talc" {
   set_time_limit(300s)
-  replay = carve(:first_scratch, :left, 30)
+  replay = carve(Course(:first_scratch), :left, 30)
   colors =
     replay.holes().map(hole => replay.color_at(hole)).map(color => (color.r, color.g, color.b))
   expect colors.has((11, 13, 24))
@@ -165,8 +166,8 @@ fn behind(facet: Facet, mm: F64) -> Vector {
 
 test "each cut face is marked in its mineral's hue, and no other rock is" {
   set_time_limit(600s)
-  (name, turn, seconds) = each(diggings)
-  replay = carve(name, turn, seconds)
+  (course, turn, seconds) = each(diggings)
+  replay = carve(course, turn, seconds)
   (hill, untouched) = (replay.run.world.hill, replay.run.cavern.untouched_rock())
   scars = surface.scars(hill, untouched)
 

@@ -21,6 +21,12 @@ pub fn shade(mineral: Mineral, lightness: F64, opacity: F64 = 1.0) -> Text {
   "hsl({hue} {saturation}% {lightness.round()}% / {opacity.round_to(2)})"
 }
 
+// Its color as rock. A fluorite stone is as vivid as a cut face, so that rock has to be duller.
+pub fn rock_shade(mineral: Mineral, lightness: F64) -> Text {
+  if mineral != :fluorite { return shade(mineral, lightness) }
+  "hsl({hue_of(mineral)} 36% {lightness.round()}%)"
+}
+
 // A number from 0 to 1 that looks random, but is always the same for the same place.
 pub fn noise(x: Int, y: Int) -> F64 {
   ((F64(x) * 12.9898 + F64(y) * 78.233).sin() * 43758.5453).floor_mod(1.0)

@@ -3,7 +3,7 @@ import browser
 import ../mineral { Mineral }
 import ../run { Run }
 import ../surface
-import ./pen { fill_circle, fill_polygon, fit, glow, shade, stroke }
+import ./pen { fill_circle, fill_polygon, fit, glow, rock_shade, shade, stroke }
 import ./terrain { trace_facets }
 import ./texture { lightness_of }
 
@@ -37,5 +37,5 @@ pub fn paint(canvas: HTMLCanvasElement, run: Run) {
 }
 
 fn color_of(mineral: Mineral?) -> Text {
-  mineral.map(solid => shade(solid, 0.72 * lightness_of(solid))) else "#0b0d18"
+  mineral.map(solid => rock_shade(solid, 0.72 * lightness_of(solid))) else "#0b0d18"
 }

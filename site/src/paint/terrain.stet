@@ -4,7 +4,7 @@ import ../mineral { Mineral }
 import ../rock { Rock, spacing }
 import ../surface { Cells, Facet, all_corners }
 import ../vector { Vector }
-import ./pen { Pen, add_polygon, hue_of, shade, stroke }
+import ./pen { Pen, add_polygon, hue_of, rock_shade, shade, stroke }
 import ./texture
 
 // How far into the rock the light from a cave seems to soak, in millimeters.
@@ -26,7 +26,7 @@ fn paint_minerals(pen: Pen, hill: Rock, untouched: Rock, cells: Cells) {
     pen.save()
     trace_solid(pen, hill, cells, mineral)
     pen.clip()
-    pen.fill_style = shade(mineral, texture.lightness_of(mineral))
+    pen.fill_style = rock_shade(mineral, texture.lightness_of(mineral))
     pen.fill()
     texture.paint(pen, mineral, corner(cells.left, cells.top), corner(cells.right, cells.bottom))
     border = surface.facets(hill, cells, softest: mineral)

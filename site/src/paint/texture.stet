@@ -1,9 +1,10 @@
 // Each mineral has the pattern of its own crystal habit, so that color isn't the only way to tell
-// them apart: leaves of talc, rhombs of calcite, shards of quartz and columns of topaz.
+// them apart: leaves of talc, rhombs of calcite, cubes of fluorite, shards of quartz and columns of
+// topaz.
 import browser
 import ../mineral { Mineral }
 import ../vector { Vector }
-import ./pen { Pen, fill_polygon, noise, shade, stroke }
+import ./pen { Pen, fill_polygon, noise, rock_shade, shade, stroke }
 
 // A grid of faces. `slant` shifts each row sideways, and `jitter` moves each corner at random.
 type Lattice { width: F64, height: F64, slant: F64, jitter: F64 }
@@ -43,7 +44,7 @@ pub fn paint(pen: Pen, mineral: Mineral, from: Vector, to: Vector) {
 }
 
 fn paint_face(pen: Pen, mineral: Mineral, corners: [Vector], gleam: F64) {
-  fill_polygon(pen, corners, shade(mineral, lightness_of(mineral) + 9.0 * gleam * gleam - 3.0))
+  fill_polygon(pen, corners, rock_shade(mineral, lightness_of(mineral) + 9.0 * gleam * gleam - 3.0))
   stroke(pen, 1.0, shade(mineral, 85.0, opacity: 0.13))
 }
 
