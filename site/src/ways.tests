@@ -1,7 +1,11 @@
 // Where there's a choice, each stone has its own way.
+import ./body { steps_per_second }
+import ./cavern { Cavern }
 import ./caverns { CavernName, Course, Leg, courses_in, has_reached }
+import ./handling { Turn }
 import ./mineral { Mineral }
 import ./run { Run }
+import ./surface
 import ./vector { Vector }
 
 pub fn caverns_with_choice() -> List<CavernName> {
@@ -102,4 +106,30 @@ test "the stones start alike, but each with its own hint" {
     expect run.glowworms_left == runs[0].glowworms_left and run.glowworms_left.size == 3
     expect run.nearest_sign()?.starts_with("You're {run.offer.stone.name}") == true
   }
+}
+
+// The top of each long drop that a worn stone can reach, and the way that it rolls off the edge.
+const drops: List<(Course, Vector, Turn)> = [
+  (Course(:parting, stone: :fluorite), Vector(2000.0, 1240.0), :left),
+  (Course(:parting, stone: :fluorite), Vector(700.0, 1935.0), :left),
+  (Course(:parting, stone: :fluorite), Vector(2600.0, 2700.0), :right),
+  (Course(:parting, stone: :quartz), Vector(3900.0, 2660.0), :left),
+  (Course(:sieve, stone: :calcite), Vector(2680.0, 2700.0), :left),
+  (Course(:sieve, stone: :fluorite), Vector(1500.0, 2580.0), :left),
+  (Course(:assay, stone: :calcite), Vector(1450.0, 1670.0), :left),
+  (Course(:assay, stone: :quartz), Vector(4800.0, 2160.0), :right),
+]
+
+// Softer rock gives way, and can't stop a small stone at the end of a long fall. A worn calcite
+// once sank into The Assay's talc, and fell on out of the hill.
+test "the smallest stone lands safely from every long drop" {
+  (course, start, turn) = each(drops)
+  pebble = List.filled_by(72, spoke => (spoke, 15.0))
+  var run = Run(Cavern { ..course.name.plan(), start, cut: pebble }, course.start().offer)
+  for _ in 0..4 * steps_per_second {
+    _ = run.step(turn)
+    expect not surface.is_solid(run.world.hill, run.position(), :talc)
+  }
+
+  expect run.position().y > start.y + 400.0
 }

@@ -25,7 +25,7 @@ pub fn plan() -> Cavern {
       ]),
       vein(:quartz, [(2750, 1950), (3550, 1750), (4300, 1800), (4400, 2280), (2850, 2200)]),
       stratum(:calcite, [(1000, 930), (2100, 830)], 60, 130),
-      stratum(:talc, [(700, 2620), (2200, 2790), (3800, 2900)], 60, 110),
+      stratum(:talc, [(2200, 2790), (3200, 2860), (4000, 2915)], 60, 110),
       // The hall and the chasm. All that a stone can touch before the jump is quartz, so that only
       // calcite can be rounded for it.
       hollow(

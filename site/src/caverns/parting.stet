@@ -30,7 +30,7 @@ pub fn plan() -> Cavern {
       vein(:fluorite, [
         (4480, 1200), (4660, 660), (5300, 690), (5150, 1100), (4900, 1420), (4450, 1400),
       ]),
-      stratum(:calcite, [(3000, 3320), (4200, 3370), (5000, 3400)], 50, 110),
+      stratum(:calcite, [(4600, 3380), (5000, 3400), (5700, 3410)], 50, 110),
       hollow(
         [
           (1580, 600), (2800, 620), (2850, 1000), (3500, 1000), (3950, 560), (3900, 230),

@@ -33,7 +33,7 @@ pub fn plan() -> Cavern {
         (850, 1130), (1300, 1050), (1950, 1050), (2300, 900), (3400, 900), (3800, 900),
         (3720, 1650), (3340, 2470), (2310, 2470), (1900, 1600), (1750, 1350), (830, 1300),
       ]),
-      stratum(:talc, [(900, 3400), (2600, 3350)], 60, 100),
+      stratum(:talc, [(1500, 3500), (2600, 3470), (3500, 3450)], 45, 45),
       // The top gallery, with a glowworm walled up at its end.
       gallery([(1450, 590), (1900, 560), (3300, 480), (3650, 480)], 330),
       hollow([
