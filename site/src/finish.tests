@@ -2,9 +2,10 @@ import test_tabs { BoundingBox, BrowserTab, TestColor, css, open_blank_tab, wait
 import ./app { hold, open_game }
 import ./body { steps_per_second }
 import ./cavern { Cavern }
-import ./caverns { CavernName, Course, Leg, has_reached }
+import ./caverns { CavernName, Course, Leg, courses_in, has_reached }
 import ./choice { begin, playing, shows_choice }
 import ./vector { Vector }
+import ./ways { caverns_with_choice, crossing_of }
 
 with test_tabs
 
@@ -227,6 +228,38 @@ test "every cavern's finish opens with the whole result in view, in any window" 
   expect tab.is_visible("Change stone") == name.has_choice()
   expect tab.is_visible("Next cavern") == (name != CavernName.all.last())
   expect_whole_result_in_any_window(tab, name.plan())
+}
+
+// The nine pixels of the finish's map that are round a place.
+fn map_patch(tab: BrowserTab, cavern: Cavern, place: Vector) -> List<TestColor> {
+  pixel = place.times(tab.bounding_box(css("#survey")).width / F64(cavern.width))
+  List.filled_by(
+    9,
+    i => tab.color_at(css("#survey"), pixel.x + F64(i % 3 - 1), pixel.y + F64(i / 3 - 1)),
+  )
+}
+
+test "each stone's quickest route wins its star for time, and the three maps show three ways" {
+  set_time_limit(600s)
+  name = each(caverns_with_choice())
+  (tab, courses) = (open_on(false), courses_in(name))
+  crossings = courses.map(crossing_of)
+  var maps = List<List<List<TestColor>>>()
+  for course in courses {
+    play_to_end(tab, course, course.fast_route())
+    tab.resize(800, 600)
+    wait(100ms)
+    expect tab.texts(css(".goal"))[0]
+      == "Won for {course.start().offer.par_seconds} seconds or less"
+    maps.push(crossings.map(place => map_patch(tab, name.plan(), place)))
+    tab.click("All caverns")
+  }
+
+  // A passage looks the same on the two maps that don't use it, and different on the one that does.
+  for way in 0..3 {
+    (one, other) = (maps[(way + 1) % 3][way], maps[(way + 2) % 3][way])
+    expect one == other and maps[way][way] != one
+  }
 }
 
 test "a finish keeps the best of each figure, even from a tab that has only just saved" {

@@ -45,6 +45,12 @@ table passage(name: CavernName, stone: Mineral) -> Vector {
   _        | _         => panic("there's no such choice")
 }
 
+// Where the stone's quickest route comes nearest to its passage.
+pub fn crossing_of(course: Course) -> Vector {
+  follow(course, course.fast_route(), 60).run.trail.min_by(point => point.distance(passage(course.name, course.stone)))
+    else panic("a trail has its start")
+}
+
 fn Run.has_passed(self, place: Vector) -> Bool {
   @trail.any(point => point.distance(place) < 160.0)
 }
