@@ -53,26 +53,39 @@ It's written in Stet, whose pages are experimental. It has only been tried in Ch
 **Its collisions always use the same worn outline that is drawn on the screen.**
 
 - Proved: each step looks for contacts with the stone's current outline, `World.outline`, and the scene gives that same outline to the stone's painter. That outline owes nothing to the stone's first shape.
-- Only tested: what the painter makes of it. For each cavern's stone, moving and paused, a test reads the pixels half a millimeter inside and outside all 72 edges.
-- Only tested: that the stone never gets a millimeter into rock that it can't carve, even a lip, a spike or rock that's buried. That's measured after every step of the routes, of aimless play and of generated rooms, by overlap.tests, which doesn't use the search. A corner does sink into softer rock while it carves, and in the caverns, up to 17 mm has been seen for a moment after a hard landing.
+- Only tested: what the painter makes of it. For each kind of stone, moving and paused, a test reads the pixels half a millimeter inside and outside all 72 edges.
+- Only tested: that the stone never gets a millimeter into rock that it can't carve, even a lip, a spike or rock that's buried. That's measured after every step of the routes, of aimless play and of generated rooms, by overlap.tests, which doesn't use the search. A corner does sink into softer rock while it carves, and in the caverns, up to 17 mm has been seen for a moment after a hard landing. A small, worn stone that fell far onto softer rock could sink right in, and out of the hill. So the last three caverns have hard rock under each long drop that one can reach, and ways.tests lists those by hand.
 
 **Some gaps admit only a worn stone.**
 
-- Only tested, for all eight gaps: a fresh stone doesn't fit, and one that the walls can't wear isn't driven through. Seven admit their cavern's stone once it's worn, and the last cavern's crack never does. A new gap has to be added to gaps.tests by hand.
+- Only tested, for all fifteen gaps: a fresh stone doesn't fit, none of the cavern's stones can carve the walls, and one that the walls can't wear isn't driven through. Fourteen admit the stone whose way they're on once it's worn, and the crack in Harder Than the Hill never does. The holes in The Sieve's three meshes of fluorite aren't counted, since a quartz can carve them. A new gap has to be added to gaps.tests by hand.
 
 **What looks solid is solid, and what's been carved away looks open.** A hole shows the backdrop, as the cave does. A cut face has a vivid, scored band of its own mineral's hue, and a face that has only been uncovered has none. The two maps show the cavern as it began, and the finish's adds the scars in orange.
 
-- Only tested: at five moments, which have every kind of stone and every mineral that can be cut, tests read the pixels of the holes, the rock and the cut faces.
+- Only tested: at six moments, which have every kind of stone and every mineral that can be cut, tests read the pixels of the holes, the rock and the cut faces.
 
 **The finish shows the whole result as soon as it opens.** That's the verdict, both pictures, the three figures with their stars and goals, and the buttons, in any window of at least 568 by 320, either way up. The stone's picture is at least 90 pixels across, and the course's at least 160 wide. No text is under 12 pixels. A smaller window may have to scroll.
 
 - Only tested: for every cavern and for dust, in 28 windows. test/finish_text.py measures the text, in one window for each layout.
 
-It's also proved that merging two scores keeps the stars of each, and adds no others, and that adding a run to the records loses no best figure in any cavern. Saving them is only tested.
+**The choice is all in view in those windows too,** with its map at least 240 pixels wide. At 1280 by 720, so are the menu's nine caverns.
+
+- Only tested: for each choice, with and without records, in the same 28 windows.
+
+**A run counts only for the cavern and the stone that it began with, and no star is lost.**
+
+- Proved: a run starts with the cavern and the stone that it's given, and no step changes either.
+- Proved: adding a run to the records keeps the best of each figure for that cavern and stone, and changes no other record. Merging two scores keeps the stars of each, and adds no others.
+- Only tested: that the page files a run under its own cavern and stone, that the caverns with a record for each stone are the three with a choice, that the records are saved, and that those from before the choice still show.
+
+**Each stone has its own way, and its own signs.**
+
+- Proved: a sign is only ever shown to a stone that it's listed for. Whether its words are true was judged by hand.
+- Only tested: each stone's quickest known route takes 20 to 60 seconds, through a passage that the other two routes don't use. A stone that follows another's route is told to go back or start over, unless that leaves it on its own way. Holding ← or → for two minutes finishes with no stone. Nothing shows that there's no quicker route.
 
 The proofs are about steps that return. That a step doesn't panic is only tested: its indexes, and that each contact is with a solid grain, are checked at run time.
 
-The rest is only tested. Recorded routes show that every cavern can be finished and every star won. Page tests cover the controls, each shortcut on each screen, pausing, the gauges, the records and the finish's two pictures. test/keys.py presses R and M with ten keyboard layouts. test/sounds.py checks that carving, grinding and a glowworm's chime are each heard unless the game is muted. No test listens to the chime at the exit.
+The rest is only tested. Recorded routes show that every stone can finish its cavern, with quick reactions or slow ones, and win every star. Page tests cover the controls, each shortcut on each screen, pausing, the choice, the gauges, the records and the finish's two pictures. test/keys.py presses R and M with ten keyboard layouts, and with Shift on seven. test/sounds.py checks that carving, grinding and a glowworm's chime are each heard unless the game is muted. No test listens to the chime at the exit.
 
 ## The code
 
@@ -85,8 +98,8 @@ It's all in site/src. The first four rows have no vars or views.
 | Courses | `layer`, `quarry`, `cavern`, `caverns`, `run` and `score` |
 | Keyboards | `letters` |
 | State | `game`, `controls`, `records` and `sounds` |
-| Views | `app`, `stage`, `hud`, `menu`, `chart`, `finish` and `figures`, with the canvas's painters in paint/ |
+| Views | `app`, `stage`, `hud`, `menu`, `choice`, `chart`, `stars`, `finish` and `figures`, with the canvas's painters in paint/ |
 
-The physics takes 360 equal steps a second, so a run can be replayed exactly. It's chaotic, though, so after any change to it, even in rounding, the routes in caverns.tests and finish.tests, and the moments in outline.tests, may need adjusting.
+The physics takes 360 equal steps a second, so a run can be replayed exactly. It's chaotic, though, so after any change to it, even in rounding, the routes in caverns.tests, ways.tests and finish.tests, and the moments in outline.tests, may need adjusting.
 
-The page uses Stet's look, icons, dialogs and shortcuts. The turning keys are handled by hand, since shortcuts don't report that a key is held. The finish's map leaves out extra/zoomable, since it's an overview with its scars drawn larger than life, and has no more detail to show. The caverns are six picture buttons and not a table, so extra/data_table is left out too.
+The page uses Stet's look, icons, dialogs and shortcuts. The turning keys are handled by hand, since shortcuts don't report that a key is held. The finish's map leaves out extra/zoomable, since it's an overview with its scars drawn larger than life, and has no more detail to show. The choice's map is left without it too, since it has to be seen whole. The caverns and the stones are picture buttons and not tables, so extra/data_table is left out too.

@@ -105,7 +105,7 @@ const passable: List<Gap> = [
   },
 ]
 
-// Nothing wears the last cavern's topaz, so it never fits this one.
+// Nothing wears the sixth cavern's topaz, so it never fits this one.
 const crack = Gap {
   cavern: :harder_than_the_hill,
   width: 51.0,

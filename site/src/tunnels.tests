@@ -29,7 +29,7 @@ fn is_as_dark(one: TestColor, other: TestColor) -> Bool {
   (one.r - other.r).abs() <= 11 and (one.g - other.g).abs() <= 14 and (one.b - other.b).abs() <= 25
 }
 
-test "the hole in the last cavern's plug has no edge across its mouth" {
+test "the hole in the sixth cavern's plug has no edge across its mouth" {
   set_time_limit(300s)
   var replay = carve(Course(:harder_than_the_hill), :right, 36)
   expect 5310.0 < replay.run.position().x < 5430.0
