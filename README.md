@@ -23,8 +23,10 @@ The first six caverns have one stone each. In the last three you choose:
 
 - The hill, the start, the glowworms and the first outline are the same for all three stones. Each has its own way, which takes 20 to 60 seconds, and is shown only the signs that are true of it. Holding one key finishes none of them.
 - Each stone has its own goals, stars and best figures, and can win all three stars. A run counts only for the cavern and the stone that it began with. The cavern's card adds up the stars, as in "4 of 9".
-- Picking one of these caverns, "Next cavern" and "Change stone" open the choice. Your paused or finished run is kept until you choose, and Esc or "Back" returns to where you came from. The focus starts on the stone that you last chose there since loading the page, or else on the softest.
+- The choice opens when you pick one of these caverns, reach it by "Next cavern", or press "Change stone". Your paused or finished run is kept until you choose, and Esc or "Back" returns to where you came from. The focus starts on the stone that you last chose there since loading the page, or else on the softest.
 - R and "Roll again" keep your stone. In the choice, as in the menu, R starts over the run that you were on.
+
+To work on it:
 
     stet run --watch    # serves it, and prints its address
     stet prove          # proves the claims

@@ -80,7 +80,7 @@ table fast_route(name: CavernName, stone: Mineral) -> List<Leg> {
   :sieve                | :calcite  => [(:left, :below(800)), (:right, :below(2900)), (:left, :end)]
   :sieve                | :fluorite => [(:left, :below(1400)), (:right, :below(2200)), (:left, :end)]
   :sieve                | _         => [(:left, :below(800)), (:right, :near(4100, 1100)), (:left, :end)]
-  :assay                | :calcite  => [(:right, :clock(6)), (:left, :below(1900)), (:right, :end)]
+  :assay                | :calcite  => [(:right, :clock(7)), (:left, :below(1900)), (:right, :end)]
   :assay                | :quartz   => [(:left, :below(1600)), (:right, :end)]
   :assay                | _         => [(:right, :near(1850, 600)), (:left, :below(1900)), (:right, :end)]
 }

@@ -8,7 +8,7 @@ pub fn plan() -> Cavern {
   Cavern {
     title: "The Assay",
     offers: [
-      Offer { stone: :calcite, par_seconds: 30, par_percent: 60 },
+      Offer { stone: :calcite, par_seconds: 31, par_percent: 58 },
       Offer { stone: :quartz, par_seconds: 39, par_percent: 63 },
       Offer { stone: :topaz, par_seconds: 38, par_percent: 100 },
     ],

@@ -9,7 +9,7 @@ pub fn plan() -> Cavern {
     title: "The Parting",
     offers: [
       Offer { stone: :fluorite, par_seconds: 27, par_percent: 54 },
-      Offer { stone: :quartz, par_seconds: 34, par_percent: 63 },
+      Offer { stone: :quartz, par_seconds: 34, par_percent: 61 },
       Offer { stone: :topaz, par_seconds: 32, par_percent: 100 },
     ],
     cut: cuts.burr,

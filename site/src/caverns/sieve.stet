@@ -16,9 +16,9 @@ pub fn plan() -> Cavern {
   Cavern {
     title: "The Sieve",
     offers: [
-      Offer { stone: :calcite, par_seconds: 31, par_percent: 48 },
+      Offer { stone: :calcite, par_seconds: 31, par_percent: 44 },
       Offer { stone: :fluorite, par_seconds: 28, par_percent: 60 },
-      Offer { stone: :quartz, par_seconds: 34, par_percent: 100 },
+      Offer { stone: :quartz, par_seconds: 37, par_percent: 100 },
     ],
     cut: cuts.dogtooth,
     width: 4600,
