@@ -3,6 +3,8 @@
 
 A page test can't say which place a key is in, apart from what it types.
 """
+from concurrent.futures import ThreadPoolExecutor
+
 from game_tab import HURRY, open_game
 
 # The last key is kept, to see whether it was left to the browser.
@@ -95,13 +97,19 @@ def effect_of(tab, code, key, modifiers, number=0):
     return "kept from the browser" if is_taken else None
 
 
-for open_screen in [roll, pause, choice, finish]:
+def try_presses(open_screen, presses):
     with open_game(SETUP) as tab:
         tab.click("button.primary")
         tab.wait_for("!document.querySelector('dialog')")
         tab.resize(200, 200)
-        for code, key, modifiers, expected, *number in PRESSES:
+        for code, key, modifiers, expected, *number in presses:
             if tab.evaluate(f"{CLOCK} == '0:00.0'"):
                 open_screen(tab)
             effect = effect_of(tab, code, key, modifiers, *number)
             assert effect == expected, f"{open_screen.__name__}: {code=}, {key=}, {modifiers=}, {effect=}"
+
+
+# Each restart at the finish has to be played out again, so two browsers share that screen's presses.
+with ThreadPoolExecutor(3) as pool:
+    screens = [finish, finish, choice, pause, roll]
+    list(pool.map(try_presses, screens, [PRESSES[::2], PRESSES[1::2], PRESSES, PRESSES, PRESSES]))
