@@ -5,13 +5,22 @@ A game for a web page, drawn on a 2D canvas. You turn a jagged crystal through n
 | To | Use |
 |-|-|
 | Turn the stone | ← and →, A and D, or the two large buttons. Let go to drop off a wall |
+| Take back the last five seconds | Z |
 | Start over | R |
 | Pause, or choose a cavern | Esc |
 | Mute | M |
 
-A and D go by their place on the keyboard. R and M work with or without Shift. They go by what a key types, except that a letter that isn't Latin counts as the one in its place on a US keyboard, and so does a sign that Shift puts on its key, as in Arabic and Thai. With Ctrl, Alt or Meta, a key is left to the browser. Muting lets a chime that has begun ring out.
+A and D go by their place on the keyboard. Z, R and M work with or without Shift. They go by what a key types, except that a letter that isn't Latin counts as the one in its place on a US keyboard, and so does a sign that Shift puts on its key, as in Arabic and Thai. With Ctrl, Alt or Meta, a key is left to the browser. Muting lets a chime that has begun ring out.
 
 Each cavern has three stars: for time, for how much of the stone you keep, and for finding its glowworms. They needn't be won in one run, and the browser keeps your best. A stone that has lost its corners too soon may have to start over, and one that's ground too thin turns to dust.
+
+Z, or the "Take back" button, takes back the last five seconds of your way:
+
+- You're at once where you were, lying and moving as you were, with the view on your stone. A key or a finger that you're holding goes on turning it.
+- What you've taken back is no longer part of your way, so another press goes five seconds further, and the line on the finish's map leaves it out. With less than five left, you're put at the start, at rest. Time spent paused doesn't count, and holding the key down counts once.
+- The clock neither goes back nor stops, and glowworms stay found. It's the same run, and wins stars and records as any other does.
+- Wear isn't taken back, since the crystal never regains lost material. The stone stays as worn as it is, and the hill keeps its scars, on the finish's map too.
+- It does nothing before your first turn, in the menu or the choice, or once the run has ended, and never reaches into an earlier run.
 
 The first six caverns have one stone each. In the last three you choose:
 
