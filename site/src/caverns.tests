@@ -147,7 +147,7 @@ test "the stone that passes the first cavern's 66 mm gap has been worn to fit it
 
 test "a stone that keeps its corners falls short of the long jump, but can still get out" {
   run = play(Course(:long_jump), [(:right, :end)])
-  expect run.trail.any(point => point.x < 4000.0 and point.y > 1800.0)
+  expect run.trail().any(point => point.x < 4000.0 and point.y > 1800.0)
   expect run.stage == :finished
 }
 

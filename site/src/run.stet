@@ -1,5 +1,5 @@
 // One attempt at a cavern, from the first turn to the way out.
-import ./body { steps_per_second }
+import ./body { Body, steps_per_second }
 import ./cavern { Cavern, Offer }
 import ./crystal { Crystal }
 import ./handling { Turn }
@@ -7,7 +7,7 @@ import ./mineral { Mineral }
 import ./rock { is_carved_from }
 import ./vector { Vector }
 import ./wear { is_worn_from, spares_hard_rock }
-import ./world { Touch, World, is_carved_at, is_ground_at }
+import ./world { Pose, Touch, World, is_carved_at, is_ground_at }
 
 // How near the stone's hub has to come to each of these, in millimeters.
 const exit_reach = 130.0
@@ -19,6 +19,8 @@ const thinnest_spoke = 12.0
 
 // The distance between the points of the trail.
 const trail_stride = 30.0
+
+const steps_taken_back = 5 * steps_per_second
 
 pub const streak_radius = 3.5
 
@@ -38,21 +40,26 @@ pub type Run {
   pub readonly world: World,
   pub readonly stage: Stage = :waiting,
   pub readonly glowworms_left: List<Vector>,
-  pub readonly trail: List<Vector>,
   // Where the stone has left its powder on harder rock. This is only for show.
   pub readonly streaks: List<Vector> = [],
   steps: Int = 0,
+  // The stone's pose at the start, and after each step that hasn't been taken back.
+  way: List<Pose>,
   // The step at which the stone last touched each mineral.
   last_touched: Map<Mineral, Int> = Map(),
 }
   // The mineral that the page names, and ranks on its scale, is the one that's rolled.
   claim @world.stone.mineral == @offer.stone
+  // The way leads from this run's start, at rest, to the stone as it is now.
+  claim @way.size > 0 and identical(@way[0], Pose { body: Body { position: @cavern.start } })
+  claim identical(@way[@way.size - 1], @world.pose())
 
 pub fn Run.new(take cavern: Cavern, offer: Offer) -> Run {
   claim result.offer == offer and identical(result.cavern, cavern)
+  claim result.way.size == 1
 
   world = World(Crystal(offer.stone, cavern.cut), cavern.untouched_rock(), cavern.start)
-  Run { world, glowworms_left: cavern.glowworms, trail: [cavern.start], cavern, offer }
+  Run { way: [world.pose()], world, glowworms_left: cavern.glowworms, cavern, offer }
 }
 
 // Nothing moves or wears until the player's first turn, or after the end.
@@ -65,11 +72,19 @@ pub fn Run.step(edit self, turn: Turn) -> List<Touch> {
   claim @offer == old @offer and identical(@cavern, old @cavern)
   claim if old @is_over() { identical(self, old self) }
 
+  // The way grows by one pose for each step on the clock.
+  claim if @stage == :waiting or old @is_over() {
+    identical(self, old self)
+  } else {
+    @steps == old @steps + 1 and identical(@way, old @way + [@world.pose()])
+  }
+
   if @stage == :waiting and turn != :coast { @stage = :rolling }
   if @stage != :rolling { return [] }
 
   touches = @world.step(turn)
   @steps += 1
+  @way.push(@world.pose())
   for touch in touches {
     @last_touched[touch.ground] = @steps
     if @offer.stone.against(touch.ground) == :softer { add_streak(edit @streaks, touch) }
@@ -77,10 +92,42 @@ pub fn Run.step(edit self, turn: Turn) -> List<Touch> {
 
   here = @position()
   @glowworms_left.retain(glowworm => glowworm.distance(here) > glowworm_reach)
-  if @trail[@trail.size - 1].distance(here) > trail_stride { @trail.push(here) }
   if @world.stone.shortest_spoke() < thinnest_spoke { @stage = :dust }
   if @cavern.exit.distance(here) < exit_reach { @stage = :finished }
   touches
+}
+
+// Puts the stone back where it was five seconds ago along its way, or else at the start.
+pub fn Run.take_back(edit self) {
+  claim if old @stage == :rolling {
+    identical(@way, old @way[..max(1, old @way.size - 5 * steps_per_second)])
+  } else {
+    identical(self, old self)
+  }
+
+  // It never turns the clock back or stops it, and never costs a glowworm.
+  claim @tenths() == old @tenths() and @steps == old @steps and @stage == old @stage
+  claim identical(@glowworms_left, old @glowworms_left)
+
+  // The crystal regains nothing, and neither does the hill. It's still the same run.
+  claim identical(@world.stone, old @world.stone) and identical(@world.hill, old @world.hill)
+  claim @offer == old @offer and identical(@cavern, old @cavern)
+
+  if @stage != :rolling { return }
+  @way.truncate(max(1, @way.size - steps_taken_back))
+  @world.return_to(@way[@way.size - 1])
+  @last_touched.clear()
+}
+
+// The line that the stone's way makes on a map.
+pub fn Run.trail(self) -> List<Vector> {
+  var points: List<Vector> = [@cavern.start]
+  for pose in @way {
+    place = pose.body.position
+    if points[points.size - 1].distance(place) > trail_stride { points.push(place) }
+  }
+
+  points
 }
 
 fn add_streak(edit streaks: List<Vector>, touch: Touch) {

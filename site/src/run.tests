@@ -1,8 +1,10 @@
+import random
 import ./cavern { Sign, signs_for }
-import ./caverns { Course }
+import ./caverns { Course, all_courses, play, step_clear_of_rock }
 import ./cuts { Cut }
 import ./layer { hollow }
 import ./mineral { Mineral }
+import ./world { allowed_overlap, firm_overlap }
 
 fn corridor(floor: Mineral, cut: Cut, exit: Vector, stone: Mineral = :calcite) -> Run {
   offer = Offer { stone, par_seconds: 5, par_percent: 90 }
@@ -64,4 +66,112 @@ test "the long jump's first two seconds are all grinding" {
   run.hold(:right, 2)
   expect run.last_touched.keys() == [:quartz]
   expect run.glowworms_found() == 0 and run.percent_kept() == 96
+}
+
+// The Assay's quartz, after turning left for so many seconds.
+pub fn assay_after(seconds: Int) -> Run {
+  var run = Course(:assay, stone: :quartz).start()
+  run.hold(:left, seconds)
+  run
+}
+
+test "taking back returns the stone to its pose of five seconds ago, and it goes on as it did" {
+  var run = assay_after(12)
+  expect run.is_touching(:quartz)
+  run.take_back()
+  expect run.world.pose() == assay_after(7).world.pose() and run.trail() == assay_after(7).trail()
+  expect run.tenths() == 120 and not run.is_touching(:quartz)
+  expect run.glowworms_found() == 1 and assay_after(7).glowworms_found() == 0
+  run.hold(:left, 3)
+  expect run.world.pose() == assay_after(10).world.pose()
+  expect run.tenths() == 150 and run.glowworms_found() == 1
+}
+
+test "each taking back goes five seconds further along the way, as far as the start" {
+  var run = assay_after(12)
+  for seconds in [7, 2, 0, 0] {
+    run.take_back()
+    expect run.world.pose() == assay_after(seconds).world.pose() and run.tenths() == 120
+  }
+
+  expect run.world.body == Body { position: Vector(6000.0, 697.0) }
+  run.hold(:coast, 1)
+  expect run.tenths() == 130
+}
+
+test "what's been taken back is no longer part of the way" {
+  var run = assay_after(12)
+  run.take_back()
+  run.hold(:left, 2)
+  run.take_back()
+  expect run.world.pose() == assay_after(4).world.pose() and run.tenths() == 140
+}
+
+test "nothing is taken back before the first turn, after the finish or from dust" {
+  var waiting = corridor(:calcite, cuts.burr, Vector(1200.0, 350.0))
+  var finished = copy waiting
+  var dust = corridor(:topaz, List.filled_by(72, i => (i, 14.0)), Vector {})
+  waiting.hold(:coast, 1)
+  finished.hold(:right, 20)
+  dust.hold(:left, 60)
+  for (stage, before) in [
+    (Stage.waiting, waiting),
+    (Stage.finished, finished),
+    (Stage.dust, dust),
+  ] {
+    var run = copy before
+    run.take_back()
+    expect run == before and run.stage == stage
+  }
+}
+
+test "taking back leaves the stone worn, and the hill scarred" {
+  var run = Course(:first_scratch).start()
+  run.hold(:right, 7)
+  earlier = copy run
+  run.hold(:right, 5)
+  later = copy run
+  expect later.percent_kept() < earlier.percent_kept() and later.world.hill != earlier.world.hill
+  run.take_back()
+  expect run.world.pose() == earlier.world.pose()
+  expect run.world.stone == later.world.stone and run.world.hill == later.world.hill
+  expect run.streaks == later.streaks
+}
+
+// The Assay's topaz hangs from the roof from about 4 seconds until 11.
+test "a stone that's taken back to a roof is clinging to it, and can go on across" {
+  set_time_limit(180s)
+  var run = play(Course(:assay, stone: :topaz), [(:right, :clock(each(9..16)))])
+  run.take_back()
+  expect run.position().y < 400.0 and run.world.pose().hold.y < 0.0
+  while run.position().x > 2100.0 {
+    step_clear_of_rock(edit run, :right)
+    expect run.position().y < 700.0 and run.tenths() < 600
+  }
+}
+
+// `places` is a plain model of the way, with the stone's body at each whole second.
+test "in aimless play, taking back never puts the stone in firm rock or a jump in its trail" {
+  set_time_limit(180s)
+  course = each(all_courses())
+  var run = course.start(), rng = random.new(u64(Int(course.name) * 10 + course.stone.hardness))
+  var places: List<Body> = [run.world.body]
+  for _ in 0..12 {
+    turn = [Turn.left, Turn.right][rng.below(2)]
+    for _ in 0..1 + rng.below(8) {
+      for _ in 0..steps_per_second { step_clear_of_rock(edit run, turn) }
+      places.push(run.world.body)
+    }
+
+    if run.is_over() { break }
+    for _ in 0..rng.below(3) {
+      run.take_back()
+      places.truncate(max(1, places.size - 5))
+      expect run.world.body == places.last() and firm_overlap(run.world) < allowed_overlap
+    }
+  }
+
+  line = run.trail() + [run.position()]
+  expect line[0] == run.cavern.start
+  for i in 1..line.size { expect line[i].distance(line[i - 1]) < 35.0 }
 }

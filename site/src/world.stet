@@ -17,6 +17,9 @@ pub type World {
   hold: Vector = Vector {},
 }
 
+// Where the stone is, and how it's lying, moving and clinging. Its shape is no part of this.
+pub data Pose { body: Body, hold: Vector = Vector {} }
+
 // A contact that has happened. Touches alone push the stone, wear it and wear the rock.
 pub data Touch { scrape: Scrape, ground: Mineral, point: Vector, normal: Vector, impulse: Vector }
 
@@ -24,6 +27,14 @@ pub fn Touch.mm_lost(self) -> F64 { to_mm(@scrape.loss) }
 
 pub fn World.new(take stone: Crystal, take hill: Rock, start: Vector) -> World {
   World { stone, hill, body: Body { position: start } }
+}
+
+pub fn World.pose(self) -> Pose { Pose { body: @body, hold: @hold } }
+
+// The stone and the rock only ever shrink, so there's room for the stone wherever it has been.
+pub fn World.return_to(edit self, pose: Pose) {
+  @body = pose.body
+  @hold = pose.hold
 }
 
 // The stone's one outline, which is both what collides and what's drawn.

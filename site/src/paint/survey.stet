@@ -23,7 +23,7 @@ pub fn paint(canvas: HTMLCanvasElement, run: Run) {
   glow(pen, cavern.exit, 300.0, 45, 1.0)
 
   pen.begin_path()
-  for point in run.trail { pen.line_to(point.x, point.y) }
+  for point in run.trail() { pen.line_to(point.x, point.y) }
   stroke(pen, pixel, shade(run.offer.stone, 88.0, opacity: 0.4))
   fill_circle(pen, run.position(), 4.0 * pixel, shade(run.offer.stone, 80.0))
 
