@@ -11,9 +11,11 @@ import ./menu { Menu }
 import ./sounds
 import ./stage { Stage }
 
-type Shortcut = restart | pause | mute
+type Shortcut = take_back | restart | pause | mute
 
 const commands: List<Command<Shortcut>> = [
+  Command { id: :take_back, label: "Take back", keys: "z" },
+  Command { id: :take_back, label: "Take back", keys: "shift+z" },
   Command { id: :restart, label: "Start over", keys: "r" },
   Command { id: :restart, label: "Start over", keys: "shift+r" },
   Command { id: :pause, label: "Pause", keys: "escape" },
@@ -56,6 +58,7 @@ fn run_shortcut(event: KeyEvent) {
   number = browser.event_of(event.handle)?.as<KeyboardEvent>()?.key_code else 0
   shortcut = @listener.press(letters.as_latin(event, number), commands) else return
   match shortcut {
+    :take_back => game.take_back()
     :restart => game.restart()
     :pause if game.choosing is not none => game.close_choice()
     :pause => if game.is_in_menu { game.close_menu() } else { game.open_menu() }

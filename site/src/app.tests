@@ -1,4 +1,6 @@
 import test_tabs { BrowserTab, css, open_tab, role, wait }
+import ./caverns { Course }
+import ./vector { Vector }
 
 with test_tabs
 
@@ -16,9 +18,15 @@ pub fn hold(tab: BrowserTab, key: Str, time: Duration) {
   tab.key_up(key)
 }
 
-fn gauges(tab: BrowserTab) -> List<Text> { tab.texts(css(".gauges dd")) }
+pub fn gauges(tab: BrowserTab) -> List<Text> { tab.texts(css(".gauges dd")) }
 
-fn held_way(tab: BrowserTab) -> Text? {
+// Where the small map shows the stone, to the nearest millimeter.
+pub fn stone_place(tab: BrowserTab) -> Vector {
+  place = ["cx", "cy"].filter_map(name => tab.attribute(css(".here"), name)?.to_float())
+  Vector(place[0], place[1])
+}
+
+pub fn held_way(tab: BrowserTab) -> Text? {
   if tab.count(css(".held")) == 0 { none } else { tab.name_of(css(".held")) }
 }
 
@@ -95,12 +103,18 @@ fn shows_menu(tab: BrowserTab) -> Bool { tab.count(css("dialog.menu")) == 1 }
 
 test "every shortcut works on every screen, and holding its key doesn't undo it" {
   set_time_limit(300s)
-  (tab, command) = (open_screen(each(Screen.all)), each(commands))
-  showed_menu = shows_menu(tab)
+  screen = each(Screen.all)
+  (tab, command) = (open_screen(screen), each(commands))
+  (showed_menu, showed) = (shows_menu(tab), tab.screen())
   keys = command.keys.split('+').list()
   for key in keys { tab.key_down(key) }
   for _ in 0..3 {
     match command.id {
+      :take_back if screen == :playing => {
+        expect stone_place(tab) == Course(:first_scratch).start().position()
+        expect tab.texts(css("#time")) == ["0:01.0"]
+      }
+      :take_back => expect tab.screen() == showed
       :restart => expect tab.texts(css("#time")) == ["0:00.0"]
       :pause => expect shows_menu(tab) != showed_menu
       :mute => expect tab.stored(:local, "muted") == "true" and shows_menu(tab) == showed_menu

@@ -231,7 +231,7 @@ test "every cavern's finish opens with the whole result in view, in any window" 
 }
 
 // The nine pixels of the finish's map that are round a place.
-fn map_patch(tab: BrowserTab, cavern: Cavern, place: Vector) -> List<TestColor> {
+pub fn map_patch(tab: BrowserTab, cavern: Cavern, place: Vector) -> List<TestColor> {
   pixel = place.times(tab.bounding_box(css("#survey")).width / F64(cavern.width))
   List.filled_by(
     9,

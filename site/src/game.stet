@@ -43,6 +43,11 @@ pub fn start(name: CavernName, offer: Offer) {
 
 pub fn restart() { start(@cavern_name, @current.offer) }
 
+// The choice only ever covers the menu or the finish, so nothing is taken back there either.
+pub fn take_back() {
+  if not @is_in_menu { @current.take_back() }
+}
+
 pub fn open_menu() {
   @is_in_menu = true
   controls.release_all()

@@ -36,6 +36,7 @@ pub view Menu(on.key: KeyEvent) {
     </ol>
     <p class="keys">
       <span><kbd>"←"</kbd> <kbd>"→"</kbd> " turn"</span>
+      <span><kbd>"Z"</kbd> " take back"</span>
       <span><kbd>"R"</kbd> " start over"</span>
       <span><kbd>"M"</kbd> " mute"</span>
       <span><kbd>"Esc"</kbd> " pause"</span>

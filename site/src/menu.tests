@@ -59,6 +59,8 @@ test "at 1280 by 720 all nine caverns are in view, with or without records" {
     "Harder Than the Hill", "The Parting", "The Sieve", "The Assay",
   ]
   expect tab.texts(css(".total")) == ["0 of 9", "0 of 9", "0 of 9"]
+  expect tab.texts(css(".keys span"))
+    == ["←→ turn", "Z take back", "R start over", "M mute", "Esc pause"]
   expect_in_view(tab, tab.bounding_boxes(css(".menu :is(h2, p, button)")))
   expect not tab.overflows_horizontally(css(".menu, .menu :is(button, .record)"))
 }

@@ -82,3 +82,19 @@ test "every kind of stone is drawn within half a millimeter of its outline, whil
   expect outside.size > 144
   for place in outside { expect is_cave(replay.color_at(place)) }
 }
+
+test "the view jumps with a stone that's taken back, which is drawn as worn as it had become" {
+  set_time_limit(600s)
+  var replay = Replay(Course(:first_scratch), wide)
+  replay.tab.key_down("right")
+  replay.play(:right, 120)
+  replay.tab.press("z")
+  replay.run.take_back()
+  expect replay.run.percent_kept() == 94 and replay.camera.distance(replay.run.position()) > 720.0
+
+  // The view is on the stone at once, and follows it from there.
+  replay.camera = replay.run.position()
+  replay.expect_outline()
+  replay.play(:right, 3)
+  replay.expect_outline()
+}

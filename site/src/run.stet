@@ -20,7 +20,7 @@ const thinnest_spoke = 12.0
 // The distance between the points of the trail.
 const trail_stride = 30.0
 
-const steps_taken_back = 5 * steps_per_second
+const take_back_steps = 5 * steps_per_second
 
 pub const streak_radius = 3.5
 
@@ -114,7 +114,7 @@ pub fn Run.take_back(edit self) {
   claim @offer == old @offer and identical(@cavern, old @cavern)
 
   if @stage != :rolling { return }
-  @way.truncate(max(1, @way.size - steps_taken_back))
+  @way.truncate(max(1, @way.size - take_back_steps))
   @world.return_to(@way[@way.size - 1])
   @last_touched.clear()
 }
@@ -139,6 +139,7 @@ fn add_streak(edit streaks: List<Vector>, touch: Touch) {
 pub fn Run.is_over(self) -> Bool { @stage is :finished | :dust }
 pub fn Run.position(self) -> Vector { @world.body.position }
 pub fn Run.tenths(self) -> Int { @steps * 10 / steps_per_second }
+pub fn Run.steps_taken_back(self) -> Int { @steps + 1 - @way.size }
 pub fn Run.glowworms_found(self) -> Int { @cavern.glowworms.size - @glowworms_left.size }
 
 // This rounds down, so only an unworn stone is 100%.

@@ -12,7 +12,14 @@ import ./tiles { Tiles, tile_mm }
 // The screen shows at least this many millimeters across, and down.
 const least_view = Vector(620.0, 720.0)
 
-pub type Scene { tiles: Tiles, camera: Vector, dust: Dust = Dust(), seconds: F64 = 0.0 }
+pub type Scene {
+  tiles: Tiles,
+  camera: Vector,
+  dust: Dust = Dust(),
+  seconds: F64 = 0.0,
+  // This is the run's count, as of the last frame.
+  steps_taken_back: Int = 0,
+}
 
 pub fn Scene.new(run: Run) -> Scene {
   Scene { tiles: Tiles(run.cavern.untouched_rock()), camera: run.position() }
@@ -20,7 +27,12 @@ pub fn Scene.new(run: Run) -> Scene {
 
 pub fn Scene.advance(edit self, run: Run, touches: [Touch], seconds: F64) {
   @seconds += seconds
-  @camera = follow(@camera, run, seconds)
+
+  // A stone that's been taken back may be far out of view, so the camera jumps with it.
+  has_jumped = run.steps_taken_back() != @steps_taken_back
+  @steps_taken_back = run.steps_taken_back()
+  @camera = if has_jumped { run.position() } else { follow(@camera, run, seconds) }
+
   @dust.advance(seconds)
   for touch in touches {
     @dust.raise(touch, run.world.stone.mineral)

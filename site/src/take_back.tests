@@ -1,0 +1,176 @@
+// Taking back five seconds, on the page. Unless a test says otherwise, it's The Assay's quartz.
+import test_tabs { BrowserTab, css, role, wait }
+import ./app { gauges, hold, stone_place }
+import ./caverns { CavernName, Course }
+import ./choice { begin, shows_choice }
+import ./finish { map_patch, open_on }
+import ./run { assay_after }
+import ./vector { Vector }
+
+with test_tabs
+
+const quartz = Course(:assay, stone: :quartz)
+const start = Vector(6000.0, 697.0)
+
+fn open_course(course: Course, has_touch_screen: Bool = false) -> BrowserTab {
+  tab = open_on(has_touch_screen)
+  tab.set_frame_rate(10)
+  begin(tab, course)
+  tab.resize(320, 320)
+  tab
+}
+
+// Where the stone is after turning left for so many seconds.
+fn place_at(seconds: Int) -> Vector {
+  place = assay_after(seconds).position()
+  Vector(place.x.round(), place.y.round())
+}
+
+fn clock(tab: BrowserTab) -> Text { gauges(tab)[0] }
+
+test "Z goes back five seconds, keeps the clock and the glowworm, and a held key turns on" {
+  set_time_limit(180s)
+  tab = open_course(quartz)
+  tab.key_down("left")
+  wait(7s)
+  on_slope = stone_place(tab)
+  expect gauges(tab) == ["0:07.0", "100%", "Sharp", "0 of 3"]
+  wait(1s)
+  expect gauges(tab)[3] == "1 of 3"
+  wait(2s)
+  on_lip = stone_place(tab)
+  wait(2s)
+  expect tab.texts(role(:status)) == ["There's a plug of fluorite to the right."]
+  expect stone_place(tab).y > 1900.0 and gauges(tab) == ["0:12.0", "100%", "Sharp", "1 of 3"]
+
+  tab.press("z")
+  expect stone_place(tab) == on_slope and tab.count(css(".advice span")) == 0
+  expect gauges(tab) == ["0:12.0", "100%", "Sharp", "1 of 3"]
+  wait(3s)
+  expect stone_place(tab) == on_lip and gauges(tab) == ["0:15.0", "100%", "Sharp", "1 of 3"]
+}
+
+test "each press goes five seconds further, as far as the start, and the clock runs on" {
+  set_time_limit(180s)
+  tab = open_course(quartz)
+  hold(tab, "left", 12s)
+  for place in [place_at(7), place_at(2), start, start] {
+    tab.press("z")
+    expect stone_place(tab) == place and clock(tab) == "0:12.0"
+  }
+
+  wait(1s)
+  expect clock(tab) == "0:13.0" and stone_place(tab).distance(start) < 20.0
+}
+
+test "a later press doesn't count the seconds that were taken back" {
+  set_time_limit(180s)
+  tab = open_course(quartz)
+  tab.key_down("left")
+  wait(12s)
+  tab.press("z")
+  wait(2s)
+  tab.press("z")
+  expect stone_place(tab) == place_at(4) and clock(tab) == "0:14.0"
+}
+
+test "holding Z down counts once" {
+  set_time_limit(180s)
+  tab = open_course(quartz)
+  hold(tab, "left", 12s)
+  tab.key_down("z")
+  for _ in 0..3 { tab.key_repeat("z") }
+  expect stone_place(tab) == place_at(7)
+}
+
+// Gives the finish's figures.
+fn roll_out(tab: BrowserTab) -> List<Text> {
+  hold(tab, "left", 12s)
+  hold(tab, "right", 24s)
+  tab.resize(800, 600)
+  wait(100ms)
+  expect tab.is_visible("Out into the daylight")
+  tab.texts(css(".figure"))
+}
+
+test "a run that's been taken back wins stars and records, and its line leaves that stretch out" {
+  set_time_limit(300s)
+  tab = open_course(quartz)
+  hold(tab, "right", 3s)
+  to_wall = start.toward(stone_place(tab), 0.7)
+  expect to_wall.x > 6300.0 and gauges(tab)[3] == "1 of 3"
+  tab.press("z")
+  expect roll_out(tab) == ["0:38.2", "63%", "2"] and tab.count(css(".earned")) == 2
+  places = [to_wall, place_at(2), place_at(7)]
+  line = places.map(place => map_patch(tab, CavernName.assay.plan(), place))
+
+  // Z changes nothing on the finish, or in the choice that it opens.
+  finish = tab.screen()
+  tab.press("z")
+  expect tab.screen() == finish
+  tab.click("Change stone")
+  tab.press("z")
+  expect shows_choice(tab, "The Assay") and tab.is_visible("Quartz, hardness 7, 2 stars")
+  expect tab.texts(css(".best")) == ["0:38.2 · 63% kept"]
+  tab.press("escape")
+  wait(100ms)
+  expect tab.screen() == finish
+  expect places.map(place => map_patch(tab, CavernName.assay.plan(), place)) == line
+
+  // A run that never went to the wall has the same line.
+  tab.click("Roll again")
+  tab.resize(200, 200)
+  expect roll_out(tab) == ["0:35.2", "63%", "1"]
+  expect places.map(place => map_patch(tab, CavernName.assay.plan(), place)) == line
+
+  // One that rolled there and back doesn't.
+  tab.click("Roll again")
+  tab.resize(200, 200)
+  hold(tab, "right", 3s)
+  hold(tab, "left", 2s)
+  _ = roll_out(tab)
+  expect map_patch(tab, CavernName.assay.plan(), to_wall) != line[0]
+}
+
+test "Z does nothing in the menu or its choice, and time spent paused doesn't count" {
+  set_time_limit(180s)
+  tab = open_course(quartz)
+  hold(tab, "left", 7s)
+  tab.press("escape")
+  is_choosing = each(false, true)
+  if is_choosing { tab.click("The Sieve, 0 of 9 stars") }
+  tab.press("z")
+  wait(10s)
+  if is_choosing { tab.press("escape") }
+  tab.press("escape")
+  expect stone_place(tab) == place_at(7)
+  tab.press("z")
+  expect stone_place(tab) == place_at(2) and clock(tab) == "0:07.0"
+}
+
+test "Z doesn't start the clock, and never reaches into an earlier run" {
+  set_time_limit(180s)
+  tab = open_course(quartz)
+  tab.press("z")
+  wait(1s)
+  expect clock(tab) == "0:00.0"
+  hold(tab, "left", 12s)
+  tab.press("r")
+  hold(tab, "left", 2s)
+  for _ in 0..2 {
+    tab.press("z")
+    expect stone_place(tab) == start and gauges(tab) == ["0:02.0", "100%", "Sharp", "0 of 3"]
+  }
+}
+
+test "in Like for Like, Z works with Shift, but not with Ctrl, Alt or Meta" {
+  set_time_limit(180s)
+  tab = open_course(Course(:like_for_like))
+  first = stone_place(tab)
+  hold(tab, "right", 3s)
+  rolled = stone_place(tab)
+  for keys in ["ctrl+z", "alt+z", "meta+z", "ctrl+shift+z", "y"] { tab.press(keys) }
+  expect stone_place(tab) == rolled and rolled != first
+  tab.press(each("z", "shift+z"))
+  expect stone_place(tab) == first and clock(tab) == "0:03.0"
+}
