@@ -6,6 +6,7 @@ import ./handling { Turn }
 import ./mineral { Mineral }
 import ./rock { is_carved_from }
 import ./vector { Vector }
+import ./way { Way, is_start_of }
 import ./wear { is_worn_from, spares_hard_rock }
 import ./world { Pose, Touch, World, is_carved_at, is_ground_at }
 
@@ -44,22 +45,22 @@ pub type Run {
   pub readonly streaks: List<Vector> = [],
   steps: Int = 0,
   // The stone's pose at the start, and after each step that hasn't been taken back.
-  way: List<Pose>,
+  way: Way,
   // The step at which the stone last touched each mineral.
   last_touched: Map<Mineral, Int> = Map(),
 }
   // The mineral that the page names, and ranks on its scale, is the one that's rolled.
   claim @world.stone.mineral == @offer.stone
   // The way leads from this run's start, at rest, to the stone as it is now.
-  claim @way.size > 0 and identical(@way[0], Pose { body: Body { position: @cavern.start } })
-  claim identical(@way[@way.size - 1], @world.pose())
+  claim @way.size > 0 and identical(@way.at(0), Pose { body: Body { position: @cavern.start } })
+  claim identical(@way.last(), @world.pose())
 
 pub fn Run.new(take cavern: Cavern, offer: Offer) -> Run {
   claim result.offer == offer and identical(result.cavern, cavern)
   claim result.way.size == 1
 
   world = World(Crystal(offer.stone, cavern.cut), cavern.untouched_rock(), cavern.start)
-  Run { way: [world.pose()], world, glowworms_left: cavern.glowworms, cavern, offer }
+  Run { way: Way(world.pose()), world, glowworms_left: cavern.glowworms, cavern, offer }
 }
 
 // Nothing moves or wears until the player's first turn, or after the end.
@@ -76,7 +77,7 @@ pub fn Run.step(edit self, turn: Turn) -> List<Touch> {
   claim if @stage == :waiting or old @is_over() {
     identical(self, old self)
   } else {
-    @steps == old @steps + 1 and identical(@way, old @way + [@world.pose()])
+    @steps == old @steps + 1 and @way.size == old @way.size + 1 and is_start_of(old @way, @way)
   }
 
   if @stage == :waiting and turn != :coast { @stage = :rolling }
@@ -84,7 +85,7 @@ pub fn Run.step(edit self, turn: Turn) -> List<Touch> {
 
   touches = @world.step(turn)
   @steps += 1
-  @way.push(@world.pose())
+  @way.add(@world.pose())
   for touch in touches {
     @last_touched[touch.ground] = @steps
     if @offer.stone.against(touch.ground) == :softer { add_streak(edit @streaks, touch) }
@@ -100,7 +101,7 @@ pub fn Run.step(edit self, turn: Turn) -> List<Touch> {
 // Puts the stone back where it was five seconds ago along its way, or else at the start.
 pub fn Run.take_back(edit self) {
   claim if old @stage == :rolling {
-    identical(@way, old @way[..max(1, old @way.size - 5 * steps_per_second)])
+    @way.size == max(1, old @way.size - 5 * steps_per_second) and is_start_of(@way, old @way)
   } else {
     identical(self, old self)
   }
@@ -115,15 +116,15 @@ pub fn Run.take_back(edit self) {
 
   if @stage != :rolling { return }
   @way.truncate(max(1, @way.size - take_back_steps))
-  @world.return_to(@way[@way.size - 1])
+  @world.return_to(@way.last())
   @last_touched.clear()
 }
 
 // The line that the stone's way makes on a map.
 pub fn Run.trail(self) -> List<Vector> {
   var points: List<Vector> = [@cavern.start]
-  for pose in @way {
-    place = pose.body.position
+  for i in 0..@way.size {
+    place = @way.at(i).body.position
     if points[points.size - 1].distance(place) > trail_stride { points.push(place) }
   }
 
