@@ -17,10 +17,11 @@
   background: linear-gradient(rgb(8 9 18 / 0.92), rgb(8 9 18 / 0.7) 55%, transparent);
 }
 
-h1 { margin: 0; font-size: 1.5rem; white-space: nowrap }
+h1 { margin: 0; font-size: 1.5rem }
 
 .tools { display: flex; justify-content: end; gap: 0.5rem }
 .tools button { background: var(--glass) }
+.take-back { touch-action: none }
 
 .gauges { display: flex; gap: 1rem; margin: 0; text-align: center }
 .gauges div { min-width: 5rem }
@@ -76,11 +77,16 @@ h1 { margin: 0; font-size: 1.5rem; white-space: nowrap }
 
 .turn.held { background: #e9e4f7; color: var(--night) }
 
+@media (max-width: 900px) {
+  h1 { font-size: 1.1rem }
+  .gauges { gap: 0 }
+}
+
 @media (max-width: 760px) {
   .top { grid-template-columns: 1fr auto; padding: 0.6rem 0.75rem 2rem }
-  .gauges { grid-area: 2 / 1 / 3 / 3; justify-content: space-between; gap: 0 }
+  .gauges { grid-area: 2 / 1 / 3 / 3; justify-content: space-between }
   .gauges div { min-width: 4rem }
-  .gauges dd, h1 { font-size: 1.1rem }
+  .gauges dd { font-size: 1.1rem }
   .minimap { top: 6.5rem; left: 0.75rem; width: 7rem }
   .advice { top: 5.5rem; padding-inline: 8.25rem 0.75rem }
   .advice span { font-size: 0.9rem }
@@ -93,6 +99,13 @@ h1 { margin: 0; font-size: 1.5rem; white-space: nowrap }
   .bottom { flex-wrap: wrap }
   .scale { order: -1; flex-basis: 100% }
   .turn { flex: 1 }
+}
+
+/* Beside four buttons, a long title takes two lines. */
+@media (max-width: 340px) {
+  .top { column-gap: 0.5rem }
+  .tools { gap: 0.125rem }
+  h1 { font-size: 1rem }
 }
 
 @media (max-height: 480px) {

@@ -22,6 +22,7 @@ pub view Hud() {
       >
         <Icon name={if sounds.is_muted { icons.volume_x } else { icons.volume_2 }}/>
       </button>
+      <TakeBackButton/>
       <button class="icon" aria-label="Start over" title="Start over (R)" on.click={game.restart()}>
         <Icon name={icons.rotate_ccw}/>
       </button>
@@ -44,6 +45,21 @@ pub view Hud() {
     <HardnessScale/>
     <TurnButton way={:right}/>
   </footer>
+}
+
+// A tap isn't a click while another finger is down, as one that's turning the stone is. So this acts
+// as a pointer lands, and on just the clicks that no pointer made. Holding Enter counts once.
+view TakeBackButton() {
+  <button
+    class="icon take-back"
+    aria-label="Take back"
+    title="Take back five seconds (Z)"
+    on.pointerdown={if event.button == 0 { game.take_back() }}
+    on.click={if event.click_count == 0 { game.take_back() }}
+    on.keydown={if event.repeat and event.key == "Enter" { event.prevent_default() }}
+  >
+    <Icon name={icons.rewind}/>
+  </button>
 }
 
 view Gauges() {

@@ -1,9 +1,9 @@
 // Taking back five seconds, on the page. Unless a test says otherwise, it's The Assay's quartz.
 import test_tabs { BrowserTab, css, role, wait }
-import ./app { gauges, hold, stone_place }
+import ./app { gauges, held_way, hold, stone_place }
 import ./caverns { CavernName, Course }
 import ./choice { begin, shows_choice }
-import ./finish { map_patch, open_on }
+import ./finish { all_windows, expect_in_view, map_patch, open_on }
 import ./run { assay_after }
 import ./vector { Vector }
 
@@ -163,14 +163,70 @@ test "Z doesn't start the clock, and never reaches into an earlier run" {
   }
 }
 
-test "in Like for Like, Z works with Shift, but not with Ctrl, Alt or Meta" {
+test "in Like for Like, Z works with Shift, as a tap does, but not with Ctrl, Alt or Meta" {
   set_time_limit(180s)
-  tab = open_course(Course(:like_for_like))
+  tab = open_course(Course(:like_for_like), has_touch_screen: true)
   first = stone_place(tab)
   hold(tab, "right", 3s)
   rolled = stone_place(tab)
   for keys in ["ctrl+z", "alt+z", "meta+z", "ctrl+shift+z", "y"] { tab.press(keys) }
   expect stone_place(tab) == rolled and rolled != first
-  tab.press(each("z", "shift+z"))
+  match each("z", "shift+z", "tap") {
+    "tap" => tab.tap("Take back")
+    keys => tab.press(keys)
+  }
+
   expect stone_place(tab) == first and clock(tab) == "0:03.0"
+}
+
+test "the button goes back just five seconds, however it's pressed" {
+  set_time_limit(180s)
+  tab = open_course(quartz)
+  tab.key_down("left")
+  wait(7s)
+  for way in ["click", "tap", "space", "enter"] {
+    tab.focus("Take back")
+    match way {
+      "click" => tab.click("Take back")
+      "tap" => tab.tap("Take back")
+      key => {
+        tab.key_down(key)
+        tab.key_repeat(key)
+        tab.key_up(key)
+      }
+    }
+
+    expect stone_place(tab) == place_at(2)
+    wait(5s)
+  }
+}
+
+test "a second finger takes back while the first goes on turning the stone" {
+  set_time_limit(180s)
+  tab = open_course(quartz, has_touch_screen: true)
+  tab.finger_down("Turn left", 30.0, 30.0)
+  wait(7s)
+  tab.finger_down("Take back", 20.0, 20.0, finger: 2)
+  tab.finger_up(finger: 2)
+  expect stone_place(tab) == place_at(2) and held_way(tab) == "Turn left"
+  wait(2s)
+  expect stone_place(tab) == place_at(4)
+}
+
+test "the longest title and the four buttons are in view, in any window that the finish fits" {
+  set_time_limit(300s)
+  tab = open_course(Course(:harder_than_the_hill), has_touch_screen: each(true, false))
+  labels: List<Text> = ["Mute", "Take back", "Start over", "Pause"]
+  expect List.filled_by(4, i => tab.name_of(css(".tools button:nth-child({i + 1})"))) == labels
+
+  // These are just wider than a size where the layout at the top changes.
+  for (width, height) in all_windows() + [(341, 568), (761, 320), (761, 600), (901, 320)] {
+    tab.resize(width, height)
+    buttons = tab.bounding_boxes(css(".tools button"))
+    expect buttons.size == 4 and buttons.all(box => box.width >= 32.0 and box.height >= 32.0)
+    expect_in_view(tab, buttons + tab.bounding_boxes(css("h1, .gauges, .minimap")))
+    below = tab.bounding_boxes(css(".advice span, .turn, .scale"))
+    expect below.size == 4 and not below.any(part => buttons.any(box => box.overlaps(part)))
+    expect not tab.overflows_horizontally(css("h1, .top"))
+  }
 }
