@@ -17,7 +17,7 @@ const requestFrame = requestAnimationFrame
 window.requestAnimationFrame = draw => requestFrame(() => draw(now += 100))
 """
 
-KEY_NUMBERS = {"Escape": 27, "ArrowRight": 39}
+KEY_NUMBERS = {"Escape": 27, "ArrowLeft": 37, "ArrowRight": 39}
 
 
 class Site(http.server.SimpleHTTPRequestHandler):
