@@ -108,6 +108,31 @@ table scenic_route(name: CavernName, stone: Mineral) -> List<Leg> {
   :assay                | _         => [(:left, :near(3700, 1160)), (:right, :near(1850, 600)), (:left, :near(300, 2530)), (:right, :end)]
 }
 
+// How the quickest route and the scenic one ended before there was any taking back: the tenths of a
+// second, the stone that's kept, the glowworms, and how far across the stone was. The physics is
+// chaotic, so the least change to a run shows in the last of these.
+table endings(name: CavernName, stone: Mineral) -> List<Text> {
+  :first_scratch        | _         => ["193 68% 2 6873.699", "224 68% 3 6876.478"]
+  :like_for_like        | _         => ["394 75% 2 4075.574", "435 75% 3 4072.469"]
+  :long_jump            | _         => ["163 74% 2 6676.371", "218 67% 3 6673.915"]
+  :overhang             | _         => ["160 63% 2 525.338", "280 95% 3 526.587"]
+  :mill                 | _         => ["217 62% 0 3675.649", "309 59% 3 3674.585"]
+  :harder_than_the_hill | _         => ["425 100% 1 5872.571", "442 100% 3 5873.435"]
+  :parting              | :fluorite => ["238 55% 0 5877.344", "378 46% 3 5876.929"]
+  :parting              | :quartz   => ["301 62% 0 5877.677", "376 58% 3 5876.522"]
+  :parting              | _         => ["294 100% 0 5873.408", "517 100% 3 5872.784"]
+  :sieve                | :calcite  => ["275 44% 0 496.154", "457 41% 3 497.846"]
+  :sieve                | :fluorite => ["234 60% 1 500.064", "503 50% 3 502.995"]
+  :sieve                | _         => ["323 100% 0 505.192", "529 100% 3 506.136"]
+  :assay                | :calcite  => ["271 60% 2 5978.787", "302 57% 3 5978.266"]
+  :assay                | :quartz   => ["352 63% 1 5977.909", "557 55% 3 5979.002"]
+  :assay                | _         => ["363 100% 2 5973.195", "497 100% 3 5973.528"]
+}
+
+fn ending_of(run: Run) -> Text {
+  "{run.tenths()} {run.percent_kept()}% {run.glowworms_found()} {run.position().x.to_fixed(3)}"
+}
+
 test "every cavern can be finished, with quick reactions or slow ones" {
   set_time_limit(180s)
   course = each(all_courses())
@@ -123,6 +148,7 @@ test "every cavern's pars can be met, and its glowworms found" {
   expect fast.tenths() <= fast.offer.par_seconds * 10
   expect max(fast.percent_kept(), scenic.percent_kept()) >= fast.offer.par_percent
   expect scenic.glowworms_found() == 3
+  expect [ending_of(fast), ending_of(scenic)] == endings(course.name, course.stone)
 }
 
 test "no stone can dig through its cavern's border" {

@@ -4,6 +4,7 @@ import ./caverns { Course, all_courses, play, step_clear_of_rock }
 import ./cuts { Cut }
 import ./layer { hollow }
 import ./mineral { Mineral }
+import ./surface
 import ./world { allowed_overlap, firm_overlap }
 
 fn corridor(floor: Mineral, cut: Cut, exit: Vector, stone: Mineral = :calcite) -> Run {
@@ -174,4 +175,20 @@ test "in aimless play, taking back never puts the stone in firm rock or a jump i
   line = run.trail() + [run.position()]
   expect line[0] == run.cavern.start
   for i in 1..line.size { expect line[i].distance(line[i - 1]) < 35.0 }
+}
+
+// Taking back can bring a stone that's all but dust to a place that only a fresh one could reach.
+test "the smallest stone stays in the hill, wherever it's taken back to" {
+  set_time_limit(300s)
+  course = each(all_courses())
+  fresh = play(course, course.scenic_route())
+  pebble = Crystal(course.stone, List.filled_by(72, spoke => (spoke, 12.5)))
+  for step in 0..fresh.way.size by steps_per_second / 2 {
+    var world = World(pebble, fresh.world.hill, fresh.cavern.start)
+    world.return_to(fresh.way.at(step))
+    for _ in 0..steps_per_second {
+      _ = world.step(:coast)
+      expect not surface.is_solid(world.hill, world.body.position, :talc)
+    }
+  }
 }

@@ -127,8 +127,8 @@ const drops: List<(Course, Vector, Turn)> = [
   (Course(:assay, stone: :quartz), Vector(4800.0, 2160.0), :right),
 ]
 
-// Softer rock gives way, and can't stop a small stone at the end of a long fall. A worn calcite
-// once sank into The Assay's talc, and fell on out of the hill.
+// A worn calcite once sank into The Assay's talc at the end of a long fall, and fell on out of the
+// hill.
 test "the smallest stone lands safely from every long drop" {
   (course, start, turn) = each(drops)
   pebble = List.filled_by(72, spoke => (spoke, 15.0))

@@ -6,6 +6,7 @@ import ./handling { Turn }
 import ./length { to_mm }
 import ./mineral { Mineral }
 import ./rock { Arm, Rock, has_same_grain, is_carved_from }
+import ./surface
 import ./vector { Vector }
 import ./wear { Scrape, is_worn_from, spares_hard_rock }
 
@@ -80,6 +81,13 @@ pub fn World.step(edit self, turn: Turn) -> List<Touch> {
   contacts = contact.find(@outline(), @body.position, @hill, @stone.mineral, travel: travel)
   var loads = contacts.map(found => @load(found))
   pushed.resolve(edit loads, inertia)
+
+  // Rock can't be felt from inside it. So it stops giving way before it would swallow the hub.
+  if @is_sinking(pushed, loads) {
+    loads = contacts.map(found => Load { ..@load(found), strength: F64.infinity() })
+    pushed.resolve(edit loads, inertia)
+  }
+
   loads.retain(load => load.is_touching())
   touches = loads.map(load => @touch(load, turn))
 
@@ -100,6 +108,13 @@ fn World.unhindered(self, turn: Turn) -> Body {
   var free = @body
   handling.accelerate(edit free, turn, @hold, @stone.bite(), @stone.longest_spoke())
   free
+}
+
+// Whether these loads would let the hub into the rock in this step.
+fn World.is_sinking(self, free: Body, loads: [Load]) -> Bool {
+  var trial = copy free
+  for load in loads { trial.velocity = trial.velocity.plus(load.impulse()) }
+  surface.is_solid(@hill, trial.moved().position, :talc)
 }
 
 fn World.inertia(self) -> F64 {

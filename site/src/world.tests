@@ -244,3 +244,38 @@ test "a corner that lands on talc, 2 mm from quartz, wears the talc and not itse
   while world.step(:coast).is_empty() {}
   expect world.stone.share_kept() == 1.0 and world.hill != hill
 }
+
+// A stone with a cut's shape, whose shortest spoke is `least` millimeters, flies at a thick floor.
+fn expect_caught(stone: Mineral, floor: Mineral, cut: Cut, least: F64, flight: Body, turn: Turn) {
+  scale = least / Crystal(stone, cut).shortest_spoke()
+  small = Crystal(stone, cut.map(((spoke, mm)) => (spoke, mm * scale)))
+  var world = World { stone: small, hill: quarry.build(800, 1000, floor, [chamber]), body: flight }
+  for _ in 0..steps_per_second / 2 {
+    _ = world.step(turn)
+    expect not surface.is_solid(world.hill, world.body.position, :talc)
+  }
+}
+
+test "the smallest stone doesn't drop straight through talc" {
+  flight = Body { position: Vector(400.0, 600.0), velocity: Vector(0.0, 1300.0) }
+  expect_caught(each(:calcite, :quartz), :talc, ball, 12.5, flight, :coast)
+}
+
+test "a small stone that lands at full speed on softer rock never sinks in past its hub" (
+  seed: u64,
+  turn: Turn,
+) {
+  set_time_limit(180s)
+  var rng = random.new(seed)
+  pairs: List<(Mineral, Mineral)> = [(:calcite, :talc), (:quartz, :talc), (:topaz, :calcite)]
+  shapes: List<Cut> = [ball, ball, cuts.burr, cuts.dogtooth]
+  ((stone, floor), cut) = (pairs[rng.below(3)], shapes[rng.below(4)])
+  flight = Body {
+    position: Vector(300.0 + 200.0 * rng.float(), 640.0 + 10.0 * rng.float()),
+    velocity: Vector.from_angle(0.6 + 2.0 * rng.float()).times(1300.0),
+    angle: 6.0 * rng.float(),
+    spin: 140.0 * rng.float() - 70.0,
+  }
+
+  expect_caught(stone, floor, cut, 12.0 + 5.0 * rng.float(), flight, turn)
+}
