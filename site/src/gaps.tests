@@ -142,7 +142,7 @@ fn Gap.admitted(self, stone: Mineral) -> Crystal? {
     if offset.length() < @width and offset.dot(@onward()) > 0.0 { return run.world.stone }
   }
 
-  expect run.trail.any(point => point.distance(@middle) < @mouth.distance(@middle))
+  expect run.trail().any(point => point.distance(@middle) < @mouth.distance(@middle))
   none
 }
 
