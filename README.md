@@ -58,14 +58,15 @@ It's written in Stet, whose pages are experimental. It has only been tried in Ch
 
 **The crystal never regains lost material.**
 
-- Proved: no step lengthens any of the 72 spokes that the stone's outline is drawn through, and none is ever longer than it began.
+- Proved: no step lengthens any of the 72 spokes that the stone's outline is drawn through, and none is ever longer than it began. Taking back changes neither the stone's shape nor the hill.
 - Only tested: turning those spokes into points, so that each outline lies inside the one before.
 
 **Its collisions always use the same worn outline that is drawn on the screen.**
 
 - Proved: each step looks for contacts with the stone's current outline, `World.outline`, and the scene gives that same outline to the stone's painter. That outline owes nothing to the stone's first shape.
 - Only tested: what the painter makes of it. For each kind of stone, moving and paused, a test reads the pixels half a millimeter inside and outside all 72 edges.
-- Only tested: that the stone never gets a millimeter into rock that it can't carve, even a lip, a spike or rock that's buried. That's measured after every step of the routes, of aimless play and of generated rooms, by overlap.tests, which doesn't use the search. A corner does sink into softer rock while it carves, and in the caverns, up to 17 mm has been seen for a moment after a hard landing. A small, worn stone that fell far onto softer rock could sink right in, and out of the hill. So the last three caverns have hard rock under each long drop that one can reach, and ways.tests lists those by hand.
+- Only tested: that the stone never gets a millimeter into rock that it can't carve, even a lip, a spike or rock that's buried. That's measured after every step of the routes, of aimless play and of generated rooms, by overlap.tests, which doesn't use the search. A corner does sink into softer rock while it carves, and in the caverns, up to 17 mm has been seen for a moment after a hard landing.
+- Only tested: that a stone never sinks in past its hub, from where it could drop out of the hill. Softer rock stops giving way in any step that would let the hub in. Stones that are all but dust are thrown at soft floors, dropped down the long drops that ways.tests lists, and put back all along each scenic route.
 
 **Some gaps admit only a worn stone.**
 
@@ -89,6 +90,14 @@ It's written in Stet, whose pages are experimental. It has only been tried in Ch
 - Proved: adding a run to the records keeps the best of each figure for that cavern and stone, and changes no other record. Merging two scores keeps the stars of each, and adds no others.
 - Only tested: that the page files a run under its own cavern and stone, that the caverns with a record for each stone are the three with a choice, that the records are saved, and that those from before the choice still show.
 
+**Taking back never turns the clock back, or costs a glowworm.**
+
+- Proved: it leaves the clock, the glowworms, the cavern and the chosen stone as they are, and the run still under way. Before the first turn and after the end, it changes nothing.
+- Proved: a run's way begins at its own start, at rest, gains one entry for each step on the clock, and ends where the stone is. Taking back drops just the last five seconds of it, or all but the start, and gives the stone the place and motion of the entry that's then last.
+- Only tested: the key and the button, that neither works in the menu or the choice, that a pause doesn't count, that the view jumps, and that the finish's line follows the way with no jump. So is that the stone goes on as it did, even from a roof, and isn't put into rock that it can't carve.
+- Only tested: that the thirty recorded routes, which take nothing back, end just as they did before there was taking back.
+- Only tested: that the title and the four buttons at the top are in view and overlap nothing, in the same 28 windows.
+
 **Each stone has its own way, and its own signs.**
 
 - Proved: a sign is only ever shown to a stone that it's listed for. Whether its words are true was judged by hand.
@@ -96,7 +105,7 @@ It's written in Stet, whose pages are experimental. It has only been tried in Ch
 
 The proofs are about steps that return. That a step doesn't panic is only tested: its indexes, and that each contact is with a solid grain, are checked at run time.
 
-The rest is only tested. Recorded routes show that every stone can finish its cavern, with quick reactions or slow ones, and win every star. Page tests cover the controls, each shortcut on each screen, pausing, the choice, the gauges, the records and the finish's two pictures. test/keys.py presses R and M with ten keyboard layouts, and with Shift on seven. test/sounds.py checks that carving, grinding and a glowworm's chime are each heard unless the game is muted. No test listens to the chime at the exit.
+The rest is only tested. Recorded routes show that every stone can finish its cavern, with quick reactions or slow ones, and win every star. Page tests cover the controls, each shortcut on each screen, pausing, the choice, the gauges, the records and the finish's two pictures. test/keys.py presses R and M with ten keyboard layouts, and with Shift on seven. test/take_back.py presses Z with eight, and checks that a glowworm doesn't chime again. test/sounds.py checks that carving, grinding and a glowworm's chime are each heard unless the game is muted. No test listens to the chime at the exit.
 
 ## The code
 
@@ -106,11 +115,11 @@ It's all in site/src. The first four rows have no vars or views.
 |-|-|
 | Wear | `mineral`, `length`, `crystal`, `cuts`, `rock` and `wear` |
 | Motion | `vector`, `surface`, `contact`, `body`, `handling` and `world` |
-| Courses | `layer`, `quarry`, `cavern`, `caverns`, `run` and `score` |
+| Courses | `layer`, `quarry`, `cavern`, `caverns`, `way`, `run` and `score` |
 | Keyboards | `letters` |
 | State | `game`, `controls`, `records` and `sounds` |
 | Views | `app`, `stage`, `hud`, `menu`, `choice`, `chart`, `stars`, `finish` and `figures`, with the canvas's painters in paint/ |
 
-The physics takes 360 equal steps a second, so a run can be replayed exactly. It's chaotic, though, so after any change to it, even in rounding, the routes in caverns.tests, ways.tests and finish.tests, and the moments in outline.tests, may need adjusting.
+The physics takes 360 equal steps a second, so a run can be replayed exactly. It's chaotic, though, so after any change to it, even in rounding, the routes in caverns.tests, ways.tests and finish.tests, and the moments in outline.tests, may need adjusting, and the endings in caverns.tests will change. A run keeps its whole way, which takes about 1.3 MB for each minute that isn't paused.
 
-The page uses Stet's look, icons, dialogs and shortcuts. The turning keys are handled by hand, since shortcuts don't report that a key is held. The finish's map leaves out extra/zoomable, since it's an overview with its scars drawn larger than life, and has no more detail to show. The choice's map is left without it too, since it has to be seen whole. The caverns and the stones are picture buttons and not tables, so extra/data_table is left out too.
+The page uses Stet's look, icons, dialogs and shortcuts. The turning keys are handled by hand, since shortcuts don't report that a key is held. "Take back" acts as a pointer lands, since a browser sends no click while another finger is turning the stone. The finish's map leaves out extra/zoomable, since it's an overview with its scars drawn larger than life, and has no more detail to show. The choice's map is left without it too, since it has to be seen whole. The caverns and the stones are picture buttons and not tables, so extra/data_table is left out too.
