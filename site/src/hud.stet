@@ -47,8 +47,8 @@ pub view Hud() {
   </footer>
 }
 
-// A tap isn't a click while another finger is down, as one that's turning the stone is. So this acts
-// as a pointer lands, and on just the clicks that no pointer made. Holding Enter counts once.
+// A tap isn't a click while another finger is down, as one that's turning the stone is. So this
+// acts as a pointer lands, and on just the clicks that no pointer made. Holding Enter counts once.
 view TakeBackButton() {
   <button
     class="icon take-back"

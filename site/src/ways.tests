@@ -47,7 +47,8 @@ table passage(name: CavernName, stone: Mineral) -> Vector {
 
 // Where the stone's quickest route comes nearest to its passage.
 pub fn crossing_of(course: Course) -> Vector {
-  follow(course, course.fast_route(), 60).run.trail()
+  follow(course, course.fast_route(), 60).run
+      .trail()
       .min_by(point => point.distance(passage(course.name, course.stone)))
     else panic("a trail has its start")
 }
