@@ -47,25 +47,28 @@ It's written in Stet, whose pages are experimental. It has only been tried in Ch
 
 ## The rules that it keeps
 
+The game moves in *steps*, 360 to a second. In each, a search finds where the stone meets the rock. The stone's outline joins the tips of 72 *spokes* that spread from its hub, and the rock is made of small *grains*.
+
+The proofs say what a step does when it's taken. That the game keeps taking them, that none panics, and that the page shows their results are only tested.
+
 **Every contact wears the mineral with the lower hardness number, and equal numbers leave both unchanged.**
 
-- Proved, for one contact: the softer side loses something at that place, if it has anything left there, and the harder side doesn't change. With equal numbers, neither changes.
-- Proved, for a whole step: of the contacts that the search finds, the *touches* are just those that push the stone or that it says overlap. The rock pushes back through those touches alone.
-- Proved, for the stone: it wears at each spoke that touches harder rock, if any of that spoke is left, and at no other.
-- Proved, for the rock: softer rock wears at each place that's touched, and nothing else changes. No grain grows or becomes another mineral, and one only crumbles when it's worn through.
+- Proved: each contact that the search finds counts as a *touch* if it pushes the stone or overlaps it. The rock pushes the stone nowhere else.
+- Proved: the stone wears wherever it touches harder rock, if it has anything left there, and nowhere else.
+- Proved: the rock wears wherever a harder stone touches it, and nowhere else. No grain grows or becomes another mineral, and one only crumbles when it's worn through.
 - Only tested: that the search misses nothing, and names the right places. In every cavern, each overlap of the two shapes has a touch within 10 mm. How hard a touch pushes, how much it wears and how corners cling are only tested too.
 - Only tested: that each touch is with the mineral that's drawn there. A touch may begin a step early, so it's no further from that mineral than the stone moves in the step, plus half a millimeter. That's measured in generated rooms, and for rock that the stone can't carve, along the routes and in aimless play.
 
 **The crystal never regains lost material.**
 
-- Proved: no step lengthens any of the 72 spokes that the stone's outline is drawn through, and none is ever longer than it began. Taking back changes neither the stone's shape nor the hill.
-- Only tested: turning those spokes into points, so that each outline lies inside the one before.
+- Proved: no spoke ever gets longer. Taking back changes neither the stone's shape nor the hill.
+- Only tested: turning the spokes into an outline, so that each lies inside the one before.
 
 **Its collisions always use the same worn outline that is drawn on the screen.**
 
-- Proved: each step looks for contacts with the stone's current outline, `World.outline`, and the scene gives that same outline to the stone's painter. That outline owes nothing to the stone's first shape.
-- Only tested: what the painter makes of it. For each kind of stone, moving and paused, a test reads the pixels half a millimeter inside and outside all 72 edges.
-- Only tested: that the stone never gets a millimeter into rock that it can't carve, even a lip, a spike or rock that's buried. That's measured after every step of the routes, of aimless play and of generated rooms, by overlap.tests, which doesn't use the search. A corner does sink into softer rock while it carves, and in the caverns, up to 17 mm has been seen for a moment after a hard landing.
+- Proved: the search and the code that paints the stone are given the same outline. It comes from what's left of the stone, and not from its first shape.
+- Only tested: that it's painted as given. For each kind of stone, moving and paused, a test reads the pixels half a millimeter inside and outside all 72 edges.
+- Only tested: that the stone never gets a millimeter into rock that it can't carve, even a lip, a spike or rock that's buried. That's measured after every step of the routes, of aimless play and of generated rooms, by overlap.tests, which doesn't use the search. A corner does sink into softer rock while it carves, and in the caverns, up to 18 mm has been seen for a moment after a hard landing.
 - Only tested: that a stone never sinks in past its hub, from where it could drop out of the hill. Softer rock stops giving way in any step that would let the hub in. Stones that are all but dust are thrown at soft floors, dropped down the long drops that ways.tests lists, and put back all along each scenic route.
 
 **Some gaps admit only a worn stone.**
@@ -86,24 +89,24 @@ It's written in Stet, whose pages are experimental. It has only been tried in Ch
 
 **A run counts only for the cavern and the stone that it began with, and no star is lost.**
 
-- Proved: a run starts with the cavern and the stone that it's given, and no step changes either.
-- Proved: adding a run to the records keeps the best of each figure for that cavern and stone, and changes no other record. Merging two scores keeps the stars of each, and adds no others.
+- Proved: a run's cavern and stone never change.
+- Proved: when a run is added to a record, no best figure gets worse, and the record has just the stars that it had and those that the run won. No other record changes.
+- Only tested: that a run's figures are right, that they win a star just when they meet its goal, and that dust wins nothing.
 - Only tested: that the page files a run under its own cavern and stone, that the caverns with a record for each stone are the three with a choice, that the records are saved, and that those from before the choice still show.
 
 **Taking back never turns the clock back, or costs a glowworm.**
 
-- Proved: it leaves the clock, the glowworms, the cavern and the chosen stone as they are, and the run still under way. Before the first turn and after the end, it changes nothing.
-- Proved: a run's way begins at its own start, at rest, gains one entry for each step on the clock, and ends where the stone is. Taking back drops just the last five seconds of it, or all but the start, and gives the stone the place and motion of the entry that's then last.
+- Proved: it leaves the clock and the glowworms as they are, and doesn't end the run. Before the first turn and after the end, it changes nothing.
+- Proved: it drops just the last five seconds of your way, and puts the stone where it was before them, lying and moving as it was. With less than five left, it puts the stone at this run's start, at rest.
 - Only tested: the key and the button, that neither works in the menu or the choice, that a pause doesn't count, that the view jumps, and that the finish's line follows the way with no jump. So is that the stone goes on as it did, even from a roof, and isn't put into rock that it can't carve.
 - Only tested: that the thirty recorded routes, which take nothing back, end just as they did before there was taking back.
 - Only tested: that the title and the four buttons at the top are in view and overlap nothing, in the same 28 windows.
 
 **Each stone has its own way, and its own signs.**
 
-- Proved: a sign is only ever shown to a stone that it's listed for. Whether its words are true was judged by hand.
+- Proved: a stone never gets a sign that's meant only for other minerals. That it gets its own is only tested.
+- Neither proved nor tested: that a sign's words are true. Signs take no account of wear, so a stone that's already worn may be told to start over where it could get through. REVIEWS.md has examples.
 - Only tested: each stone's quickest known route takes 20 to 60 seconds, through a passage that the other two routes don't use. A stone that follows another's route is told to go back or start over, unless that leaves it on its own way. Holding ← or → for two minutes finishes with no stone. Nothing shows that there's no quicker route.
-
-The proofs are about steps that return. That a step doesn't panic is only tested: its indexes, and that each contact is with a solid grain, are checked at run time.
 
 The rest is only tested. Recorded routes show that every stone can finish its cavern, with quick reactions or slow ones, and win every star. Page tests cover the controls, each shortcut on each screen, pausing, the choice, the gauges, the records and the finish's two pictures. test/keys.py presses R and M with ten keyboard layouts, and with Shift on seven. test/take_back.py presses Z with eight, and checks that a glowworm doesn't chime again. test/sounds.py checks that carving, grinding and a glowworm's chime are each heard unless the game is muted. No test listens to the chime at the exit.
 
@@ -120,6 +123,6 @@ It's all in site/src. The first four rows have no vars or views.
 | State | `game`, `controls`, `records` and `sounds` |
 | Views | `app`, `stage`, `hud`, `menu`, `choice`, `chart`, `stars`, `finish` and `figures`, with the canvas's painters in paint/ |
 
-The physics takes 360 equal steps a second, so a run can be replayed exactly. It's chaotic, though, so after any change to it, even in rounding, the routes in caverns.tests, ways.tests and finish.tests, and the moments in outline.tests, may need adjusting, and the endings in caverns.tests will change. A run keeps its whole way, which takes about 1.3 MB for each minute that isn't paused.
+The physics takes equal steps, so a run can be replayed exactly. It's chaotic, though, so after any change to it, even in rounding, the routes in caverns.tests, ways.tests and finish.tests, and the moments in outline.tests, may need adjusting, and the endings in caverns.tests will change. A run keeps its whole way, which takes about 1.3 MB for each minute that isn't paused.
 
 The page uses Stet's look, icons, dialogs and shortcuts. The turning keys are handled by hand, since shortcuts don't report that a key is held. "Take back" acts as a pointer lands, since a browser sends no click while another finger is turning the stone. The finish's map leaves out extra/zoomable, since it's an overview with its scars drawn larger than life, and has no more detail to show. The choice's map is left without it too, since it has to be seen whole. The caverns and the stones are picture buttons and not tables, so extra/data_table is left out too.
