@@ -37,3 +37,41 @@ Two bugs were found, and both were seen on the built page in Chromium. Neither l
 - **Saved records.** Text that's cut short is set aside under another key, an unknown cavern's record is kept, and a save that fails is reported.
 
 Sound, other keyboard layouts, real phones and other browsers weren't tried.
+
+## 2027-01-08, a second look, at 6999e59
+
+The code is the same as above, so those two bugs still stand. This review looked mostly at the browser around the game, and found two more, both on the built page in Chromium. Neither loses a record.
+
+### Bugs
+
+**1. The rock turns invisible when the browser restarts its graphics.** A browser may do that after a driver's fault, or when it's short of memory.
+
+- Input: in First Scratch, hold → for 2 seconds and press Esc. Restart Chromium's GPU process, which I did by the DevTools command `Browser.crashGpuProcess`. Wait 8 seconds, and press Esc.
+- Right answer: the cavern as it was. The browser gave the canvas back, and README.md says that what looks solid is solid and what's been carved away looks open.
+- What it did: the stone, the glowworm and the backdrop were drawn, but no rock at all, while the clock ran. After another second of →, the floor showed only where it had just been carved, and what lay ahead looked like a chasm. Rock came back only as new ground came into view. It was the same with and without an accelerated canvas.
+- On the finish, the same restart leaves both pictures blank, until Esc is pressed twice.
+
+**2. Pause, Start over and Mute ignore a tap while a finger is turning the stone.**
+
+- Input: on a touch screen of 390 by 844, in First Scratch, keep one finger on "Turn right". At 0:03.0, tap Pause with another. Then tap Start over, and then Mute.
+- Right answer: each does its job, as its key does while → is held, and as "Take back" does beside them. A player has a finger down for nearly all of a run, and lifting it drops a stone off a wall.
+- What it did: nothing, for all three. No menu opened, the run wasn't started over, and the sound stayed on. The same tap on "Take back" worked, and so did Pause once the first finger was lifted.
+
+### For the owner to decide
+
+- **Should the signs be readable in a smaller window?** At 480 by 320, The Long Jump's first sign is mostly hidden behind the hardness scale and the turning buttons. The Mill's second drain loses half of its sign at 400 by 400. These are under the sizes that README.md promises, but a split screen can be that small.
+- **Should the finish fit with larger text?** README.md promises the whole result in any window of at least 568 by 320. With the browser's font size at 20 in place of 16, First Scratch's count of glowworms is out of view at 320 by 568. At 24, all three figures are, and at 1366 by 650 so are their goals.
+- **Should a stone turn to dust with 38% left?** Hold ← in First Scratch. It digs through the talc, is ground on one side, and ends at 0:46.3 as "Ground to dust", beside a picture of a solid pebble. No sign warns of it. Elsewhere, no stone turned to dust with more than 15%, and some finished with 9%.
+
+### What else was tried, and held
+
+- **Two tabs** that each finished a cavern kept both records. Opening the second paused the first.
+- **With storage blocked, or with no audio,** the game can be played to its finish. The notice of a failed save covers the finish's buttons at 568 by 320, but can be dismissed.
+- **Doing things twice.** Double clicks on "All caverns", "Change stone", "Next cavern" and "Back" act once, in three windows. So does holding Enter on "All caverns".
+- **Time.** A run of just over an hour finished and was saved. The Overhang ends with the same figures at 10, 30 and 144 frames a second.
+- **Memory** was level after 100 presses of R. Each pause by Esc kept about 1.7 MB, up to 250 MB after 150 of them, but all of it was freed after some pauses by the mouse.
+- **Keys.** Z works by its place with Korean, Georgian, Armenian, Persian, Hebrew, Thai and Hindi letters, sent as key events. No key stuck after the menu, or when it was let go under Ctrl and Shift.
+- **The gauges, the map, the buttons and the first sign** overlap neither each other nor the stone, for three caverns in 66 windows of the promised sizes. With forced colors they can still be read, though the scale loses its hues.
+- **The physics,** in a native build, over 1,800 random runs without Z. Nothing panicked, and no stone finished after being told "Start over." but the worn fluorite above. No cavern begins with a loose speck of rock in its air.
+
+Real phones, input methods, screen readers and other browsers weren't tried, and nobody listened to the sound.
