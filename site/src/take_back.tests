@@ -12,7 +12,7 @@ with test_tabs
 const quartz = Course(:assay, stone: :quartz)
 const start = Vector(6000.0, 697.0)
 
-fn open_course(course: Course, has_touch_screen: Bool = false) -> BrowserTab {
+pub fn open_course(course: Course, has_touch_screen: Bool = false) -> BrowserTab {
   tab = open_on(has_touch_screen)
   tab.set_frame_rate(10)
   begin(tab, course)
@@ -26,7 +26,7 @@ fn place_at(seconds: Int) -> Vector {
   Vector(place.x.round(), place.y.round())
 }
 
-fn clock(tab: BrowserTab) -> Text { gauges(tab)[0] }
+pub fn clock(tab: BrowserTab) -> Text { gauges(tab)[0] }
 
 test "Z goes back five seconds, keeps the clock and the glowworm, and a held key turns on" {
   set_time_limit(180s)

@@ -1,0 +1,147 @@
+// A pause never changes a run. Unless a test says otherwise, it's The Assay's topaz on its roof.
+import test_tabs { BrowserTab, css, wait }
+import ./app { gauges, held_way, hold, open_game, stone_place }
+import ./body { steps_per_second }
+import ./caverns { Course }
+import ./run { Run }
+import ./take_back { clock, open_course }
+import ./vector { Vector }
+
+with test_tabs
+
+const topaz = Course(:assay, stone: :topaz)
+
+fn is_waiting(tab: BrowserTab) -> Bool { tab.is_visible("Turn to go on.") }
+
+fn shown_place(run: Run) -> Vector { Vector(run.position().x.round(), run.position().y.round()) }
+
+// Where the stone is after turning right for so many seconds, with no pause.
+fn place_at(seconds: Int, course: Course = topaz) -> Vector {
+  var run = course.start()
+  for _ in 0..seconds * steps_per_second { _ = run.step(:right) }
+  shown_place(run)
+}
+
+test "a key that's down as the menu closes keeps the stone on its roof" {
+  set_time_limit(180s)
+  (course, seconds) = each((topaz, 7), (Course(:overhang), 5))
+  tab = open_course(course)
+  tab.key_down("right")
+  wait(1s * seconds)
+  tab.press("escape")
+  if each(false, true) {
+    tab.key_up("right")
+    wait(1s)
+    tab.key_down("right")
+  }
+
+  tab.press("escape")
+  expect not is_waiting(tab)
+  wait(1s)
+  expect stone_place(tab) == place_at(seconds + 1, course: course) and stone_place(tab).y < 600.0
+  expect clock(tab) == "0:0{seconds + 1}.0"
+}
+
+// The game is paused at 0:07.0, and goes back to the cavern with no key that counts.
+fn open_wait(by_leaving: Bool = false) -> BrowserTab {
+  tab = open_course(topaz)
+  tab.key_down("right")
+  wait(7s)
+  if by_leaving {
+    tab.hide()
+    tab.show()
+    tab.key_repeat("right")
+  } else {
+    tab.press("escape")
+    tab.key_up("right")
+  }
+
+  tab.click("Keep rolling")
+  tab
+}
+
+fn expect_wait_at(tab: BrowserTab, place: Vector) {
+  wait(3s)
+  expect stone_place(tab) == place and clock(tab) == "0:07.0" and is_waiting(tab)
+}
+
+test "a stone that was being turned waits for the next turn, even through another pause" {
+  set_time_limit(180s)
+  has_left = each(false, true)
+  tab = open_wait(by_leaving: has_left)
+  expect_wait_at(tab, place_at(7))
+  tab.press("escape")
+  expect tab.is_visible("Keep rolling") and not is_waiting(tab)
+  tab.press("escape")
+  if has_left { tab.key_repeat("right") }
+  expect_wait_at(tab, place_at(7))
+  if has_left { tab.key_up("right") }
+
+  match each("key", "mouse", "finger") {
+    "key" => tab.key_down("right")
+    "finger" => tab.finger_down("Turn right", 30.0, 30.0)
+    else => {
+      tab.hover("Turn right")
+      tab.pointer_down()
+    }
+  }
+
+  expect not is_waiting(tab)
+  wait(1s)
+  expect stone_place(tab) == place_at(8) and clock(tab) == "0:08.0"
+}
+
+test "Z and M work in the wait and don't end it, and R begins a run that has no wait" {
+  set_time_limit(180s)
+  tab = open_wait()
+  wait(3s)
+  tab.press("z")
+  tab.press("m")
+  expect tab.attribute("Mute", "aria-pressed") == "true"
+  expect_wait_at(tab, place_at(2))
+  tab.press("r")
+  wait(1s)
+  expect gauges(tab) == ["0:00.0", "100%", "Sharp", "0 of 3"] and not is_waiting(tab)
+}
+
+test "a stone that wasn't being turned goes on at once" {
+  tab = open_game()
+  hold(tab, "right", 1s)
+  tab.press("escape")
+  tab.press("escape")
+  expect not is_waiting(tab)
+  wait(1s)
+  expect clock(tab) == "0:02.0"
+}
+
+test "First Scratch ends the same with two pauses as with none" {
+  set_time_limit(180s)
+  tab = open_course(Course(:first_scratch))
+  for seconds in [5, 7] {
+    tab.key_down("right")
+    wait(1s * seconds)
+    tab.press("escape")
+    tab.key_up("right")
+    tab.press("escape")
+    wait(2s)
+  }
+
+  hold(tab, "right", 8s)
+  expect tab.texts(css(".figure")) == ["0:19.3", "68%", "2"]
+}
+
+test "a key that's held in the menu or on the finish doesn't set a new run going" {
+  set_time_limit(180s)
+  tab = open_course(Course(:first_scratch))
+  tab.key_down("right")
+  (seconds, escapes) = each((1, 1), (20, 0), (20, 2))
+  wait(1s * seconds)
+  for key in ["left", "a"][..escapes] {
+    tab.press("escape")
+    tab.key_down(key)
+  }
+
+  tab.press("r")
+  wait(1s)
+  expect clock(tab) == "0:00.0" and held_way(tab) is none and not is_waiting(tab)
+}
