@@ -1,8 +1,11 @@
 // A pause never changes a run. Unless a test says otherwise, it's The Assay's topaz on its roof.
+import random
 import test_tabs { BrowserTab, css, wait }
 import ./app { gauges, held_way, hold, open_game, stone_place }
 import ./body { steps_per_second }
 import ./caverns { Course }
+import ./figures { time_text }
+import ./handling { Turn }
 import ./run { Run }
 import ./take_back { clock, open_course }
 import ./vector { Vector }
@@ -144,4 +147,105 @@ test "a key that's held in the menu or on the finish doesn't set a new run going
   tab.press("r")
   wait(1s)
   expect clock(tab) == "0:00.0" and held_way(tab) is none and not is_waiting(tab)
+}
+
+// What a player is owed, whatever they do: a run that's only ever been given their own turns.
+type Player {
+  run: Run,
+  // The keys and the finger that are down, and those of them that count, oldest first.
+  down: List<Text> = [],
+  counted: List<(Text, Turn)> = [],
+  is_in_menu: Bool = false,
+  owes_turn: Bool = false,
+}
+
+type Act = key(Text, Turn) | finger(Turn) | escape | button | leave | take_back | restart | frame
+
+const acts: List<Act> = [
+  :key("right", :right), :key("d", :right), :key("left", :left), :finger(:left), :finger(:right),
+  :escape, :escape, :escape, :button, :leave, :take_back, :restart, :frame, :frame, :frame, :frame,
+]
+
+fn Player.turn(self) -> Turn { @counted.last().map(((_, way)) => way) else Turn.coast }
+
+// Says whether it's now down.
+fn Player.toggle(edit self, source: Str, way: Turn) -> Bool {
+  if @down.has(source) {
+    @down.retain(other => other != source)
+    @counted.retain(((other, _)) => other != source)
+    return false
+  }
+
+  @down.push(source)
+  @counted.push((source, way))
+  true
+}
+
+fn Player.pause(edit self) {
+  if @is_in_menu { return }
+  @is_in_menu = true
+  if @turn() != :coast { @owes_turn = true }
+  @counted.retain(((source, _)) => source != "finger")
+}
+
+fn Player.act(edit self, tab: BrowserTab, act: Act) {
+  match act {
+    :key(key, way) => if @toggle(key, way) { tab.key_down(key) } else { tab.key_up(key) }
+    :finger(way) => {
+      if @is_in_menu and not @down.has("finger") { return }
+      if @toggle("finger", way) {
+        tab.finger_down("Turn {way.name}", 30.0, 30.0)
+      } else {
+        tab.finger_up()
+      }
+    }
+    :escape | :button => {
+      button = if @is_in_menu { css(".menu .primary") } else { "Pause" }
+      if act == :escape { tab.press("escape") } else { tab.press_in(button, "enter") }
+      if @is_in_menu { @is_in_menu = false } else { @pause() }
+    }
+    :leave => {
+      tab.hide()
+      tab.show()
+      if @run.stage == :rolling { @pause() }
+      @counted.clear()
+    }
+    :take_back => {
+      tab.press("z")
+      if not @is_in_menu { @run.take_back() }
+    }
+    :restart => {
+      tab.press("r")
+      if @is_in_menu { @counted.clear() }
+      @run = topaz.start()
+      @is_in_menu = false
+      @owes_turn = false
+    }
+    :frame => {
+      wait(100ms)
+      if not @is_in_menu and not @owes_turn {
+        for _ in 0..steps_per_second / 10 { _ = @run.step(@turn()) }
+      }
+    }
+  }
+
+  if not @is_in_menu and @turn() != :coast { @owes_turn = false }
+}
+
+test "however keys, a finger and pauses are mixed, the run gets just the player's turns" {
+  set_time_limit(300s)
+  var rng = random.new(each(1, 2, 3)), player = Player { run: topaz.start() }, waits = 0
+  tab = open_course(topaz, has_touch_screen: true)
+  for _ in 0..200 {
+    player.act(tab, acts[rng.below(acts.size)])
+    expect tab.count(css("dialog.menu")) == if player.is_in_menu { 1 } else { 0 }
+    if player.is_in_menu { continue }
+    expect stone_place(tab) == shown_place(player.run)
+    expect clock(tab) == time_text(player.run.tenths())
+    expect held_way(tab) == if player.turn() == :coast { none } else { "Turn {player.turn().name}" }
+    expect is_waiting(tab) == player.owes_turn
+    if player.owes_turn { waits += 1 }
+  }
+
+  expect waits > 0
 }
