@@ -22,6 +22,13 @@ Z, or the "Take back" button, takes back the last five seconds of your way:
 - Wear isn't taken back, since the crystal never regains lost material. The stone stays as worn as it is, and the hill keeps its scars, on the finish's map too.
 - It does nothing before your first turn, in the menu or the choice, or once the run has ended, and never reaches into an earlier run.
 
+A pause never changes a run:
+
+- If you were turning when the game paused, by Esc, by its button or by leaving the tab, closing the menu leaves the stone and the clock still, under "Turn to go on.", until you turn. If you weren't, the run goes on at once.
+- A key that's already down counts at once, unless the page has lost the focus since you pressed it. That key has to be pressed again, and so does a turning button that was held through the menu.
+- The wait is paused time. Z, R, M and Esc work in it, and it outlasts Z and another pause.
+- A key that's held in the menu or on the finish doesn't set a new run going, until it repeats.
+
 The first six caverns have one stone each. In the last three you choose:
 
 | Cavern | Stones |
@@ -101,6 +108,11 @@ The proofs say what a step does when it's taken. That the game keeps taking them
 - Only tested: the key and the button, that neither works in the menu or the choice, that a pause doesn't count, that the view jumps, and that the finish's line follows the way with no jump. So is that the stone goes on as it did, even from a roof, and isn't put into rock that it can't carve.
 - Only tested: that the thirty recorded routes, which take nothing back, end just as they did before there was taking back.
 - Only tested: that the title and the four buttons at the top are in view and overlap nothing, in the same 28 windows.
+
+**A pause never changes a run, and no key or finger turns the stone once it's let go.**
+
+- Only tested: on two roofs, and to First Scratch's finish. Drawn mixes of three keys, a finger, pauses, leaving the tab, Z and R are compared, after each, with a run that has no page and gets just the player's turns.
+- Only tested: that "Turn to go on." is in view and overlaps nothing, in the same 28 windows.
 
 **Each stone has its own way, and its own signs.**
 

@@ -26,13 +26,13 @@ const commands: List<Command<Shortcut>> = [
 var listener = shortcuts.Listener()
 
 view Page() {
-  <main class="dark" on.keydown={press_key(event)} on.keyup={controls.release(event.code)}>
+  <main class="dark" on.keydown={press_key(event)} on.keyup={controls.release(:key(event.code))}>
     <Stage/>
     <div class="vignette"></div>
     if game.choosing is some(name) {
-      <Choice name={name} on.key={run_shortcut(value)}/>
+      <Choice name={name} on.key={press_key(value)}/>
     } else if game.is_in_menu {
-      <Menu on.key={run_shortcut(value)}/>
+      <Menu on.key={press_key(value)}/>
     } else if game.current.is_over() {
       <Finish on.key={run_shortcut(value)}/>
     } else {
@@ -45,7 +45,10 @@ fn press_key(event: KeyEvent) {
   way = controls.turn_for_key(event.code) else return run_shortcut(event)
   if event.ctrl or event.meta or event.alt { return }
   event.prevent_default()
-  controls.press(event.code, way)
+
+  // A key that has been down since before the page lost the focus mustn't end the pause.
+  if event.repeat and game.is_paused { return }
+  game.press(:key(event.code), way)
 }
 
 fn run_shortcut(event: KeyEvent) {

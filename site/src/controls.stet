@@ -2,8 +2,10 @@
 import ./handling { Turn }
 import ./sounds
 
+pub type Source = key(code: Text) | pointer(id: Int)
+
 // Each key and finger that's down, oldest first. The latest one decides.
-var held: List<(Text, Turn)> = []
+var held: List<(Source, Turn)> = []
 
 pub live turn = @held.last().map(((_, way)) => way) else Turn.coast
 
@@ -14,11 +16,13 @@ pub table turn_for_key(code: Str) -> Turn? {
   else                   => none
 }
 
-pub fn press(source: Str, way: Turn) {
+pub fn press(source: Source, way: Turn) {
   sounds.wake()
   if not @held.any(((other, _)) => other == source) { @held.push((source, way)) }
 }
 
-pub fn release(source: Str) { @held.retain(((other, _)) => other != source) }
+pub fn release(source: Source) { @held.retain(((other, _)) => other != source) }
+
+pub fn release_pointers() { @held.retain(((source, _)) => source is :key(_)) }
 
 pub fn release_all() { @held.clear() }

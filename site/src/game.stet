@@ -2,7 +2,8 @@
 import ./body { step_seconds }
 import ./cavern { Offer }
 import ./caverns { CavernName }
-import ./controls
+import ./controls { Source }
+import ./handling { Turn }
 import ./records
 import ./run { Run }
 import ./score { Score }
@@ -12,6 +13,11 @@ import ./world { Touch }
 pub var cavern_name = CavernName.first_scratch
 pub var current = Run(CavernName.first_scratch.plan(), CavernName.first_scratch.softest())
 pub var is_in_menu = true
+
+// A stone that isn't being turned lets go of a roof. So if it was being turned when the menu opened,
+// the pause lasts until it's turned again.
+pub var awaits_turn = false
+pub live is_paused = @is_in_menu or @awaits_turn
 
 // The cavern whose choice of stones is open. It covers the menu or the finish, which stay as they
 // are.
@@ -33,6 +39,9 @@ pub fn close_choice() { @choosing = none }
 pub fn suggested_in(name: CavernName) -> Offer { @last_chosen.get(name) else name.softest() }
 
 pub fn start(name: CavernName, offer: Offer) {
+  // A key that's held in a dialog wasn't pressed for this run.
+  if @is_in_menu or @current.is_over() { controls.release_all() }
+  @awaits_turn = false
   @cavern_name = name
   @current = Run(name.plan(), offer)
   @attempt += 1
@@ -48,19 +57,33 @@ pub fn take_back() {
   if not @is_in_menu { @current.take_back() }
 }
 
+pub fn press(source: Source, way: Turn) {
+  controls.press(source, way)
+  go_on_if_turning()
+}
+
 pub fn open_menu() {
+  if @is_in_menu { return }
   @is_in_menu = true
-  controls.release_all()
+  if controls.turn != :coast { @awaits_turn = true }
+
+  // The menu takes the turning buttons away, so they'd never hear a finger lift.
+  controls.release_pointers()
 }
 
 pub fn close_menu() {
   @is_in_menu = false
   sounds.wake()
+  go_on_if_turning()
+}
+
+fn go_on_if_turning() {
+  if not @is_in_menu and controls.turn != :coast { @awaits_turn = false }
 }
 
 // Every step is the same length, so the game plays the same at any frame rate.
 pub fn advance(seconds: F64) -> List<Touch> {
-  if @is_in_menu or @current.is_over() { return [] }
+  if @is_paused or @current.is_over() { return [] }
   var touches = List<Touch>()
   @spare_seconds += seconds
   while @spare_seconds > step_seconds / 2.0 {
@@ -80,6 +103,7 @@ pub fn advance(seconds: F64) -> List<Touch> {
 task notice_leaving {
   loop {
     await Window.wait_for(["blur", "visibilitychange"])
-    if @current.stage == :rolling { open_menu() } else { controls.release_all() }
+    if @current.stage == :rolling { open_menu() }
+    controls.release_all()
   }
 }

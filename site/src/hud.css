@@ -44,6 +44,22 @@ h1 { margin: 0; font-size: 1.5rem }
   animation: appear 0.25s;
 }
 
+/* This is at the other end of the window from the signs, so that both can be read. */
+.prompt {
+  position: absolute;
+  bottom: 6.5rem;
+  left: 50%;
+  translate: -50%;
+  margin: 0;
+  padding: 0.4rem 1.2rem;
+  border-radius: 1.4rem;
+  background: #e9e4f7;
+  color: var(--night);
+  font-weight: 600;
+  white-space: nowrap;
+  pointer-events: none;
+}
+
 .bottom { bottom: 0; display: flex; align-items: end; justify-content: space-between; gap: 0.75rem }
 
 .scale { display: flex; gap: 4px; margin: 0; padding: 6px; border-radius: 12px; background: var(--glass) }
@@ -99,6 +115,7 @@ h1 { margin: 0; font-size: 1.5rem }
   .bottom { flex-wrap: wrap }
   .scale { order: -1; flex-basis: 100% }
   .turn { flex: 1 }
+  .prompt { bottom: 11rem }
 }
 
 /* Beside four buttons, a long title takes two lines. */
@@ -113,4 +130,5 @@ h1 { margin: 0; font-size: 1.5rem }
   .minimap { width: 7rem }
   .advice { top: auto; bottom: 3.2rem; padding-inline: 6rem }
   .advice span { padding-block: 0.2rem; font-size: 0.85rem }
+  .prompt { top: 6.25rem; bottom: auto; padding-block: 0.2rem }
 }

@@ -40,6 +40,7 @@ pub view Hud() {
   <p class="advice" role="status">
     if game.current.nearest_sign() is some(advice) { <span key={advice}>{advice}</span> }
   </p>
+  if game.awaits_turn { <p class="prompt" role="status">"Turn to go on."</p> }
   <footer class="bottom">
     <TurnButton way={:left}/>
     <HardnessScale/>
@@ -109,17 +110,19 @@ view HardnessScale() {
 }
 
 // The empty move handler makes the button follow a pointer that slides off it, and so hear it lift.
+// A short touch mustn't end in a click, since a dialog may have opened under it by then.
 view TurnButton(way: Turn) {
   <button
     class="turn"
     class.held={controls.turn == way}
     aria-label="Turn {way.name}"
     tabindex="-1"
-    on.pointerdown={controls.press("pointer {event.id}", way)}
+    on.pointerdown={game.press(:pointer(event.id), way)}
     on.pointermove={}
-    on.pointerup={controls.release("pointer {event.id}")}
-    on.pointercancel={controls.release("pointer {event.id}")}
+    on.pointerup={controls.release(:pointer(event.id))}
+    on.pointercancel={controls.release(:pointer(event.id))}
     on.contextmenu.prevent={}
+    on.touchstart.prevent={}
   >
     <Icon name={if way == :left { icons.arrow_left } else { icons.arrow_right }}/>
   </button>

@@ -4,12 +4,13 @@ import ./finish { expect_in_view }
 
 with test_tabs
 
-test "pausing, or leaving the tab, stops the clock and lets go of the keys" {
+test "pausing, or leaving the tab, stops the clock, and only leaving lets go of the keys" {
   set_time_limit(120s)
   tab = open_game()
   tab.key_down("right")
   wait(1s)
-  match each("key", "button", "leave") {
+  way = each("key", "button", "leave")
+  match way {
     "key" => tab.press("escape")
     "button" => tab.click("Pause")
     else => {
@@ -20,9 +21,10 @@ test "pausing, or leaving the tab, stops the clock and lets go of the keys" {
 
   wait(1s)
   tab.click("Keep rolling")
-  expect tab.texts(css("#time")) == ["0:01.0"] and tab.count(css(".held")) == 0
+  expect tab.texts(css("#time")) == ["0:01.0"]
+  expect tab.count(css(".held")) == if way == "leave" { 0 } else { 1 }
   wait(1s)
-  expect tab.texts(css("#time")) == ["0:02.0"]
+  expect tab.texts(css("#time")) == [if way == "leave" { "0:01.0" } else { "0:02.0" }]
 }
 
 test "the menu shows each cavern's record, and any cavern can be chosen" {

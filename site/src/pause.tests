@@ -5,6 +5,7 @@ import ./app { gauges, held_way, hold, open_game, stone_place }
 import ./body { steps_per_second }
 import ./caverns { Course }
 import ./figures { time_text }
+import ./finish { all_windows, expect_in_view }
 import ./handling { Turn }
 import ./run { Run }
 import ./take_back { clock, open_course }
@@ -105,6 +106,26 @@ test "Z and M work in the wait and don't end it, and R begins a run that has no 
   tab.press("r")
   wait(1s)
   expect gauges(tab) == ["0:00.0", "100%", "Sharp", "0 of 3"] and not is_waiting(tab)
+}
+
+test "the wait's words are in view beside a long sign, in any window that the finish fits" {
+  set_time_limit(180s)
+  tab = open_course(topaz, has_touch_screen: each(true, false))
+  tab.key_down("right")
+  wait(100ms)
+  tab.press("escape")
+  tab.key_up("right")
+  tab.press("escape")
+  expect is_waiting(tab) and tab.has_text(css(".advice"), "You're topaz.")
+  for (width, height) in all_windows() {
+    tab.resize(width, height)
+    words = tab.bounding_box(css(".prompt"))
+    for other in tab.bounding_boxes(
+      css("h1, .gauges, .tools, .minimap, .advice span, .bottom > *")
+    ) {
+      expect_in_view(tab, [words, other])
+    }
+  }
 }
 
 test "a stone that wasn't being turned goes on at once" {
