@@ -128,6 +128,27 @@ test "the wait's words are in view beside a long sign, in any window that the fi
   }
 }
 
+test "a fast stone stays in view while it waits, on a narrow screen" {
+  set_time_limit(180s)
+  var run = Course(:first_scratch).start()
+  for _ in 0..13 * steps_per_second { _ = run.step(:right) }
+  velocity = run.world.body.velocity
+  expect velocity.x > 600.0
+  tab = open_course(Course(:first_scratch))
+  tab.key_down("right")
+  wait(13s)
+  tab.press("escape")
+  tab.key_up("right")
+  tab.press("escape")
+  tab.resize(310, 568)
+  wait(3s)
+
+  // A pixel is two millimeters, and nothing else here is as blue as fluorite.
+  hub = Vector(155.0, 284.0).minus(velocity.unit().times(100.0))
+  color = tab.color_at(css("#stage"), hub.x, hub.y)
+  expect color.b > 200 and color.r > color.g
+}
+
 test "a stone that wasn't being turned goes on at once" {
   tab = open_game()
   hold(tab, "right", 1s)

@@ -32,7 +32,7 @@ fn animate(canvas: HTMLCanvasElement) {
     seconds = min(now - last_frame, longest_frame_ms) / 1000.0
     last_frame = now
     touches = advance_aloud(seconds)
-    scene.advance(game.current, touches, seconds)
+    scene.advance(game.current, touches, seconds, game.awaits_turn and not game.is_in_menu)
     scene.paint(pen, fit(canvas), game.current)
   }
 }

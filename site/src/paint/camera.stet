@@ -6,7 +6,13 @@ import ../vector { Vector }
 const lead_seconds = 0.45
 const follow_rate = 3.0
 
-pub fn follow(camera: Vector, run: Run, seconds: F64) -> Vector {
-  ahead = run.position().plus(run.world.body.velocity.times(lead_seconds))
+// A stone that's waiting for a turn never catches up, so a fast one would be left out of view. The
+// camera stays within this many millimeters of it.
+const waiting_lead = 200.0
+
+pub fn follow(camera: Vector, run: Run, seconds: F64, awaits_turn: Bool = false) -> Vector {
+  lead = run.world.body.velocity.times(lead_seconds)
+  share = if awaits_turn and lead.length() > waiting_lead { waiting_lead / lead.length() } else { 1.0 }
+  ahead = run.position().plus(lead.times(share))
   camera.toward(ahead, 1.0 - (-follow_rate * seconds).exp())
 }

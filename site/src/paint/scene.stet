@@ -25,13 +25,13 @@ pub fn Scene.new(run: Run) -> Scene {
   Scene { tiles: Tiles(run.cavern.untouched_rock()), camera: run.position() }
 }
 
-pub fn Scene.advance(edit self, run: Run, touches: [Touch], seconds: F64) {
+pub fn Scene.advance(edit self, run: Run, touches: [Touch], seconds: F64, awaits_turn: Bool) {
   @seconds += seconds
 
   // A stone that's been taken back may be far out of view, so the camera jumps with it.
   has_jumped = run.steps_taken_back() != @steps_taken_back
   @steps_taken_back = run.steps_taken_back()
-  @camera = if has_jumped { run.position() } else { follow(@camera, run, seconds) }
+  @camera = if has_jumped { run.position() } else { follow(@camera, run, seconds, awaits_turn: awaits_turn) }
 
   @dust.advance(seconds)
   for touch in touches {
