@@ -1,6 +1,6 @@
 // The buttons at the top. Unless a test says otherwise, it's First Scratch on a phone.
 import test_tabs { BrowserTab, css, wait }
-import ./app { held_way }
+import ./app { held_way, stone_place }
 import ./caverns { Course }
 import ./take_back { clock, open_course }
 
@@ -49,4 +49,73 @@ test "a second finger pauses, and neither finger presses anything in the menu" {
   tab.tap("Keep rolling")
   wait(1s)
   expect tab.texts(css("h1, #time, .prompt")) == ["First Scratch", "0:03.0", "Turn to go on."]
+}
+
+type Press =
+  | key
+  | mouse
+  | enter
+  | lone_finger
+  | second_finger
+  | finger_that_lands_first
+  | finger_that_lifts_last
+
+// Presses a button in a new run that has been rolling, and gives all that the page then shows. It's
+// left unmuted, and out of the menu.
+fn outcome_of(tab: BrowserTab, button: Str, press: Press) -> List<Text> {
+  tab.press("r")
+  tab.finger_down("Turn right", 30.0, 30.0)
+  wait(600ms)
+  if press is not (:second_finger | :finger_that_lifts_last) { tab.finger_up() }
+  match press {
+    :key => {
+      title = tab.attribute(button, "title") else panic("each button's title names its key")
+      key = title.split_text("(").list()[1].replace(")", "").lower_ascii()
+      tab.press(if key == "esc" { "escape" } else { key })
+    }
+    :mouse => tab.click(button)
+    :enter => tab.press_in(button, "enter")
+    :lone_finger => tab.tap(button)
+    :second_finger => {
+      tap_with_second_finger(tab, button)
+      tab.finger_up()
+    }
+    :finger_that_lands_first => {
+      tab.finger_down(button, 20.0, 20.0, finger: 2)
+      tab.finger_down("Turn right", 30.0, 30.0)
+      tab.finger_up(finger: 2)
+      tab.finger_up()
+    }
+    :finger_that_lifts_last => {
+      tab.finger_down(button, 20.0, 20.0, finger: 2)
+      tab.finger_up()
+      tab.finger_up(finger: 2)
+    }
+  }
+
+  dialogs = tab.count(css("dialog"))
+  if dialogs > 0 { tab.press("escape") }
+  is_muted = tab.attribute("Mute", "aria-pressed") == "true"
+  if is_muted { tab.press("m") }
+  tab.texts(css("h1, #time")) + ["{dialogs} {is_muted} {stone_place(tab).x}"]
+}
+
+test "every button at the top does just what its key does, however it's pressed" {
+  set_time_limit(300s)
+  tab = open_course(Course(:first_scratch), has_touch_screen: true)
+
+  // The menu opens under Pause in the first of these, and its backdrop does in the second.
+  (width, height) = each((320, 568), (700, 320))
+  tab.resize(width, height)
+  var outcomes = Set<List<Text>>()
+  for place in 1..=tab.count(css(".tools button")) {
+    button = css(".tools button:nth-child({place})")
+    by_key = outcome_of(tab, button, :key)
+    outcomes.add(by_key)
+    for press in Press.all[1..] {
+      expect (press, outcome_of(tab, button, press)) == (press, by_key)
+    }
+  }
+
+  expect outcomes.size == 4
 }
