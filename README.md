@@ -12,6 +12,8 @@ A game for a web page, drawn on a 2D canvas. You turn a jagged crystal through n
 
 A and D go by their place on the keyboard. Z, R and M work with or without Shift. They go by what a key types, except that a letter that isn't Latin counts as the one in its place on a US keyboard, and so does a sign that Shift puts on its key, as in Arabic and Thai. With Ctrl, Alt or Meta, a key is left to the browser. Muting lets a chime that has begun ring out.
 
+The four buttons at the top do what their keys do, even while another finger is turning the stone. The menu takes no tap until that finger lifts.
+
 Each cavern has three stars: for time, for how much of the stone you keep, and for finding its glowworms. They needn't be won in one run, and the browser keeps your best. A stone that has lost its corners too soon may have to start over, and one that's ground too thin turns to dust.
 
 Z, or the "Take back" button, takes back the last five seconds of your way:
@@ -120,7 +122,7 @@ The proofs say what a step does when it's taken. That the game keeps taking them
 - Neither proved nor tested: that a sign's words are true. Signs take no account of wear, so a stone that's already worn may be told to start over where it could get through. REVIEWS.md has examples.
 - Only tested: each stone's quickest known route takes 20 to 60 seconds, through a passage that the other two routes don't use. A stone that follows another's route is told to go back or start over, unless that leaves it on its own way. Holding ← or → for two minutes finishes with no stone. Nothing shows that there's no quicker route.
 
-The rest is only tested. Recorded routes show that every stone can finish its cavern, with quick reactions or slow ones, and win every star. Page tests cover the controls, each shortcut on each screen, pausing, the choice, the gauges, the records and the finish's two pictures. test/keys.py presses R and M with ten keyboard layouts, and with Shift on seven. test/take_back.py presses Z with eight, and checks that a glowworm doesn't chime again. test/sounds.py checks that carving, grinding and a glowworm's chime are each heard unless the game is muted. No test listens to the chime at the exit.
+The rest is only tested. Recorded routes show that every stone can finish its cavern, with quick reactions or slow ones, and win every star. Page tests cover the controls, each shortcut on each screen, each button at the top with the mouse, Enter and one or two fingers, the choice, the gauges, the records and the finish's two pictures. test/keys.py presses R and M with ten keyboard layouts, and with Shift on seven. test/take_back.py presses Z with eight, and checks that a glowworm doesn't chime again. test/sounds.py checks that carving, grinding and a glowworm's chime are each heard unless the game is muted. No test listens to the chime at the exit.
 
 ## The code
 
@@ -137,4 +139,4 @@ It's all in site/src. The first four rows have no vars or views.
 
 The physics takes equal steps, so a run can be replayed exactly. It's chaotic, though, so after any change to it, even in rounding, the routes in caverns.tests, ways.tests and finish.tests, and the moments in outline.tests, may need adjusting, and the endings in caverns.tests will change. A run keeps its whole way, which takes about 1.3 MB for each minute that isn't paused.
 
-The page uses Stet's look, icons, dialogs and shortcuts. The turning keys are handled by hand, since shortcuts don't report that a key is held. "Take back" acts as a pointer lands, since a browser sends no click while another finger is turning the stone. The finish's map leaves out extra/zoomable, since it's an overview with its scars drawn larger than life, and has no more detail to show. The choice's map is left without it too, since it has to be seen whole. The caverns and the stones are picture buttons and not tables, so extra/data_table is left out too.
+The page uses Stet's look, icons, dialogs and shortcuts. The turning keys are handled by hand, since shortcuts don't report that a key is held. A browser sends no click while another finger is turning the stone, so "Take back" acts as a pointer lands, and the buttons beside it as a second finger lifts. The finish's map leaves out extra/zoomable, since it's an overview with its scars drawn larger than life, and has no more detail to show. The choice's map is left without it too, since it has to be seen whole. The caverns and the stones are picture buttons and not tables, so extra/data_table is left out too.

@@ -1,4 +1,5 @@
 // Which way the player is turning the stone.
+import browser
 import ./handling { Turn }
 import ./sounds
 
@@ -8,6 +9,14 @@ pub type Source = key(code: Text) | pointer(id: Int)
 var held: List<(Source, Turn)> = []
 
 pub live turn = @held.last().map(((_, way)) => way) else Turn.coast
+
+// Whether a second finger has joined the latest touch. It stays true as they lift.
+pub var is_multi_touch = false
+
+pub fn notice_landing(event: PointerEvent) {
+  if not event.touch { return }
+  @is_multi_touch = browser.event_of(event.handle)?.as<browser.PointerEvent>()?.is_primary == false
+}
 
 // These are physical keys, so A and D are in the same place on every keyboard.
 pub table turn_for_key(code: Str) -> Turn? {

@@ -20,8 +20,7 @@
 h1 { margin: 0; font-size: 1.5rem }
 
 .tools { display: flex; justify-content: end; gap: 0.5rem }
-.tools button { background: var(--glass) }
-.take-back { touch-action: none }
+.tools button { background: var(--glass); touch-action: none }
 
 .gauges { display: flex; gap: 1rem; margin: 0; text-align: center }
 .gauges div { min-width: 5rem }

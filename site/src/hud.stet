@@ -13,27 +13,25 @@ pub view Hud() {
     <h1>{game.current.cavern.title}</h1>
     <Gauges/>
     <div class="tools">
-      <button
-        class="icon"
+      <ToolButton
         aria-label="Mute"
         aria-pressed={sounds.is_muted}
         title="Mute (M)"
-        on.click={sounds.toggle()}
+        on.press={sounds.toggle()}
       >
         <Icon name={if sounds.is_muted { icons.volume_x } else { icons.volume_2 }}/>
-      </button>
+      </ToolButton>
       <TakeBackButton/>
-      <button class="icon" aria-label="Start over" title="Start over (R)" on.click={game.restart()}>
+      <ToolButton aria-label="Start over" title="Start over (R)" on.press={game.restart()}>
         <Icon name={icons.rotate_ccw}/>
-      </button>
-      <button
-        class="icon"
+      </ToolButton>
+      <ToolButton
         aria-label="Pause"
         title="Pause, or choose a cavern (Esc)"
-        on.click={game.open_menu()}
+        on.press={game.open_menu()}
       >
         <Icon name={icons.pause}/>
-      </button>
+      </ToolButton>
     </div>
   </header>
   <Minimap/>
@@ -49,10 +47,32 @@ pub view Hud() {
 }
 
 // A tap isn't a click while another finger is down, as one that's turning the stone is. So this
-// acts as a pointer lands, and on just the clicks that no pointer made. Holding Enter counts once.
+// also acts as such a finger lifts, unless it has slid off, and makes sure that no click follows.
+view ToolButton(on.press, children: view(), ...button) {
+  var landed: Int? = none
+
+  <button
+    class="icon"
+    on.click={on.press()}
+    on.pointerdown={@landed = event.id}
+    on.touchstart={if controls.is_multi_touch { event.prevent_default() }}
+    on.pointerup={
+      is_inside = 0.0 <= event.x <= event.width and 0.0 <= event.y <= event.height
+      if event.touch and controls.is_multi_touch and @landed == event.id and is_inside {
+        on.press()
+      }
+    }
+    ...
+  >
+    children()
+  </button>
+}
+
+// This acts as soon as any pointer lands, and on just the clicks that no pointer made. Holding
+// Enter counts once.
 view TakeBackButton() {
   <button
-    class="icon take-back"
+    class="icon"
     aria-label="Take back"
     title="Take back five seconds (Z)"
     on.pointerdown={if event.button == 0 { game.take_back() }}

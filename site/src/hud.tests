@@ -119,3 +119,24 @@ test "every button at the top does just what its key does, however it's pressed"
 
   expect outcomes.size == 4
 }
+
+test "a second finger that slides off Start over, or onto it, doesn't press it" {
+  set_time_limit(120s)
+  tab = open_turning()
+  (from, to) = each(("Start over", css(".gauges")), (css(".gauges"), "Start over"))
+  tab.finger_down(from, 20.0, 20.0, finger: 2)
+  tab.finger_move(to, 20.0, 20.0, finger: 2)
+  tab.finger_up(finger: 2)
+  expect clock(tab) == "0:03.0" and held_way(tab) == "Turn right"
+}
+
+test "a double tap on Pause doesn't press what opens under it" {
+  tab = open_course(Course(:first_scratch), has_touch_screen: true)
+  tab.resize(700, 320)
+  pause = tab.bounding_box("Pause")
+  tab.tap("Pause")
+  menu = tab.bounding_box(css(".menu"))
+  tab.finger_down(css(".menu"), pause.x + 20.0 - menu.x, pause.y + 20.0 - menu.y)
+  tab.finger_up()
+  expect tab.is_visible("Play First Scratch")
+}
