@@ -1,9 +1,12 @@
 // A sign that calls a way closed is true however worn the stone is.
 import unicode
 import ./body { steps_per_second }
-import ./caverns { Course }
+import ./cavern { Offer }
+import ./caverns { Course, all_courses }
 import ./handling { Turn }
+import ./rock { Rock, spacing }
 import ./run { Run }
+import ./vector { Vector }
 
 fn says(advice: Str, words: Str) -> Bool {
   plain = unicode.lower(advice).replace(",", "").replace(".", "")
@@ -60,4 +63,82 @@ test "a stone that's really stuck is still told what to do" {
   }
 
   expect topaz.nearest_sign() == "The only way on is a gap, and you'll never fit. Start over."
+}
+
+fn grain_under(hill: Rock, place: Vector) -> Int {
+  hill.grain_at(place.x.to_int_clamped() / spacing, place.y.to_int_clamped() / spacing)
+}
+
+// Marks each grain that a stone of no size at all could touch, if it set out from a place, carved
+// all that it can, and went no more than `mm` across or down.
+fn touchable(run: Run, from: Vector, mm: Int) -> List<Bool> {
+  hill = run.world.hill
+  first = grain_under(hill, from)
+  var is_touched = List.filled(hill.grains.size, false), open: List<Int> = [first]
+  while open.pop() is some(grain) {
+    (column, row) = (grain % hill.columns, grain / hill.columns)
+    grains_away = max((column - first % hill.columns).abs(), (row - first / hill.columns).abs())
+    if grains_away * spacing > mm { continue }
+    for i in 0..9 {
+      next = hill.grain_at(column + i % 3 - 1, row + i / 3 - 1)
+      if is_touched[next] { continue }
+      is_touched[next] = true
+      is_firm = hill.grains[next] is some(ground) and ground.hardness >= run.offer.stone.hardness
+      if not is_firm { open.push(next) }
+    }
+  }
+
+  is_touched
+}
+
+fn can_be_worn(course: Course) -> Bool {
+  run = course.start()
+  is_touched = touchable(run, run.position(), run.cavern.width)
+  any grain in 0..is_touched.size {
+    is_touched[grain]
+      and run.world.hill.grains[grain] is some(ground)
+      and ground.hardness > course.stone.hardness
+  }
+}
+
+// The plugs that a stone is told it can't pass: the sign's place, and one just beyond the plug.
+const plugs: List<(Course, Vector, Vector)> = [
+  (Course(:parting, stone: :fluorite), Vector(2720.0, 1840.0), Vector(2950.0, 1840.0)),
+  (Course(:sieve, stone: :calcite), Vector(1000.0, 1100.0), Vector(850.0, 1100.0)),
+]
+
+test "no stone is small enough to slip past a plug that it's told it can't pass" {
+  (course, sign, beyond) = each(plugs)
+  run = course.start()
+  far_side = grain_under(run.world.hill, beyond)
+  expect run.world.hill.grains[far_side] is none and not touchable(run, sign, 400)[far_side]
+
+  // A topaz could carve it, so it's the plug that's in the way.
+  topaz = Run(run.cavern, Offer { ..run.offer, stone: :topaz })
+  expect touchable(topaz, sign, 400)[far_side]
+}
+
+const closing_words: List<Text> = [
+  "start over", "go back", "keep out", "you can't", "never", "closed", "no way", "only way",
+]
+
+test "a stone that can be worn is told that a way is closed only with an if, or at such a plug" {
+  set_time_limit(180s)
+  var flat = List<Text>()
+  wearing = all_courses().filter(can_be_worn)
+  for course in wearing {
+    for sign in course.name.plan().signs.filter(it => it.stones.has(course.stone)) {
+      is_at_plug = plugs.any(((plugged, place, _)) => plugged == course and place == sign.at)
+      for sentence in sign.text.split('.') {
+        is_flat = closing_words.any(words => says(sentence, words)) and not says(sentence, "if")
+        if is_flat_start_over(sentence) or (is_flat and not is_at_plug) { flat.push(sign.text) }
+      }
+    }
+  }
+
+  expect Set.of(flat) == Set<Text>()
+
+  // The Sieve has topaz, but it's all buried in quartz.
+  expect all_courses().filter(course => course.stone != :topaz and not wearing.has(course))
+    == [Course(:sieve, stone: :quartz)]
 }
