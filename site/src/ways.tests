@@ -57,9 +57,10 @@ fn Run.has_passed(self, place: Vector) -> Bool {
   @trail().any(point => point.distance(place) < 160.0)
 }
 
-// Advice that only applies if something has gone wrong begins with "If", and doesn't count.
+// A sign on a stone's own way says to keep turning, and only then what to do if that fails.
 fn is_turning_back(advice: Str) -> Bool {
-  advice.contains("Start over") or advice.contains("Go back")
+  plain = advice.lower_ascii()
+  (plain.contains("start over") or plain.contains("go back")) and not plain.contains("keep turning")
 }
 
 test "the caverns with a choice offer three stones, softest first, and the others one" {

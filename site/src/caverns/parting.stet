@@ -83,16 +83,16 @@ pub fn plan() -> Cavern {
         (3100, 1040, "The roads part here. Yours is to the left."),
         (850, 1900, "Only a worn stone fits through. Keep turning until you do."),
         (2720, 1840, "This plug is harder than you. Go back, and find the gap."),
-        (4600, 1180, "This wall is your match, so you can't climb it. Go back over the ridge."),
+        (4600, 1180, "This wall is your match. If you can't get up it, go back over the ridge."),
       ])
       + signs_for(:quartz, [
         (2000, 550, "You're quartz. Keep your corners for a wall of fluorite."),
         (3100, 1040, "The roads part here. Yours is to the right."),
         (4600, 1180, "Keep turning, and your corners will climb it. If they're blunt, start over."),
         (5150, 1900, "Topaz grinds even you. Keep turning until you fit."),
-        (850, 1900, "Quartz can't wear you down to fit this gap. Start over."),
-        (1600, 1800, "Both roads from here are closed to you. Start over."),
-        (2720, 1840, "This plug is your match, so you can't bore it. Start over."),
+        (850, 1900, "Quartz can't wear you down. If you don't fit this gap, start over."),
+        (1600, 1800, "The plug to the right is your match. If you don't fit the left gap, start over."),
+        (2720, 1840, "This plug is your match. If you don't fit the gap to the left, start over."),
       ])
       + signs_for(:topaz, [
         (2000, 550, "You're topaz. You'll never wear down to fit a gap, so look for a plug."),
