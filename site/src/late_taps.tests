@@ -57,3 +57,38 @@ test "keys work on the finish at once, and so does a finish that's come back to"
   expect tab.texts(css("h1")) == [if way == "r" { "First Scratch" } else { "Like for Like" }]
   expect clock(tab) == "0:00.0"
 }
+
+test "in its first second, no press on any part of a finish changes it or moves its focus" {
+  set_time_limit(300s)
+  tab = open_course(Course(:first_scratch), has_touch_screen: true)
+
+  // The second of these runs ends in dust, and its finish has a first second of its own.
+  for (key, seconds) in [("right", 19), ("left", 46)] {
+    tab.resize(200, 200)
+    tab.key_down(key)
+    wait(1s * seconds)
+    tab.resize(844, 390)
+    while not shows_finish(tab) { wait(10ms) }
+    tab.key_up(key)
+    (shown, focused) = (tab.screen(), tab.name_of(css(":focus")))
+    buttons =
+      List.filled_by(tab.count(css("footer button")), i => css("footer :nth-child({i + 1})"))
+    for delay in [0ms, 500ms, 450ms] {
+      wait(delay)
+      for part in buttons + [css("#verdict"), css("#survey")] {
+        tab.tap(part)
+        tab.click(part)
+        expect tab.screen() == shown and tab.is_focused(focused)
+      }
+    }
+
+    // The mouse goes down in time to be ignored, however long it stays down.
+    tab.hover("Roll again")
+    tab.pointer_down()
+    wait(1s)
+    tab.pointer_up()
+    expect tab.screen() == shown
+    tab.click("Roll again")
+    expect clock(tab) == "0:00.0"
+  }
+}
