@@ -92,6 +92,10 @@ The proofs say what a step does when it's taken. That the game keeps taking them
 
 - Only tested: for every cavern and for dust, in 28 windows. test/finish_text.py measures the text, in one window for each layout.
 
+**When a run ends, its finish ignores any tap or click that begins before it has been open for a second.** Keys work at once, and so does a finish that you come back to.
+
+- Only tested: with a finger and the mouse, on each button of First Scratch's finish, both in the daylight and as dust.
+
 **The choice is all in view in those windows too,** with its map at least 240 pixels wide. At 1280 by 720, so are the menu's nine caverns.
 
 - Only tested: for each choice, with and without records, in the same 28 windows.

@@ -12,11 +12,25 @@ import ./score { Award, Score }
 pub view Finish(on.key: KeyEvent) {
   live is_out = game.current.stage == :finished
 
+  // A press that begins just as the run ends was meant for the stone. So was one that's already down.
+  var is_press_stray = game.has_just_ended
+
+  // A click that a key made has a count of 0.
+  fn ignore_stray_clicks(finish: HTMLElement) {
+    finish.on_click(
+      click => if @is_press_stray and click.detail > 0 { click.stop_propagation() },
+      capture: true,
+    )
+  }
+
   <dialog.AlertDialog
     class="finish"
     aria-labelledby="verdict"
     on.close={game.open_menu()}
     on.keydown={on.key(event)}
+    on.pointerdown={@is_press_stray = game.has_just_ended}
+    on.mousedown={if @is_press_stray { event.prevent_default() }}
+    on.mount={ignore_stray_clicks(element)}
   >
     <hgroup>
       <p>{game.current.cavern.title}</p>

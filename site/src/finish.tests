@@ -51,6 +51,7 @@ test "the finish shows the run's figures, its two outlines and its scars, and le
   expect is_scarred(tab, Vector(1570.0, 784.0)) and is_scarred(tab, Vector(2504.0, 700.0))
   expect not is_scarred(tab, Vector(380.0, 622.0)) and not is_scarred(tab, Vector(4150.0, 902.0))
 
+  wait(1s)
   tab.click("All caverns")
   expect tab.is_visible("First Scratch, 2 stars")
   tab.click("Back to your stone")
@@ -87,6 +88,7 @@ test "Harder Than the Hill leads to The Parting's choice, and Escape goes back t
   play_to_end(tab, Course(:harder_than_the_hill), [(:right, :end)])
   expect tab.texts(css(".figure")) == ["0:40.3", "100%", "2"]
   expect tab.texts(css("dialog button")) == ["All caverns", "Roll again", "Next cavern"]
+  wait(1s)
   tab.click("Next cavern")
   expect shows_choice(tab, "The Parting") and tab.is_focused("Fluorite, hardness 4, 0 stars")
   tab.press("escape")
@@ -248,7 +250,7 @@ test "each stone's quickest route wins its star for time, and the three maps sho
   for course in courses {
     play_to_end(tab, course, course.fast_route())
     tab.resize(800, 600)
-    wait(100ms)
+    wait(1s)
     expect tab.texts(css(".goal"))[0]
       == "Won for {course.start().offer.par_seconds} seconds or less"
     maps.push(crossings.map(place => map_patch(tab, name.plan(), place)))

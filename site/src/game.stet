@@ -24,6 +24,9 @@ pub live is_paused = @is_in_menu or @awaits_turn
 pub var choosing: CavernName? = none
 var last_chosen = Map<CavernName, Offer>()
 
+// This is true for the finish's first second, or until it's left.
+pub var has_just_ended = false
+
 // This counts the runs, so that a view can start over with each.
 pub var attempt = 0
 
@@ -31,6 +34,7 @@ pub var attempt = 0
 var spare_seconds = 0.0
 
 pub fn pick(name: CavernName) {
+  @has_just_ended = false
   if name.has_choice() { @choosing = name } else { start(name, name.softest()) }
 }
 
@@ -42,6 +46,7 @@ pub fn start(name: CavernName, offer: Offer) {
   // A key that's held in a dialog wasn't pressed for this run.
   if @is_in_menu or @current.is_over() { controls.release_all() }
   @awaits_turn = false
+  @has_just_ended = false
   @cavern_name = name
   @current = Run(name.plan(), offer)
   @attempt += 1
@@ -65,6 +70,7 @@ pub fn press(source: Source, way: Turn) {
 pub fn open_menu() {
   if @is_in_menu { return }
   @is_in_menu = true
+  @has_just_ended = false
   if controls.turn != :coast { @awaits_turn = true }
 
   // The menu takes the turning buttons away, so they'd never hear a finger lift.
@@ -91,12 +97,23 @@ pub fn advance(seconds: F64) -> List<Touch> {
     touches.append(@current.step(controls.turn))
   }
 
-  if @current.is_over() { controls.release_all() }
+  if @current.is_over() {
+    controls.release_all()
+    @has_just_ended = true
+  }
+
   if @current.stage == :finished {
     records.add(@cavern_name, @current.offer.stone, Score(@current))
   }
 
   touches
+}
+
+task settle {
+  run while @has_just_ended
+
+  await sleep(1s)
+  @has_just_ended = false
 }
 
 // A key that's let go in another window is never reported, and nobody there is watching the stone.

@@ -88,7 +88,7 @@ fn roll_out(tab: BrowserTab) -> List<Text> {
   hold(tab, "left", 12s)
   hold(tab, "right", 24s)
   tab.resize(800, 600)
-  wait(100ms)
+  wait(1s)
   expect tab.is_visible("Out into the daylight")
   tab.texts(css(".figure"))
 }
