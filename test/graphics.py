@@ -14,7 +14,11 @@ let now = 0
 window.until = ''
 const requestFrame = requestAnimationFrame
 const isRunning = () => document.querySelector('#time')?.textContent < until
-window.requestAnimationFrame = draw => requestFrame(() => draw(now += isRunning() ? 100 : 0))
+window.heldFrames = null
+window.requestAnimationFrame = draw => {
+  const frame = () => draw(now += isRunning() ? 100 : 0)
+  return heldFrames ? heldFrames.push(frame) : requestFrame(frame)
+}
 const canvases = () => [...document.querySelectorAll('canvas')]
 window.restored = new Set()
 addEventListener('contextrestored', event => restored.add(event.target), true)
@@ -58,8 +62,12 @@ def restart_graphics(tab):
     tab.call("Browser.crashGpuProcess")
 
 
-def expect_as_remembered(tab):
+def wait_for_graphics(tab):
     tab.wait_for("canvases().every(canvas => restored.has(canvas))")
+
+
+def expect_as_remembered(tab):
+    wait_for_graphics(tab)
     time.sleep(0.9)
     draw(tab)
     changed = tab.evaluate("canvases().map((canvas, i) => changedShare(canvas, before[i]))")
@@ -80,18 +88,33 @@ def finish(tab):
     tab.wait_for("document.querySelector('dialog.finish')?.open")
 
 
+def choice(tab):
+    pause(tab)
+    tab.click('[aria-label^="The Parting"]')
+    tab.wait_for("document.querySelector('dialog.choice')?.open")
+
+
 def enter(tab):
     tab.resize(800, 600)
     tab.click("button.primary")
     tab.wait_for("!document.querySelector('dialog')")
 
 
-for open_screen in [pause, finish]:
+# This looks at whatever canvases each screen has. The second restart comes while the page gets no
+# frames, as in a hidden tab, so it never sees the graphics gone.
+for open_screen in [pause, choice, finish]:
     with open_game(SETUP) as tab:
         enter(tab)
         open_screen(tab)
         remember(tab)
         restart_graphics(tab)
+        expect_as_remembered(tab)
+
+        tab.evaluate("heldFrames = []")
+        tab.wait_for("heldFrames.length > 0")
+        restart_graphics(tab)
+        wait_for_graphics(tab)
+        tab.evaluate("heldFrames.forEach(frame => requestFrame(frame)); heldFrames = null")
         expect_as_remembered(tab)
 
 # A stone that rolls on through the restart ends in the same picture as one that had none.
