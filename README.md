@@ -88,6 +88,10 @@ The proofs say what a step does when it's taken. That the game keeps taking them
 
 - Only tested: at six moments, which have every kind of stone and every mineral that can be cut, tests read the pixels of the holes, the rock and the cut faces.
 
+**When the browser restarts its graphics, every picture is back as it was within a second of their return.**
+
+- Only tested: test/graphics.py restarts Chromium's under the menu, the choice, the finish and a rolling stone, and compares each canvas's pixels.
+
 **The finish shows the whole result as soon as it opens.** That's the verdict, both pictures, the three figures with their stars and goals, and the buttons, in any window of at least 568 by 320, either way up. The stone's picture is at least 90 pixels across, and the course's at least 160 wide. No text is under 12 pixels. A smaller window may have to scroll.
 
 - Only tested: for every cavern and for dust, in 28 windows. test/finish_text.py measures the text, in one window for each layout.

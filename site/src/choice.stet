@@ -7,6 +7,7 @@ import ./chart { Chart }
 import ./crystal { Crystal }
 import ./figures { best_text }
 import ./game
+import ./paint/pen { keep_painted }
 import ./paint/specimen
 import ./records
 import ./stars { Stars }
@@ -70,5 +71,5 @@ view StoneCard(name: CavernName, offer: Offer) {
 }
 
 fn show_stone(canvas: HTMLCanvasElement, stone: Crystal) {
-  ResizeObserver(_ => specimen.paint(canvas, stone)).observe(canvas)
+  keep_painted(canvas, () => specimen.paint(canvas, stone))
 }

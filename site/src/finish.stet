@@ -4,6 +4,7 @@ import icons { Icon }
 import widgets/dialog
 import ./figures { time_text }
 import ./game
+import ./paint/pen { keep_painted }
 import ./paint/specimen
 import ./paint/survey
 import ./score { Award, Score }
@@ -12,7 +13,8 @@ import ./score { Award, Score }
 pub view Finish(on.key: KeyEvent) {
   live is_out = game.current.stage == :finished
 
-  // A press that begins just as the run ends was meant for the stone. So was one that's already down.
+  // A press that begins just as the run ends was meant for the stone. So was one that's already
+  // down.
   var is_press_stray = game.has_just_ended
 
   // A click that a key made has a count of 0.
@@ -90,11 +92,11 @@ view Pictures() {
 }
 
 fn show_specimen(canvas: HTMLCanvasElement) {
-  ResizeObserver(_ => specimen.paint(canvas, game.current.world.stone)).observe(canvas)
+  keep_painted(canvas, () => specimen.paint(canvas, game.current.world.stone))
 }
 
 fn show_survey(canvas: HTMLCanvasElement) {
-  ResizeObserver(_ => survey.paint(canvas, game.current)).observe(canvas)
+  keep_painted(canvas, () => survey.paint(canvas, game.current))
 }
 
 view Awards() {

@@ -12,6 +12,9 @@ const longest_frame_ms = 100.0
 const glowworm_notes = [1319.0, 1976.0]
 const daylight_notes = [523.0, 659.0, 784.0, 1047.0]
 
+// When the browser restarts its graphics, it wipes the rock's tiles along with the stage.
+var are_tiles_wiped = false
+
 pub view Stage() {
   <canvas
     id="stage"
@@ -24,6 +27,7 @@ pub view Stage() {
 
 fn animate(canvas: HTMLCanvasElement) {
   pen = canvas.get_context("2d", alpha: false) else return
+  canvas.on_contextrestored(_ => @are_tiles_wiped = true)
   var scene = Scene(game.current)
   scene.paint(pen, fit(canvas), game.current)
   var last_frame = await Window.next_frame()
@@ -31,6 +35,11 @@ fn animate(canvas: HTMLCanvasElement) {
     now = await Window.next_frame()
     seconds = min(now - last_frame, longest_frame_ms) / 1000.0
     last_frame = now
+    if @are_tiles_wiped {
+      scene.discard_tiles()
+      @are_tiles_wiped = false
+    }
+
     touches = advance_aloud(seconds)
     scene.advance(game.current, touches, seconds, game.awaits_turn and not game.is_in_menu)
     scene.paint(pen, fit(canvas), game.current)

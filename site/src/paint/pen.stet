@@ -82,3 +82,10 @@ pub fn fit(canvas: HTMLCanvasElement) -> Vector {
   if canvas.height != height { canvas.height = height }
   Vector(F64(width), F64(height))
 }
+
+// Paints a still picture whenever its canvas is wiped, which is by a new size or by the browser
+// restarting its graphics.
+pub fn keep_painted(canvas: HTMLCanvasElement, paint: later nonblocking fn()) {
+  ResizeObserver(_ => paint()).observe(canvas)
+  canvas.on_contextrestored(_ => paint())
+}

@@ -31,7 +31,11 @@ pub fn Scene.advance(edit self, run: Run, touches: [Touch], seconds: F64, awaits
   // A stone that's been taken back may be far out of view, so the camera jumps with it.
   has_jumped = run.steps_taken_back() != @steps_taken_back
   @steps_taken_back = run.steps_taken_back()
-  @camera = if has_jumped { run.position() } else { follow(@camera, run, seconds, awaits_turn: awaits_turn) }
+  @camera = if has_jumped {
+    run.position()
+  } else {
+    follow(@camera, run, seconds, awaits_turn: awaits_turn)
+  }
 
   @dust.advance(seconds)
   for touch in touches {
@@ -41,6 +45,9 @@ pub fn Scene.advance(edit self, run: Run, touches: [Touch], seconds: F64, awaits
     }
   }
 }
+
+// The next frame paints the rock afresh.
+pub fn Scene.discard_tiles(edit self) { @tiles.discard() }
 
 // `size` is the canvas's, in pixels.
 pub fn Scene.paint(edit self, pen: Pen, size: Vector, run: Run) {

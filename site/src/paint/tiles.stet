@@ -20,6 +20,8 @@ pub type Tiles { untouched: Rock, painted: Map<(Int, Int), Tile> = Map() }
 
 pub fn Tiles.new(take untouched: Rock) -> Tiles { Tiles { untouched } }
 
+pub fn Tiles.discard(edit self) { @painted.clear() }
+
 pub fn Tiles.mark_carved(edit self, grain: Int) {
   (across, down) = (grain % @untouched.columns, grain / @untouched.columns)
   point = Vector(F64(across * spacing), F64(down * spacing))
