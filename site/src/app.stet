@@ -26,7 +26,12 @@ const commands: List<Command<Shortcut>> = [
 var listener = shortcuts.Listener()
 
 view Page() {
-  <main class="dark" on.keydown={press_key(event)} on.keyup={controls.release(:key(event.code))} on.pointerdown={controls.notice_landing(event)}>
+  <main
+    class="dark"
+    on.keydown={press_key(event)}
+    on.keyup={controls.release(:key(event.code))}
+    on.pointerdown={controls.notice_landing(event)}
+  >
     <Stage/>
     <div class="vignette"></div>
     if game.choosing is some(name) {

@@ -14,8 +14,8 @@ pub var cavern_name = CavernName.first_scratch
 pub var current = Run(CavernName.first_scratch.plan(), CavernName.first_scratch.softest())
 pub var is_in_menu = true
 
-// A stone that isn't being turned lets go of a roof. So if it was being turned when the menu opened,
-// the pause lasts until it's turned again.
+// A stone that isn't being turned lets go of a roof. So if it was being turned when the menu
+// opened, the pause lasts until it's turned again.
 pub var awaits_turn = false
 pub live is_paused = @is_in_menu or @awaits_turn
 

@@ -66,8 +66,16 @@ pub fn plan() -> Cavern {
         (5950, 700, "You're calcite. It takes a round stone to jump the chasm, so go right first."),
         (6450, 690, "Spin on this wall until your corners are blunt, and then race to the left."),
         (1600, 1620, "Only a worn stone fits through. Keep turning until you do."),
-        (3100, 2000, "You fell short, and calcite can't bore the plug. If you can't get out, start over."),
-        (3800, 2080, "This plug is harder than you. If you can't get out of the chasm, start over."),
+        (
+          3100,
+          2000,
+          "You fell short, and calcite can't bore the plug. If you can't get out, start over.",
+        ),
+        (
+          3800,
+          2080,
+          "This plug is harder than you. If you can't get out of the chasm, start over.",
+        ),
       ])
       + signs_for(:quartz, [
         (

@@ -91,7 +91,11 @@ pub fn plan() -> Cavern {
         (4600, 1180, "Keep turning, and your corners will climb it. If they're blunt, start over."),
         (5150, 1900, "Topaz grinds even you. Keep turning until you fit."),
         (850, 1900, "Quartz can't wear you down. If you don't fit this gap, start over."),
-        (1600, 1800, "The plug to the right is your match. If you don't fit the left gap, start over."),
+        (
+          1600,
+          1800,
+          "The plug to the right is your match. If you don't fit the left gap, start over.",
+        ),
         (2720, 1840, "This plug is your match. If you don't fit the gap to the left, start over."),
       ])
       + signs_for(:topaz, [

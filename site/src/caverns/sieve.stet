@@ -91,8 +91,16 @@ pub fn plan() -> Cavern {
         (1000, 1100, "This plug is your match, so you can't bore it. Go back, and find the sieve."),
       ])
       + signs_for(:fluorite, [
-        (3300, 430, "You're fluorite. The sieve can't wear you, so if you're too big, look for a plug."),
-        (1600, 1100, "Keep out of the sieve if you're too big. There's a plug of calcite to the left."),
+        (
+          3300,
+          430,
+          "You're fluorite. The sieve can't wear you, so if you're too big, look for a plug.",
+        ),
+        (
+          1600,
+          1100,
+          "Keep out of the sieve if you're too big. There's a plug of calcite to the left.",
+        ),
         (
           1000,
           1100,
@@ -113,7 +121,10 @@ pub fn plan() -> Cavern {
         (1150, 1900, "You'll never wear down to fit this gap. Start over."),
       ])
       + mesh_signs(:calcite, "Keep turning in each hole until you're small enough to drop through.")
-      + mesh_signs(:fluorite, "Fluorite can't wear you down. If you don't fit these holes, start over.")
+      + mesh_signs(
+        :fluorite,
+        "Fluorite can't wear you down. If you don't fit these holes, start over.",
+      )
       + mesh_signs(:quartz, "Keep turning right, and climb. If you can't get out, start over."),
   }
 }

@@ -12,7 +12,12 @@ const waiting_lead = 200.0
 
 pub fn follow(camera: Vector, run: Run, seconds: F64, awaits_turn: Bool = false) -> Vector {
   lead = run.world.body.velocity.times(lead_seconds)
-  share = if awaits_turn and lead.length() > waiting_lead { waiting_lead / lead.length() } else { 1.0 }
+  share = if awaits_turn and lead.length() > waiting_lead {
+    waiting_lead / lead.length()
+  } else {
+    1.0
+  }
+
   ahead = run.position().plus(lead.times(share))
   camera.toward(ahead, 1.0 - (-follow_rate * seconds).exp())
 }
