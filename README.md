@@ -26,10 +26,10 @@ Z, or the "Take back" button, takes back the last five seconds of your way:
 
 A pause never changes a run:
 
-- If you were turning when the game paused, by Esc, by its button or by leaving the tab, closing the menu leaves the stone and the clock still, under "Turn to go on.", until you turn. If you weren't, the run goes on at once.
+- If you were turning when the game paused, by Esc, by its button or by leaving the tab, closing the menu leaves the stone and the clock still, under "Turn to go on.", until you turn. The view keeps the stone in sight meanwhile. If you weren't turning, the run goes on at once.
 - A key that's already down counts at once, unless the page has lost the focus since you pressed it. That key has to be pressed again, and so does a turning button that was held through the menu.
 - The wait is paused time. Z, R, M and Esc work in it, and it outlasts Z and another pause.
-- A key that's held in the menu or on the finish doesn't set a new run going, until it repeats.
+- If you start over or pick a cavern from the menu or the finish, a key that's held there doesn't turn the new stone until it repeats.
 
 The first six caverns have one stone each. In the last three you choose:
 
@@ -43,6 +43,12 @@ The first six caverns have one stone each. In the last three you choose:
 - Each stone has its own goals, stars and best figures, and can win all three stars. A run counts only for the cavern and the stone that it began with. The cavern's card adds up the stars, as in "4 of 9".
 - The choice opens when you pick one of these caverns, reach it by "Next cavern", or press "Change stone". Your paused or finished run is kept until you choose, and Esc or "Back" returns to where you came from. The focus starts on the stone that you last chose there since loading the page, or else on the softest.
 - R and "Roll again" keep your stone. In the choice, as in the menu, R starts over the run that you were on.
+
+Some limits are meant:
+
+- A stone that's been worn and taken back may use another's way.
+- A stone that's ground nearly to its hub on any side is dust, however much is left.
+- The layouts that are promised below are for the promised windows and the browser's usual font size. With larger text, the finish may scroll.
 
 To work on it:
 
