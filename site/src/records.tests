@@ -36,9 +36,11 @@ test "each stone wins its own stars, beside a record from before there was a cho
   fluorite = Course(:parting, stone: :fluorite)
   play_to_end(tab, fluorite, fluorite.fast_route())
   quick = tab.texts(css(".figure"))
+  wait(1s)
   tab.click("All caverns")
   expect tab.is_visible("The Parting, 2 of 9 stars")
   play_to_end(tab, fluorite, fluorite.scenic_route())
+  wait(1s)
   tab.click("All caverns")
   won = standings(tab, :parting)
   expect won == [(3, "{quick[0]} · {quick[1]} kept"), (0, ""), (0, "")]
@@ -49,6 +51,7 @@ test "each stone wins its own stars, beside a record from before there was a cho
   expect tab.texts(css(".goal"))
     == ["Try for 32 seconds or less", "Won for at least 100%", "Try for all 3"]
   time = tab.texts(css(".figure"))[0]
+  wait(1s)
   tab.click("Change stone")
   expect tab.is_focused("Topaz, hardness 8, 1 star")
   tab.click("Back")
