@@ -49,6 +49,7 @@ Some limits are meant:
 - A stone that's been worn and taken back may use another's way.
 - A stone that's ground nearly to its hub on any side is dust, however much is left.
 - The layouts that are promised below are for the promised windows and the browser's usual font size. With larger text, the finish may scroll.
+- A touch that the browser cancels counts as letting go, even just before the page is hidden.
 
 To work on it:
 
