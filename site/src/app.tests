@@ -1,5 +1,5 @@
 import test_tabs { BrowserTab, css, open_tab, role, wait }
-import ./caverns { Course }
+import ./helpers/courses { Course }
 import ./vector { Vector }
 
 with test_tabs

@@ -2,111 +2,14 @@ import random
 import ./body { steps_per_second }
 import ./contact
 import ./handling { Turn }
+import ./helpers/courses { Course, all_courses }
+import ./helpers/firm_rock { step_clear_of_rock }
+import ./helpers/routes { fast_route, play, scenic_route }
 import ./mineral { Mineral }
 import ./overlap
 import ./rock { Rock, spacing }
 import ./run { Run }
 import ./vector { Vector }
-import ./world { allowed_overlap, expect_reaches_rock, firm_overlap }
-
-// A cavern, and one of its stones.
-pub data Course { name: CavernName, stone: Mineral }
-
-pub fn Course.new(name: CavernName, stone: Mineral? = none) -> Course {
-  Course { name, stone: stone else name.softest().stone }
-}
-
-pub fn Course.start(self) -> Run {
-  cavern = @name.plan()
-  offer = cavern.offers.first_where(other => other.stone == @stone) else panic("it isn't offered")
-  Run(cavern, offer)
-}
-
-pub fn courses_in(name: CavernName) -> List<Course> {
-  name.plan().offers.map(offer => Course { name, stone: offer.stone })
-}
-
-pub fn all_courses() -> List<Course> { CavernName.all.flat_map(courses_in) }
-
-// A turn to hold until the stone comes near a place, or falls to a depth, or until the clock shows
-// so many seconds.
-pub type Leg = (Turn, Goal)
-pub type Goal = near(Int, Int) | below(Int) | clock(Int) | end
-
-// Plays a route with a person's reactions, which are `lag` steps late.
-pub fn play(course: Course, route: [Leg], lag: Int = 30) -> Run {
-  var run = course.start()
-  for (turn, goal) in route {
-    while not run.is_over() and run.tenths() < 900 and not has_reached(run, goal) {
-      step_clear_of_rock(edit run, turn)
-    }
-
-    for _ in 0..lag { step_clear_of_rock(edit run, turn) }
-  }
-
-  run
-}
-
-// A corner can pass right through a lip in a tenth of a second, so every step is looked at.
-pub fn step_clear_of_rock(edit run: Run, turn: Turn) {
-  for touch in run.step(turn) {
-    is_carved = touch.ground.hardness < run.offer.stone.hardness
-    if not is_carved { expect_reaches_rock(touch, run.world.hill, run.world.body) }
-  }
-
-  expect firm_overlap(run.world) < allowed_overlap
-}
-
-pub fn has_reached(run: Run, goal: Goal) -> Bool {
-  match goal {
-    :near(x, y) => run.position().distance(Vector(F64(x), F64(y))) < 110.0
-    :below(y) => run.position().y >= F64(y)
-    :clock(seconds) => run.tenths() >= seconds * 10
-    :end => false
-  }
-}
-
-// The quickest way through each cavern, for each of its stones.
-table fast_route(name: CavernName, stone: Mineral) -> List<Leg> {
-  :first_scratch        | _         => [(:right, :end)]
-  :like_for_like        | _         => [(:right, :near(3330, 900)), (:left, :near(400, 1500)), (:right, :end)]
-  :long_jump            | _         => [(:left, :clock(7)), (:right, :end)]
-  :overhang             | _         => [(:left, :end)]
-  :mill                 | _         => [(:right, :near(2900, 1750)), (:left, :near(1500, 2560)), (:right, :end)]
-  :harder_than_the_hill | _         => [(:right, :near(3950, 480)), (:coast, :clock(30)), (:right, :end)]
-  :parting              | :fluorite => [(:right, :below(800)), (:left, :below(2100)), (:right, :end)]
-  :parting              | :quartz   => [(:right, :near(5850, 1200)), (:left, :below(2900)), (:right, :end)]
-  :parting              | _         => [(:right, :below(900)), (:left, :below(1500)), (:right, :end)]
-  :sieve                | :calcite  => [(:left, :below(800)), (:right, :below(2900)), (:left, :end)]
-  :sieve                | :fluorite => [(:left, :below(1400)), (:right, :below(2200)), (:left, :end)]
-  :sieve                | _         => [(:left, :below(800)), (:right, :near(4100, 1100)), (:left, :end)]
-  :assay                | :calcite  => [(:right, :clock(7)), (:left, :below(1900)), (:right, :end)]
-  :assay                | :quartz   => [(:left, :below(1600)), (:right, :end)]
-  :assay                | _         => [(:right, :near(1850, 600)), (:left, :below(1900)), (:right, :end)]
-}
-
-pub fn Course.fast_route(self) -> List<Leg> { fast_route(@name, @stone) }
-
-pub fn Course.scenic_route(self) -> List<Leg> { scenic_route(@name, @stone) }
-
-// A way through that passes every glowworm.
-table scenic_route(name: CavernName, stone: Mineral) -> List<Leg> {
-  :first_scratch        | _         => [(:left, :near(250, 270)), (:right, :end)]
-  :like_for_like        | _         => [(:right, :near(3730, 1300)), (:right, :near(3730, 650)), (:left, :near(400, 1500)), (:right, :end)]
-  :long_jump            | _         => [(:left, :clock(7)), (:right, :near(5500, 1410)), (:left, :near(5430, 2030)), (:right, :end)]
-  :overhang             | _         => [(:left, :near(4050, 890)), (:right, :near(2450, 950)), (:left, :near(1090, 1700)), (:right, :near(1760, 2120)), (:left, :end)]
-  :mill                 | _         => [(:left, :near(1500, 320)), (:coast, :near(1900, 980)), (:right, :near(3530, 1510)), (:coast, :near(3000, 1790)), (:left, :near(850, 2300)), (:coast, :near(1400, 2600)), (:left, :near(1400, 2800)), (:right, :end)]
-  :harder_than_the_hill | _         => [(:right, :near(2750, 980)), (:left, :near(2350, 900)), (:right, :end)]
-  :parting              | :fluorite => [(:left, :below(2100)), (:right, :below(2900)), (:left, :near(1680, 3180)), (:right, :end)]
-  :parting              | :quartz   => [(:left, :below(800)), (:right, :near(5850, 1200)), (:left, :near(1680, 3180)), (:right, :end)]
-  :parting              | _         => [(:left, :below(1500)), (:right, :below(2900)), (:left, :near(1680, 3180)), (:right, :end)]
-  :sieve                | :calcite  => [(:right, :near(4300, 430)), (:left, :near(1050, 1120)), (:right, :near(4300, 3200)), (:left, :end)]
-  :sieve                | :fluorite => [(:right, :near(4300, 430)), (:left, :below(1400)), (:right, :below(2200)), (:left, :below(2900)), (:right, :near(4300, 3200)), (:left, :end)]
-  :sieve                | _         => [(:right, :near(4300, 430)), (:left, :near(1050, 1120)), (:right, :near(4100, 1100)), (:left, :below(2900)), (:right, :near(4300, 3200)), (:left, :end)]
-  :assay                | :calcite  => [(:right, :clock(7)), (:left, :near(300, 2530)), (:right, :end)]
-  :assay                | :quartz   => [(:right, :clock(3)), (:left, :below(1600)), (:right, :below(2400)), (:left, :near(300, 2530)), (:right, :end)]
-  :assay                | _         => [(:left, :near(3700, 1160)), (:right, :near(1850, 600)), (:left, :near(300, 2530)), (:right, :end)]
-}
 
 // How the quickest route and the scenic one ended before there was any taking back: the tenths of a
 // second, the stone that's kept, the glowworms, and how far across the stone was. The physics is
@@ -136,14 +39,14 @@ fn ending_of(run: Run) -> Text {
 test "every cavern can be finished, with quick reactions or slow ones" {
   set_time_limit(180s)
   course = each(all_courses())
-  expect play(course, course.fast_route(), lag: each(10, 50, 70)).stage == :finished
+  expect play(course, fast_route(course), lag: each(10, 50, 70)).stage == :finished
 }
 
 test "every cavern's pars can be met, and its glowworms found" {
   set_time_limit(180s)
   course = each(all_courses())
-  fast = play(course, course.fast_route())
-  scenic = play(course, course.scenic_route())
+  fast = play(course, fast_route(course))
+  scenic = play(course, scenic_route(course))
   expect fast.stage == :finished and scenic.stage == :finished
   expect fast.tenths() <= fast.offer.par_seconds * 10
   expect max(fast.percent_kept(), scenic.percent_kept()) >= fast.offer.par_percent
@@ -163,7 +66,7 @@ test "no stone can dig through its cavern's border" {
 }
 
 test "the stone that passes the first cavern's 66 mm gap has been worn to fit it" {
-  stone = play(Course(:first_scratch), Course(:first_scratch).fast_route()).world.stone
+  stone = play(Course(:first_scratch), fast_route(Course(:first_scratch))).world.stone
   expect every i in 0..36 {
     stone.first_spokes[i] + stone.first_spokes[i + 36] > 66_000_000
   }

@@ -1,9 +1,8 @@
 import test_tabs { BrowserTab, TestColor, css, open_tab, role, wait }
 import ./app { hold, open_game }
-import ./caverns { Course }
 import ./finish { all_windows, expect_in_view, open_on }
+import ./helpers/courses { Course, caverns_with_choice }
 import ./vector { Vector }
-import ./ways { caverns_with_choice }
 
 with test_tabs
 

@@ -1,11 +1,11 @@
 import test_tabs { BoundingBox, BrowserTab, TestColor, css, open_blank_tab, wait }
 import ./app { hold, open_game }
-import ./body { steps_per_second }
 import ./cavern { Cavern }
-import ./caverns { CavernName, Course, Leg, courses_in, has_reached }
+import ./caverns { CavernName }
 import ./choice { begin, playing, shows_choice }
+import ./helpers/courses { Course, caverns_with_choice, courses_in, frame, roll }
+import ./helpers/routes { Leg, crossing_of, fast_route, has_reached }
 import ./vector { Vector }
-import ./ways { caverns_with_choice, crossing_of }
 
 with test_tabs
 
@@ -26,8 +26,7 @@ fn is_scarred(tab: BrowserTab, place: Vector) -> Bool {
 
 test "the finish shows the run's figures, its two outlines and its scars, and leads on" {
   set_time_limit(180s)
-  var run = Course(:first_scratch).start()
-  while not run.is_over() { _ = run.step(:right) }
+  run = Course(:first_scratch).after(:right, 20s)
   tab = open_game()
   tab.resize(800, 600)
   hold(tab, "right", 20s)
@@ -99,7 +98,7 @@ test "The Parting's finish has four buttons, with the whole result in view, and 
   set_time_limit(300s)
   tab = open_on(true)
   course = Course(:parting, stone: :quartz)
-  play_to_end(tab, course, course.fast_route())
+  play_to_end(tab, course, fast_route(course))
   expect tab.texts(css("dialog button"))
     == ["All caverns", "Change stone", "Roll again", "Next cavern"]
   for (width, height) in [(568, 320), (320, 568)] {
@@ -127,16 +126,16 @@ test "a stone that's ground to dust wins nothing, and can be rolled again" {
   expect tab.texts(css("#kept")) == ["100%"] and tab.count(css(".held")) == 0
 }
 
-fn contains(frame: BoundingBox, box: BoundingBox) -> Bool {
-  frame.x <= box.x <= frame.x + frame.width - box.width
-    and frame.y <= box.y <= frame.y + frame.height - box.height
+fn contains(outer: BoundingBox, box: BoundingBox) -> Bool {
+  outer.x <= box.x <= outer.x + outer.width - box.width
+    and outer.y <= box.y <= outer.y + outer.height - box.height
 }
 
 // Every part is in the window and in the dialog, and none covers another.
 pub fn expect_in_view(tab: BrowserTab, parts: [BoundingBox]) {
   frames = tab.bounding_boxes(css("main, dialog"))
   for i, part in parts {
-    expect frames.all(frame => contains(frame, part))
+    expect frames.all(outer => contains(outer, part))
     expect not parts[..i].any(other => other.overlaps(part))
   }
 }
@@ -188,11 +187,11 @@ pub fn play_to_end(tab: BrowserTab, course: Course, route: [Leg]) {
   for (turn, goal) in route {
     var frames = 0
     while not run.is_over() and not has_reached(run, goal) {
-      for _ in 0..steps_per_second / 10 { _ = run.step(turn) }
+      roll(edit run, turn, frame)
       frames += 1
     }
 
-    if turn == :coast { wait(100ms * frames) } else { hold(tab, turn.name, 100ms * frames) }
+    if turn == :coast { wait(frame * frames) } else { hold(tab, turn.name, frame * frames) }
   }
 }
 
@@ -225,7 +224,7 @@ test "every cavern's finish opens with the whole result in view, in any window" 
   set_time_limit(300s)
   (name, has_touch_screen) = each(CavernName.all.map(it => (it, true)) + [(CavernName.mill, false)])
   tab = open_on(has_touch_screen)
-  play_to_end(tab, Course(name), Course(name).fast_route())
+  play_to_end(tab, Course(name), fast_route(Course(name)))
   expect tab.is_visible("Out into the daylight")
   expect tab.is_visible("Change stone") == name.has_choice()
   expect tab.is_visible("Next cavern") == (name != CavernName.all.last())
@@ -248,7 +247,7 @@ test "each stone's quickest route wins its star for time, and the three maps sho
   crossings = courses.map(crossing_of)
   var maps = List<List<List<TestColor>>>()
   for course in courses {
-    play_to_end(tab, course, course.fast_route())
+    play_to_end(tab, course, fast_route(course))
     tab.resize(800, 600)
     wait(1s)
     expect tab.texts(css(".goal"))[0]

@@ -1,8 +1,10 @@
 // Some gaps admit only a worn stone. These are all the gaps in all the caverns.
 import ./cavern { Cavern, Offer }
-import ./caverns { CavernName, Course, step_clear_of_rock }
+import ./caverns { CavernName }
 import ./crystal { Crystal }
 import ./handling { Turn }
+import ./helpers/courses { Course }
+import ./helpers/firm_rock { step_clear_of_rock }
 import ./length { to_mm }
 import ./mineral { Mineral }
 import ./overlap

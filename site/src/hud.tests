@@ -1,7 +1,7 @@
 // The buttons at the top. Unless a test says otherwise, it's First Scratch on a phone.
 import test_tabs { BrowserTab, css, wait }
 import ./app { held_way, stone_place }
-import ./caverns { Course }
+import ./helpers/courses { Course }
 import ./take_back { clock, open_course }
 
 with test_tabs

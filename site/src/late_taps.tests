@@ -1,6 +1,6 @@
 // A tap that was meant for the run doesn't throw its finish away.
 import test_tabs { BrowserTab, css, wait }
-import ./caverns { Course }
+import ./helpers/courses { Course }
 import ./take_back { clock, open_course }
 
 with test_tabs

@@ -1,7 +1,7 @@
 // The stone on the screen has the outline that it collides with, all the way round and as it moves.
 import test_tabs { TestColor }
-import ./caverns { Course }
 import ./handling { Turn }
+import ./helpers/courses { Course }
 import ./overlap
 import ./replay { Replay }
 import ./run { streak_radius }

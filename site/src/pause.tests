@@ -2,11 +2,10 @@
 import random
 import test_tabs { BrowserTab, css, wait }
 import ./app { gauges, held_way, hold, open_game, stone_place }
-import ./body { steps_per_second }
-import ./caverns { Course }
 import ./figures { time_text }
 import ./finish { all_windows, expect_in_view }
 import ./handling { Turn }
+import ./helpers/courses { Course, frame, roll, shown_place }
 import ./run { Run }
 import ./take_back { clock, open_course }
 import ./vector { Vector }
@@ -16,15 +15,6 @@ with test_tabs
 const topaz = Course(:assay, stone: :topaz)
 
 fn is_waiting(tab: BrowserTab) -> Bool { tab.is_visible("Turn to go on.") }
-
-fn shown_place(run: Run) -> Vector { Vector(run.position().x.round(), run.position().y.round()) }
-
-// Where the stone is after turning right for so many seconds, with no pause.
-fn place_at(seconds: Int, course: Course = topaz) -> Vector {
-  var run = course.start()
-  for _ in 0..seconds * steps_per_second { _ = run.step(:right) }
-  shown_place(run)
-}
 
 test "a key that's down as the menu closes keeps the stone on its roof" {
   set_time_limit(180s)
@@ -42,7 +32,8 @@ test "a key that's down as the menu closes keeps the stone on its roof" {
   tab.press("escape")
   expect not is_waiting(tab)
   wait(1s)
-  expect stone_place(tab) == place_at(seconds + 1, course: course) and stone_place(tab).y < 600.0
+  expect stone_place(tab) == course.place_at(:right, 1s * (seconds + 1))
+    and stone_place(tab).y < 600.0
   expect clock(tab) == "0:0{seconds + 1}.0"
 }
 
@@ -73,12 +64,12 @@ test "a stone that was being turned waits for the next turn, even through anothe
   set_time_limit(180s)
   has_left = each(false, true)
   tab = open_wait(by_leaving: has_left)
-  expect_wait_at(tab, place_at(7))
+  expect_wait_at(tab, topaz.place_at(:right, 7s))
   tab.press("escape")
   expect tab.is_visible("Keep rolling") and not is_waiting(tab)
   tab.press("escape")
   if has_left { tab.key_repeat("right") }
-  expect_wait_at(tab, place_at(7))
+  expect_wait_at(tab, topaz.place_at(:right, 7s))
   if has_left { tab.key_up("right") }
 
   match each("key", "mouse", "finger") {
@@ -92,7 +83,7 @@ test "a stone that was being turned waits for the next turn, even through anothe
 
   expect not is_waiting(tab)
   wait(1s)
-  expect stone_place(tab) == place_at(8) and clock(tab) == "0:08.0"
+  expect stone_place(tab) == topaz.place_at(:right, 8s) and clock(tab) == "0:08.0"
 }
 
 test "Z and M work in the wait and don't end it, and R begins a run that has no wait" {
@@ -102,7 +93,7 @@ test "Z and M work in the wait and don't end it, and R begins a run that has no 
   tab.press("z")
   tab.press("m")
   expect tab.attribute("Mute", "aria-pressed") == "true"
-  expect_wait_at(tab, place_at(2))
+  expect_wait_at(tab, topaz.place_at(:right, 2s))
   tab.press("r")
   wait(1s)
   expect gauges(tab) == ["0:00.0", "100%", "Sharp", "0 of 3"] and not is_waiting(tab)
@@ -130,9 +121,7 @@ test "the wait's words are in view beside a long sign, in any window that the fi
 
 test "a fast stone stays in view while it waits, on a narrow screen" {
   set_time_limit(180s)
-  var run = Course(:first_scratch).start()
-  for _ in 0..13 * steps_per_second { _ = run.step(:right) }
-  velocity = run.world.body.velocity
+  velocity = Course(:first_scratch).after(:right, 13s).world.body.velocity
   expect velocity.x > 600.0
   tab = open_course(Course(:first_scratch))
   tab.key_down("right")
@@ -264,10 +253,8 @@ fn Player.act(edit self, tab: BrowserTab, act: Act) {
       @owes_turn = false
     }
     :frame => {
-      wait(100ms)
-      if not @is_in_menu and not @owes_turn {
-        for _ in 0..steps_per_second / 10 { _ = @run.step(@turn()) }
-      }
+      wait(frame)
+      if not @is_in_menu and not @owes_turn { roll(edit @run, @turn(), frame) }
     }
   }
 

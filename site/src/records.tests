@@ -1,7 +1,8 @@
 import test_tabs { BrowserTab, css, wait }
-import ./caverns { Course }
 import ./choice { choose, pick, playing }
 import ./finish { open_on, play_to_end }
+import ./helpers/courses { Course }
+import ./helpers/routes { fast_route, scenic_route }
 
 with test_tabs
 
@@ -34,12 +35,12 @@ test "each stone wins its own stars, beside a record from before there was a cho
   expect_old_record(tab)
 
   fluorite = Course(:parting, stone: :fluorite)
-  play_to_end(tab, fluorite, fluorite.fast_route())
+  play_to_end(tab, fluorite, fast_route(fluorite))
   quick = tab.texts(css(".figure"))
   wait(1s)
   tab.click("All caverns")
   expect tab.is_visible("The Parting, 2 of 9 stars")
-  play_to_end(tab, fluorite, fluorite.scenic_route())
+  play_to_end(tab, fluorite, scenic_route(fluorite))
   wait(1s)
   tab.click("All caverns")
   won = standings(tab, :parting)
@@ -47,7 +48,7 @@ test "each stone wins its own stars, beside a record from before there was a cho
 
   // This topaz dawdles at the start.
   topaz = Course(:parting, stone: :topaz)
-  play_to_end(tab, topaz, [(:right, :clock(1)), (:coast, :clock(7))] + topaz.fast_route())
+  play_to_end(tab, topaz, [(:right, :clock(1)), (:coast, :clock(7))] + fast_route(topaz))
   expect tab.texts(css(".goal"))
     == ["Try for 32 seconds or less", "Won for at least 100%", "Try for all 3"]
   time = tab.texts(css(".figure"))[0]

@@ -1,9 +1,8 @@
 // Reads the stage's pixels by their places in the cavern.
 import test_tabs { BrowserTab, TestColor, css, open_tab, wait }
-import ./body { steps_per_second }
-import ./caverns { Course }
 import ./choice { begin }
 import ./handling { Turn }
+import ./helpers/courses { Course, frame, roll }
 import ./paint/camera { follow }
 import ./run { Run }
 import ./vector { Vector }
@@ -22,13 +21,10 @@ pub fn Replay.new(course: Course, window: (Int, Int)) -> Replay {
 // `turn` is none while the game is paused. Large frames are slow, so only the last `watched` are.
 pub fn Replay.play(edit self, turn: Turn?, frames: Int, watched: Int = 1) {
   if frames > watched { @tab.resize(200, 200) }
-  for frame in 1..=frames {
-    if frame == frames + 1 - watched { @tab.resize(@window.0, @window.1, pixel_ratio: 2.0) }
-    wait(100ms)
-    if turn is some(way) {
-      for _ in 0..steps_per_second / 10 { _ = @run.step(way) }
-    }
-
+  for number in 1..=frames {
+    if number == frames + 1 - watched { @tab.resize(@window.0, @window.1, pixel_ratio: 2.0) }
+    wait(frame)
+    if turn is some(held) { roll(edit @run, held, frame) }
     @camera = follow(@camera, @run, 0.1)
   }
 }

@@ -1,11 +1,12 @@
 import random
 import ./cavern { Sign, signs_for }
-import ./caverns { Course, all_courses, play, step_clear_of_rock }
 import ./cuts { Cut }
+import ./helpers/courses { Course, all_courses, roll }
+import ./helpers/firm_rock { allowed_overlap, firm_overlap, step_clear_of_rock }
+import ./helpers/routes { play, scenic_route }
 import ./layer { hollow }
 import ./mineral { Mineral }
 import ./surface
-import ./world { allowed_overlap, firm_overlap }
 
 fn corridor(floor: Mineral, cut: Cut, exit: Vector, stone: Mineral = :calcite) -> Run {
   offer = Offer { stone, par_seconds: 5, par_percent: 90 }
@@ -26,18 +27,14 @@ fn corridor(floor: Mineral, cut: Cut, exit: Vector, stone: Mineral = :calcite) -
   Run(cavern, offer)
 }
 
-fn Run.hold(edit self, turn: Turn, seconds: Int) {
-  for _ in 0..seconds * steps_per_second { _ = @step(turn) }
-}
-
 test "the clock runs from the first turn to the exit" {
   var run = corridor(:calcite, cuts.burr, Vector(1200.0, 350.0))
-  run.hold(:coast, 2)
+  roll(edit run, :coast, 2s)
   expect run.stage == :waiting and run.tenths() == 0 and run.nearest_sign() == "Go right."
-  run.hold(:right, 1)
-  run.hold(:coast, 1)
+  roll(edit run, :right, 1s)
+  roll(edit run, :coast, 1s)
   expect run.stage == :rolling and run.tenths() == 20
-  run.hold(:right, 20)
+  roll(edit run, :right, 20s)
   expect run.stage == :finished and run.tenths() < 70 and run.nearest_sign() is none
   expect run.glowworms_left == [Vector(600.0, 150.0)] and run.percent_kept() == 100
   expect run.streaks.is_empty()
@@ -50,7 +47,7 @@ test "a sign is shown only to its own stones, and doesn't hide one that's furthe
 
 test "a stone that's ground for too long turns to dust" {
   var run = corridor(:topaz, List.filled_by(72, i => (i, 14.0)), Vector {})
-  run.hold(:left, 60)
+  roll(edit run, :left, 60s)
   expect run.stage == :dust and run.percent_kept() < 90
   expect run.streaks.any(streak => streak.y.is_near(403.5, 1.0))
 }
@@ -63,58 +60,53 @@ test "the first cavern's first glowworm is found at 2.4 seconds" {
 }
 
 test "the long jump's first two seconds are all grinding" {
-  var run = Course(:long_jump).start()
-  run.hold(:right, 2)
+  run = Course(:long_jump).after(:right, 2s)
   expect run.last_touched.keys() == [:quartz]
   expect run.glowworms_found() == 0 and run.percent_kept() == 96
 }
 
-// The Assay's quartz, after turning left for so many seconds.
-pub fn assay_after(seconds: Int) -> Run {
-  var run = Course(:assay, stone: :quartz).start()
-  run.hold(:left, seconds)
-  run
-}
+const quartz = Course(:assay, stone: :quartz)
 
 test "taking back returns the stone to its pose of five seconds ago, and it goes on as it did" {
-  var run = assay_after(12)
+  var run = quartz.after(:left, 12s)
   expect run.is_touching(:quartz)
   run.take_back()
-  expect run.world.pose() == assay_after(7).world.pose() and run.trail() == assay_after(7).trail()
+  expect run.world.pose() == quartz.after(:left, 7s).world.pose()
+    and run.trail() == quartz.after(:left, 7s).trail()
   expect run.tenths() == 120 and not run.is_touching(:quartz)
-  expect run.glowworms_found() == 1 and assay_after(7).glowworms_found() == 0
-  run.hold(:left, 3)
-  expect run.world.pose() == assay_after(10).world.pose()
+  expect run.glowworms_found() == 1 and quartz.after(:left, 7s).glowworms_found() == 0
+  roll(edit run, :left, 3s)
+  expect run.world.pose() == quartz.after(:left, 10s).world.pose()
   expect run.tenths() == 150 and run.glowworms_found() == 1
 }
 
 test "each taking back goes five seconds further along the way, as far as the start" {
-  var run = assay_after(12)
-  for seconds in [7, 2, 0, 0] {
+  var run = quartz.after(:left, 12s)
+  for time in [7s, 2s, 0s, 0s] {
     run.take_back()
-    expect run.world.pose() == assay_after(seconds).world.pose() and run.tenths() == 120
+    expect run.world.pose() == quartz.after(:left, time).world.pose() and run.tenths() == 120
   }
 
   expect run.world.body == Body { position: Vector(6000.0, 697.0) }
-  run.hold(:coast, 1)
+  roll(edit run, :coast, 1s)
   expect run.tenths() == 130
 }
 
 test "what's been taken back is no longer part of the way" {
-  var run = assay_after(12)
+  var run = quartz.after(:left, 12s)
   run.take_back()
-  run.hold(:left, 2)
+  roll(edit run, :left, 2s)
   run.take_back()
-  expect run.world.pose() == assay_after(4).world.pose() and run.tenths() == 140
+  expect run.world.pose() == quartz.after(:left, 4s).world.pose() and run.tenths() == 140
 }
 
 test "nothing is taken back before the first turn, after the finish or from dust" {
   var waiting = corridor(:calcite, cuts.burr, Vector(1200.0, 350.0))
   var finished = copy waiting
   var dust = corridor(:topaz, List.filled_by(72, i => (i, 14.0)), Vector {})
-  waiting.hold(:coast, 1)
-  finished.hold(:right, 20)
-  dust.hold(:left, 60)
+  roll(edit waiting, :coast, 1s)
+  roll(edit finished, :right, 20s)
+  roll(edit dust, :left, 60s)
   for (stage, before) in [
     (Stage.waiting, waiting),
     (Stage.finished, finished),
@@ -127,10 +119,9 @@ test "nothing is taken back before the first turn, after the finish or from dust
 }
 
 test "taking back leaves the stone worn, and the hill scarred" {
-  var run = Course(:first_scratch).start()
-  run.hold(:right, 7)
+  var run = Course(:first_scratch).after(:right, 7s)
   earlier = copy run
-  run.hold(:right, 5)
+  roll(edit run, :right, 5s)
   later = copy run
   expect later.percent_kept() < earlier.percent_kept() and later.world.hill != earlier.world.hill
   run.take_back()
@@ -181,7 +172,7 @@ test "in aimless play, taking back never puts the stone in firm rock or a jump i
 test "the smallest stone stays in the hill, wherever it's taken back to" {
   set_time_limit(300s)
   course = each(all_courses())
-  fresh = play(course, course.scenic_route())
+  fresh = play(course, scenic_route(course))
   pebble = Crystal(course.stone, List.filled_by(72, spoke => (spoke, 12.5)))
   for step in 0..fresh.way.size by steps_per_second / 2 {
     var world = World(pebble, fresh.world.hill, fresh.cavern.start)

@@ -1,7 +1,6 @@
 import test_tabs { BrowserTab, css, wait }
 import ./app { hold, open_game }
-import ./body { steps_per_second }
-import ./caverns { Course }
+import ./helpers/courses { Course, roll }
 import ./run { Run }
 import ./surface
 import ./vector { Vector }
@@ -10,13 +9,12 @@ with test_tabs
 
 // The page is 720 pixels square, which makes a pixel a millimeter. Once the stone has come to rest,
 // it's in the middle. This gives the same run, played with no page.
-fn roll_and_rest(tab: BrowserTab, rolling: Int, resting: Int) -> Run {
+fn roll_and_rest(tab: BrowserTab, rolling: Duration, resting: Duration) -> Run {
   tab.resize(720, 720)
-  hold(tab, "right", 1s * rolling)
-  wait(1s * resting)
-  var run = Course(:first_scratch).start()
-  for _ in 0..rolling * steps_per_second { _ = run.step(:right) }
-  for _ in 0..resting * steps_per_second { _ = run.step(:coast) }
+  hold(tab, "right", rolling)
+  wait(resting)
+  var run = Course(:first_scratch).after(:right, rolling)
+  roll(edit run, :coast, resting)
   run
 }
 
@@ -27,7 +25,7 @@ fn color_near(tab: BrowserTab, from_hub: Vector) -> test_tabs.TestColor {
 test "the stone on the screen has the worn outline that it collides with" {
   set_time_limit(180s)
   tab = open_game()
-  run = roll_and_rest(tab, 15, 9)
+  run = roll_and_rest(tab, 15s, 9s)
   expect run.percent_kept() < 90
   for point in run.world.outline() {
     spoke = point.minus(run.position())
@@ -41,7 +39,7 @@ test "the stone on the screen has the worn outline that it collides with" {
 test "the grooves on the screen are those in the rock" {
   set_time_limit(180s)
   tab = open_game()
-  run = roll_and_rest(tab, 5, 7)
+  run = roll_and_rest(tab, 5s, 7s)
   scars = surface.scars(run.world.hill, run.cavern.untouched_rock())
   deep = scars.map(facet => facet.from.at).filter(at => 2215.0 < at.x < 2300.0 and at.y > 886.0)
   expect not deep.is_empty()

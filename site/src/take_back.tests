@@ -1,10 +1,10 @@
 // Taking back five seconds, on the page. Unless a test says otherwise, it's The Assay's quartz.
 import test_tabs { BrowserTab, css, role, wait }
 import ./app { gauges, held_way, hold, stone_place }
-import ./caverns { CavernName, Course }
+import ./caverns { CavernName }
 import ./choice { begin, shows_choice }
 import ./finish { all_windows, expect_in_view, map_patch, open_on }
-import ./run { assay_after }
+import ./helpers/courses { Course }
 import ./vector { Vector }
 
 with test_tabs
@@ -18,12 +18,6 @@ pub fn open_course(course: Course, has_touch_screen: Bool = false) -> BrowserTab
   begin(tab, course)
   tab.resize(320, 320)
   tab
-}
-
-// Where the stone is after turning left for so many seconds.
-fn place_at(seconds: Int) -> Vector {
-  place = assay_after(seconds).position()
-  Vector(place.x.round(), place.y.round())
 }
 
 pub fn clock(tab: BrowserTab) -> Text { gauges(tab)[0] }
@@ -54,7 +48,7 @@ test "each press goes five seconds further, as far as the start, and the clock r
   set_time_limit(180s)
   tab = open_course(quartz)
   hold(tab, "left", 12s)
-  for place in [place_at(7), place_at(2), start, start] {
+  for place in [quartz.place_at(:left, 7s), quartz.place_at(:left, 2s), start, start] {
     tab.press("z")
     expect stone_place(tab) == place and clock(tab) == "0:12.0"
   }
@@ -71,7 +65,7 @@ test "a later press doesn't count the seconds that were taken back" {
   tab.press("z")
   wait(2s)
   tab.press("z")
-  expect stone_place(tab) == place_at(4) and clock(tab) == "0:14.0"
+  expect stone_place(tab) == quartz.place_at(:left, 4s) and clock(tab) == "0:14.0"
 }
 
 test "holding Z down counts once" {
@@ -80,7 +74,7 @@ test "holding Z down counts once" {
   hold(tab, "left", 12s)
   tab.key_down("z")
   for _ in 0..3 { tab.key_repeat("z") }
-  expect stone_place(tab) == place_at(7)
+  expect stone_place(tab) == quartz.place_at(:left, 7s)
 }
 
 // Gives the finish's figures.
@@ -101,7 +95,7 @@ test "a run that's been taken back wins stars and records, and its line leaves t
   expect to_wall.x > 6300.0 and gauges(tab)[3] == "1 of 3"
   tab.press("z")
   expect roll_out(tab) == ["0:38.2", "63%", "2"] and tab.count(css(".earned")) == 2
-  places = [to_wall, place_at(2), place_at(7)]
+  places = [to_wall, quartz.place_at(:left, 2s), quartz.place_at(:left, 7s)]
   line = places.map(place => map_patch(tab, CavernName.assay.plan(), place))
 
   // Z changes nothing on the finish, or in the choice that it opens.
@@ -143,9 +137,9 @@ test "Z does nothing in the menu or its choice, and time spent paused doesn't co
   wait(10s)
   if is_choosing { tab.press("escape") }
   tab.press("escape")
-  expect stone_place(tab) == place_at(7)
+  expect stone_place(tab) == quartz.place_at(:left, 7s)
   tab.press("z")
-  expect stone_place(tab) == place_at(2) and clock(tab) == "0:07.0"
+  expect stone_place(tab) == quartz.place_at(:left, 2s) and clock(tab) == "0:07.0"
 }
 
 test "Z doesn't start the clock, and never reaches into an earlier run" {
@@ -196,7 +190,7 @@ test "the button goes back just five seconds, however it's pressed" {
       }
     }
 
-    expect stone_place(tab) == place_at(2)
+    expect stone_place(tab) == quartz.place_at(:left, 2s)
     wait(5s)
   }
 }
@@ -208,9 +202,9 @@ test "a second finger takes back while the first goes on turning the stone" {
   wait(7s)
   tab.finger_down("Take back", 20.0, 20.0, finger: 2)
   tab.finger_up(finger: 2)
-  expect stone_place(tab) == place_at(2) and held_way(tab) == "Turn left"
+  expect stone_place(tab) == quartz.place_at(:left, 2s) and held_way(tab) == "Turn left"
   wait(2s)
-  expect stone_place(tab) == place_at(4)
+  expect stone_place(tab) == quartz.place_at(:left, 4s)
 }
 
 test "the longest title and the four buttons are in view, in any window that the finish fits" {

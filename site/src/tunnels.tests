@@ -1,7 +1,7 @@
 // What looks solid is solid, and what's been carved away looks open.
 import test_tabs { TestColor, css }
-import ./caverns { Course }
 import ./handling { Turn }
+import ./helpers/courses { Course }
 import ./mineral { Mineral }
 import ./overlap
 import ./paint/pen { hue_of }

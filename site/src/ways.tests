@@ -1,57 +1,16 @@
 // Where there's a choice, each stone has its own way.
 import ./body { steps_per_second }
 import ./cavern { Cavern }
-import ./caverns { CavernName, Course, Leg, courses_in, has_reached }
+import ./caverns { CavernName }
 import ./handling { Turn }
+import ./helpers/courses { Course, caverns_with_choice, courses_in }
+import ./helpers/routes { Outing, fast_route, passage }
 import ./mineral { Mineral }
 import ./run { Run }
 import ./surface
 import ./vector { Vector }
 
-pub fn caverns_with_choice() -> List<CavernName> {
-  CavernName.all.filter(name => name.has_choice())
-}
-
 fn chosen_courses() -> List<Course> { caverns_with_choice().flat_map(courses_in) }
-
-// A run, and each sign that was shown in it.
-data Outing { run: Run, advice: List<Text> }
-
-// Follows a route for at most so many seconds.
-fn follow(course: Course, route: [Leg], seconds: Int) -> Outing {
-  var run = course.start(), advice = List<Text>()
-  for (turn, goal) in route {
-    while not run.is_over() and run.tenths() < 10 * seconds and not has_reached(run, goal) {
-      for _ in 0..36 { _ = run.step(turn) }
-      if run.nearest_sign() is some(text) and not advice.has(text) { advice.push(text) }
-    }
-  }
-
-  Outing { run, advice }
-}
-
-// A place on each stone's way: in its gap or its plug, on its wall or past its roof. The Sieve's
-// last two holes are to either side of calcite's.
-table passage(name: CavernName, stone: Mineral) -> Vector {
-  :parting | :fluorite => Vector(600.0, 1945.0)
-  :parting | :quartz   => Vector(4715.0, 950.0)
-  :parting | :topaz    => Vector(2850.0, 1790.0)
-  :sieve   | :calcite  => Vector(2825.0, 2710.0)
-  :sieve   | :fluorite => Vector(935.0, 1070.0)
-  :sieve   | :quartz   => Vector(3515.0, 1200.0)
-  :assay   | :calcite  => Vector(1350.0, 1665.0)
-  :assay   | :quartz   => Vector(4900.0, 2150.0)
-  :assay   | :topaz    => Vector(1200.0, 880.0)
-  _        | _         => panic("there's no such choice")
-}
-
-// Where the stone's quickest route comes nearest to its passage.
-pub fn crossing_of(course: Course) -> Vector {
-  follow(course, course.fast_route(), 60).run
-      .trail()
-      .min_by(point => point.distance(passage(course.name, course.stone)))
-    else panic("a trail has its start")
-}
 
 fn Run.has_passed(self, place: Vector) -> Bool {
   @trail().any(point => point.distance(place) < 160.0)
@@ -77,7 +36,7 @@ test "the caverns with a choice offer three stones, softest first, and the other
 test "a stone's quickest route takes 20 to 60 seconds, and uses its own passage alone" {
   set_time_limit(180s)
   course = each(chosen_courses())
-  Outing { run, advice } = follow(course, course.fast_route(), 60)
+  Outing { run, advice } = Outing(course, fast_route(course), seconds: 60)
   expect run.stage == :finished and 200 <= run.tenths() <= run.offer.par_seconds * 10
   for other in courses_in(course.name) {
     expect run.has_passed(passage(other.name, other.stone)) == (other == course)
@@ -90,7 +49,7 @@ test "a stone that takes another's way can't get through, and is told to go back
   set_time_limit(300s)
   course = each(chosen_courses())
   other = each(courses_in(course.name).filter(it => it != course))
-  Outing { run, advice } = follow(course, other.fast_route(), 45)
+  Outing { run, advice } = Outing(course, fast_route(other), seconds: 45)
 
   // Missing a jump or a climb can drop a stone into its own way. And in The Assay, the wall that
   // topaz climbs is the one that calcite is meant to spin on.
@@ -104,7 +63,8 @@ test "a stone that takes another's way can't get through, and is told to go back
 
 test "holding one key for two minutes doesn't reach the daylight" {
   set_time_limit(600s)
-  expect follow(each(chosen_courses()), [(each(:left, :right), :end)], 120).run.stage != :finished
+  expect Outing(each(chosen_courses()), [(each(:left, :right), :end)], seconds: 120).run.stage
+    != :finished
 }
 
 test "the stones start alike, but each with its own hint" {

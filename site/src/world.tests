@@ -1,6 +1,7 @@
 import random
-import ./body { step_seconds, steps_per_second }
+import ./body { steps_per_second }
 import ./cuts { Cut }
+import ./helpers/firm_rock { allowed_overlap, expect_reaches_rock, firm_overlap }
 import ./layer { Layer, block, hollow }
 import ./overlap
 import ./quarry
@@ -12,13 +13,6 @@ const ball: Cut = List.filled_by(72, i => (i, 32.0))
 fn room(stone: Mineral, cut: Cut, walls: Mineral, length: Int) -> World {
   air = hollow([(200, 200), (length, 200), (length, 900), (200, 900)])
   World(Crystal(stone, cut), quarry.build(length + 200, 1100, walls, [air]), Vector(300.0, 848.0))
-}
-
-// The most that the stone may ever be inside rock that it can't carve, which is about a pixel.
-pub const allowed_overlap = 1.0
-
-pub fn firm_overlap(world: World) -> F64 {
-  overlap.depth(world.outline(), world.hill, world.stone.mineral)
 }
 
 fn World.drive(edit self, turn: Turn, tenths: Int) {
@@ -192,15 +186,6 @@ test "a stone that falls past a ledge, 3 mm clear of it, is neither turned nor w
   world.drive(:coast, 4)
   expect world.stone.share_kept() == 1.0 and world.body.spin == 0.0
   expect world.body.position.y > 460.0
-}
-
-// A touch may begin a step early, to stop a point that's about to land. So it's no further from
-// rock of its hardness than that point then moves. `hill` is from before the step, and `moved` is
-// from after it.
-pub fn expect_reaches_rock(touch: Touch, hill: Rock, moved: Body) {
-  hub = moved.position.minus(moved.velocity.times(step_seconds))
-  travel = moved.velocity_at(touch.point).length() * step_seconds
-  expect overlap.clearance(hub, touch.point, hill, touch.ground) < travel + 0.5
 }
 
 fn expect_true_touches(cut: Cut, lining: Lining, obstacles: [Layer], turns: [Turn]) {
