@@ -1,34 +1,8 @@
-import test_tabs { BrowserTab, css, open_tab, role, wait }
+import test_tabs { BrowserTab, css, role, wait }
 import ./helpers/courses { Course }
-import ./vector { Vector }
+import ./helpers/page { gauges, held_turn, hold, open_game, open_menu, shows_menu, stone_place }
 
 with test_tabs
-
-// Frames are slow to draw without a GPU, and the game is the same with fewer of them.
-pub fn open_game() -> BrowserTab {
-  tab = open_tab("/")
-  tab.set_frame_rate(10)
-  tab.click("Play First Scratch")
-  tab
-}
-
-pub fn hold(tab: BrowserTab, key: Str, time: Duration) {
-  tab.key_down(key)
-  wait(time)
-  tab.key_up(key)
-}
-
-pub fn gauges(tab: BrowserTab) -> List<Text> { tab.texts(css(".gauges dd")) }
-
-// Where the small map shows the stone, to the nearest millimeter.
-pub fn stone_place(tab: BrowserTab) -> Vector {
-  place = ["cx", "cy"].filter_map(name => tab.attribute(css(".here"), name)?.to_float())
-  Vector(place[0], place[1])
-}
-
-pub fn held_way(tab: BrowserTab) -> Text? {
-  if tab.count(css(".held")) == 0 { none } else { tab.name_of(css(".held")) }
-}
 
 test "the clock waits for the first turn, and the gauges follow the run" {
   set_time_limit(120s)
@@ -57,11 +31,11 @@ test "the latest key decides, and letting it go returns to the other" {
   tab.key_down("d")
   tab.key_down("left")
   tab.key_repeat("d")
-  expect held_way(tab) == "Turn left"
+  expect held_turn(tab) == "Turn left"
   tab.key_up("left")
-  expect held_way(tab) == "Turn right"
+  expect held_turn(tab) == "Turn right"
   tab.key_up("d")
-  expect held_way(tab) is none
+  expect held_turn(tab) is none
 }
 
 test "on a phone, a finger turns the stone until it lifts or is interrupted" {
@@ -70,9 +44,9 @@ test "on a phone, a finger turns the stone until it lifts or is interrupted" {
   expect not tab.overflows_horizontally(css("main"))
   tab.finger_down("Turn right", 30.0, 30.0)
   tab.finger_move("Turn right", 30.0, -200.0)
-  expect held_way(tab) == "Turn right"
+  expect held_turn(tab) == "Turn right"
   if each(true, false) { tab.finger_up() } else { tab.cancel_touch() }
-  expect held_way(tab) is none
+  expect held_turn(tab) is none
 }
 
 test "muting is remembered" {
@@ -88,7 +62,7 @@ test "muting is remembered" {
 type Screen = first_menu | playing | paused | choice | finish | menu_over_finish
 
 fn open_screen(screen: Screen) -> BrowserTab {
-  if screen == :first_menu { return open_tab("/") }
+  if screen == :first_menu { return open_menu() }
   tab = open_game()
   tab.resize(200, 200)
   has_finished = screen is :finish | :menu_over_finish
@@ -98,8 +72,6 @@ fn open_screen(screen: Screen) -> BrowserTab {
   if screen == :choice { tab.click("The Parting, 0 of 9 stars") }
   tab
 }
-
-fn shows_menu(tab: BrowserTab) -> Bool { tab.count(css("dialog.menu")) == 1 }
 
 test "every shortcut works on every screen, and holding its key doesn't undo it" {
   set_time_limit(300s)

@@ -1,39 +1,13 @@
-import test_tabs { BrowserTab, TestColor, css, open_tab, role, wait }
-import ./app { hold, open_game }
-import ./finish { all_windows, expect_in_view, open_on }
+import test_tabs { BrowserTab, css, role, wait }
 import ./helpers/courses { Course, caverns_with_choice }
+import ./helpers/layout { all_windows, expect_in_view }
+import ./helpers/page { choose, hold, open_game, open_menu, pick, playing, shows_choice }
+import ./helpers/pixels { color_near }
 import ./vector { Vector }
 
 with test_tabs
 
-pub fn pick(tab: BrowserTab, title: Str) { tab.click(css(".menu b", text: title)) }
-pub fn choose(tab: BrowserTab, stone: Str) { tab.click(css(".choice b", text: stone)) }
-
-// Starts a run from the menu.
-pub fn begin(tab: BrowserTab, course: Course) {
-  pick(tab, course.name.plan().title)
-  if course.name.has_choice() { choose(tab, course.stone.title) }
-}
-
-pub fn shows_choice(tab: BrowserTab, title: Str) -> Bool {
-  tab.count(css("dialog")) == 1 and tab.texts(css(".choice hgroup p")) == [title]
-}
-
 fn focused_stone(tab: BrowserTab) -> Text { tab.texts(css(".choice :focus b")).join(", ") }
-
-// The cavern, the clock, what's left of the stone, and the mineral that's its match.
-pub fn playing(tab: BrowserTab) -> List<Text> {
-  expect tab.count(css("dialog")) == 0
-  effects = tab.texts(css(".scale small"))
-  stone = effects.find("your match") else panic("the scale has the stone's own mineral")
-  tab.texts(css("h1, #time, #kept")) + [tab.texts(css(".scale b"))[stone]]
-}
-
-fn open_menu() -> BrowserTab {
-  tab = open_tab("/")
-  tab.set_frame_rate(10)
-  tab
-}
 
 test "picking a cavern with a choice shows its stones, softest first, and any other starts at once" {
   tab = open_menu()
@@ -58,12 +32,6 @@ test "picking a cavern with a choice shows its stones, softest first, and any ot
   tab.click("Back")
   tab.click("First Scratch, 0 stars")
   expect playing(tab) == ["First Scratch", "0:00.0", "100%", "4 Fluorite"]
-}
-
-// In a window that's 720 pixels square, a pixel is a millimeter, and a waiting stone is in the
-// middle.
-fn color_near(tab: BrowserTab, from_hub: Vector) -> TestColor {
-  tab.color_at(css("#stage"), 360.0 + from_hub.x, 360.0 + from_hub.y)
 }
 
 // The top of The Parting's calcite floor, which its stones carve as they set off.
@@ -164,7 +132,7 @@ test "a stone can be chosen by keyboard, but not by the press that opened the ch
 }
 
 test "a stone can be chosen by touch" {
-  tab = open_on(true)
+  tab = open_menu(has_touch_screen: true)
   tab.resize(320, 568)
   tab.tap("The Parting, 0 of 9 stars")
   tab.tap("Topaz, hardness 8, 0 stars")
@@ -175,7 +143,7 @@ test "every choice is all in view, in any window that the finish fits" {
   set_time_limit(300s)
   (name, has_records) = (each(caverns_with_choice()), each(true, false))
   cavern = name.plan()
-  tab = open_on(has_records)
+  tab = open_menu(has_touch_screen: has_records)
   if has_records {
     slow = `{"tenths":7265,"percent_kept":100,"glowworms":3}`
     entries = cavern.offers.map(offer => "\"{name.name}/{offer.stone.name}\":{slow}")

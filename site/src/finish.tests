@@ -1,10 +1,13 @@
-import test_tabs { BoundingBox, BrowserTab, TestColor, css, open_blank_tab, wait }
-import ./app { hold, open_game }
+import test_tabs { BrowserTab, TestColor, css, wait }
 import ./cavern { Cavern }
 import ./caverns { CavernName }
-import ./choice { begin, playing, shows_choice }
-import ./helpers/courses { Course, caverns_with_choice, courses_in, frame, roll }
-import ./helpers/routes { Leg, crossing_of, fast_route, has_reached }
+import ./helpers/courses { Course, caverns_with_choice, courses_in }
+import ./helpers/layout { all_windows, expect_in_view }
+import ./helpers/page {
+  begin, hold, open_game, open_menu, play_to_end, playing, shows_choice, sit_out_first_second,
+}
+import ./helpers/pixels { map_patch }
+import ./helpers/routes { crossing_of, fast_route }
 import ./vector { Vector }
 
 with test_tabs
@@ -50,7 +53,7 @@ test "the finish shows the run's figures, its two outlines and its scars, and le
   expect is_scarred(tab, Vector(1570.0, 784.0)) and is_scarred(tab, Vector(2504.0, 700.0))
   expect not is_scarred(tab, Vector(380.0, 622.0)) and not is_scarred(tab, Vector(4150.0, 902.0))
 
-  wait(1s)
+  sit_out_first_second()
   tab.click("All caverns")
   expect tab.is_visible("First Scratch, 2 stars")
   tab.click("Back to your stone")
@@ -63,8 +66,7 @@ test "the finish shows the run's figures, its two outlines and its scars, and le
 
 test "dust in a cavern with a choice changes no record, and the stone can be kept or changed" {
   set_time_limit(300s)
-  tab = open_on(true)
-  tab.set_frame_rate(10)
+  tab = open_menu(has_touch_screen: true)
   saved = `{"best":{"parting/fluorite":{"tenths":9999,"percent_kept":1,"glowworms":0}}}`
   tab.store(:local, "records", saved)
   begin(tab, Course(:parting, stone: :fluorite))
@@ -83,11 +85,11 @@ test "dust in a cavern with a choice changes no record, and the stone can be kep
 
 test "Harder Than the Hill leads to The Parting's choice, and Escape goes back to its finish" {
   set_time_limit(300s)
-  tab = open_on(false)
+  tab = open_menu()
   play_to_end(tab, Course(:harder_than_the_hill), [(:right, :end)])
   expect tab.texts(css(".figure")) == ["0:40.3", "100%", "2"]
   expect tab.texts(css("dialog button")) == ["All caverns", "Roll again", "Next cavern"]
-  wait(1s)
+  sit_out_first_second()
   tab.click("Next cavern")
   expect shows_choice(tab, "The Parting") and tab.is_focused("Fluorite, hardness 4, 0 stars")
   tab.press("escape")
@@ -96,7 +98,7 @@ test "Harder Than the Hill leads to The Parting's choice, and Escape goes back t
 
 test "The Parting's finish has four buttons, with the whole result in view, and leads on" {
   set_time_limit(300s)
-  tab = open_on(true)
+  tab = open_menu(has_touch_screen: true)
   course = Course(:parting, stone: :quartz)
   play_to_end(tab, course, fast_route(course))
   expect tab.texts(css("dialog button"))
@@ -124,20 +126,6 @@ test "a stone that's ground to dust wins nothing, and can be rolled again" {
   expect_whole_result_in_any_window(tab, CavernName.long_jump.plan())
   tab.press("r")
   expect tab.texts(css("#kept")) == ["100%"] and tab.count(css(".held")) == 0
-}
-
-fn contains(outer: BoundingBox, box: BoundingBox) -> Bool {
-  outer.x <= box.x <= outer.x + outer.width - box.width
-    and outer.y <= box.y <= outer.y + outer.height - box.height
-}
-
-// Every part is in the window and in the dialog, and none covers another.
-pub fn expect_in_view(tab: BrowserTab, parts: [BoundingBox]) {
-  frames = tab.bounding_boxes(css("main, dialog"))
-  for i, part in parts {
-    expect frames.all(outer => contains(outer, part))
-    expect not parts[..i].any(other => other.overlaps(part))
-  }
 }
 
 // It's all in view, and the pictures are large enough to read.
@@ -178,31 +166,6 @@ test "the finish shows First Scratch's figures and stars in a short window" {
   expect_whole_result(tab, CavernName.first_scratch.plan())
 }
 
-// Plays a route on the page. The same run, with no page, says how long to hold each key.
-pub fn play_to_end(tab: BrowserTab, course: Course, route: [Leg]) {
-  var run = course.start()
-  tab.set_frame_rate(10)
-  begin(tab, course)
-  tab.resize(200, 200)
-  for (turn, goal) in route {
-    var frames = 0
-    while not run.is_over() and not has_reached(run, goal) {
-      roll(edit run, turn, frame)
-      frames += 1
-    }
-
-    if turn == :coast { wait(frame * frames) } else { hold(tab, turn.name, frame * frames) }
-  }
-}
-
-// Each is tried both ways up. Some are just to either side of a size where the layout changes.
-const windows = [
-  (568, 320), (640, 360), (700, 320), (701, 320), (800, 390), (844, 390), (568, 560), (568, 561),
-  (701, 560), (800, 600), (1280, 320), (1280, 500), (1280, 561), (1920, 1080),
-]
-
-pub fn all_windows() -> List<(Int, Int)> { windows + windows.map(((long, short)) => (short, long)) }
-
 fn expect_whole_result_in_any_window(tab: BrowserTab, cavern: Cavern) {
   for (width, height) in all_windows() {
     tab.press("escape")
@@ -212,18 +175,10 @@ fn expect_whole_result_in_any_window(tab: BrowserTab, cavern: Cavern) {
   }
 }
 
-// A touch screen's buttons are taller.
-pub fn open_on(has_touch_screen: Bool) -> BrowserTab {
-  tab = open_blank_tab()
-  if has_touch_screen { tab.add_touch_screen() }
-  tab.visit("/")
-  tab
-}
-
 test "every cavern's finish opens with the whole result in view, in any window" {
   set_time_limit(300s)
   (name, has_touch_screen) = each(CavernName.all.map(it => (it, true)) + [(CavernName.mill, false)])
-  tab = open_on(has_touch_screen)
+  tab = open_menu(has_touch_screen: has_touch_screen)
   play_to_end(tab, Course(name), fast_route(Course(name)))
   expect tab.is_visible("Out into the daylight")
   expect tab.is_visible("Change stone") == name.has_choice()
@@ -231,25 +186,16 @@ test "every cavern's finish opens with the whole result in view, in any window" 
   expect_whole_result_in_any_window(tab, name.plan())
 }
 
-// The nine pixels of the finish's map that are round a place.
-pub fn map_patch(tab: BrowserTab, cavern: Cavern, place: Vector) -> List<TestColor> {
-  pixel = place.times(tab.bounding_box(css("#survey")).width / F64(cavern.width))
-  List.filled_by(
-    9,
-    i => tab.color_at(css("#survey"), pixel.x + F64(i % 3 - 1), pixel.y + F64(i / 3 - 1)),
-  )
-}
-
 test "each stone's quickest route wins its star for time, and the three maps show three ways" {
   set_time_limit(600s)
   name = each(caverns_with_choice())
-  (tab, courses) = (open_on(false), courses_in(name))
+  (tab, courses) = (open_menu(), courses_in(name))
   crossings = courses.map(crossing_of)
   var maps = List<List<List<TestColor>>>()
   for course in courses {
     play_to_end(tab, course, fast_route(course))
     tab.resize(800, 600)
-    wait(1s)
+    sit_out_first_second()
     expect tab.texts(css(".goal"))[0]
       == "Won for {course.start().offer.par_seconds} seconds or less"
     maps.push(crossings.map(place => map_patch(tab, name.plan(), place)))

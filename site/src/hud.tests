@@ -1,8 +1,7 @@
 // The buttons at the top. Unless a test says otherwise, it's First Scratch on a phone.
 import test_tabs { BrowserTab, css, wait }
-import ./app { held_way, stone_place }
 import ./helpers/courses { Course }
-import ./take_back { clock, open_course }
+import ./helpers/page { clock, held_turn, open_course, stone_place }
 
 with test_tabs
 
@@ -25,7 +24,7 @@ test "a second finger mutes and unmutes, while the first goes on turning the sto
   tab = open_turning()
   for is_muted in ["true", "false"] {
     tap_with_second_finger(tab, "Mute")
-    expect tab.attribute("Mute", "aria-pressed") == is_muted and held_way(tab) == "Turn right"
+    expect tab.attribute("Mute", "aria-pressed") == is_muted and held_turn(tab) == "Turn right"
   }
 }
 
@@ -35,7 +34,7 @@ test "a second finger starts over, and the first turns the new stone at once" {
   tap_with_second_finger(tab, "Start over")
   expect clock(tab) == "0:00.0"
   wait(1s)
-  expect clock(tab) == "0:01.0" and held_way(tab) == "Turn right"
+  expect clock(tab) == "0:01.0" and held_turn(tab) == "Turn right"
 }
 
 test "a second finger pauses, and neither finger presses anything in the menu" {
@@ -127,7 +126,7 @@ test "a second finger that slides off Start over, or onto it, doesn't press it" 
   tab.finger_down(from, 20.0, 20.0, finger: 2)
   tab.finger_move(to, 20.0, 20.0, finger: 2)
   tab.finger_up(finger: 2)
-  expect clock(tab) == "0:03.0" and held_way(tab) == "Turn right"
+  expect clock(tab) == "0:03.0" and held_turn(tab) == "Turn right"
 }
 
 test "a double tap on Pause doesn't press what opens under it" {

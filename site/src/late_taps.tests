@@ -1,7 +1,7 @@
 // A tap that was meant for the run doesn't throw its finish away.
 import test_tabs { BrowserTab, css, wait }
 import ./helpers/courses { Course }
-import ./take_back { clock, open_course }
+import ./helpers/page { clock, open_course, shows_finish }
 
 with test_tabs
 
@@ -18,8 +18,6 @@ fn open_finish() -> (BrowserTab, (F64, F64)) {
   next = tab.bounding_box("Next cavern")
   (tab, (turn.x + 15.0 - next.x, turn.y + 15.0 - next.y))
 }
-
-fn shows_finish(tab: BrowserTab) -> Bool { tab.count(css("dialog.finish")) == 1 }
 
 test "a tap where Turn right was is ignored if it begins in the finish's first second" {
   set_time_limit(180s)

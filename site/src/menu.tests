@@ -1,6 +1,6 @@
 import test_tabs { css, open_blank_tab, wait }
-import ./app { hold, open_game }
-import ./finish { expect_in_view }
+import ./helpers/layout { expect_in_view }
+import ./helpers/page { hold, open_game }
 
 with test_tabs
 

@@ -2,8 +2,8 @@
 import test_tabs { TestColor }
 import ./handling { Turn }
 import ./helpers/courses { Course }
+import ./helpers/replay { Replay }
 import ./overlap
-import ./replay { Replay }
 import ./run { streak_radius }
 import ./vector { Vector }
 

@@ -1,20 +1,19 @@
 // A pause never changes a run. Unless a test says otherwise, it's The Assay's topaz on its roof.
 import random
 import test_tabs { BrowserTab, css, wait }
-import ./app { gauges, held_way, hold, open_game, stone_place }
 import ./figures { time_text }
-import ./finish { all_windows, expect_in_view }
 import ./handling { Turn }
 import ./helpers/courses { Course, frame, roll, shown_place }
+import ./helpers/layout { all_windows, expect_in_view }
+import ./helpers/page {
+  clock, gauges, held_turn, hold, is_waiting, open_course, open_game, stone_place,
+}
 import ./run { Run }
-import ./take_back { clock, open_course }
 import ./vector { Vector }
 
 with test_tabs
 
 const topaz = Course(:assay, stone: :topaz)
-
-fn is_waiting(tab: BrowserTab) -> Bool { tab.is_visible("Turn to go on.") }
 
 test "a key that's down as the menu closes keeps the stone on its roof" {
   set_time_limit(180s)
@@ -177,7 +176,7 @@ test "a key that's held in the menu or on the finish doesn't set a new run going
 
   tab.press("r")
   wait(1s)
-  expect clock(tab) == "0:00.0" and held_way(tab) is none and not is_waiting(tab)
+  expect clock(tab) == "0:00.0" and held_turn(tab) is none and not is_waiting(tab)
 }
 
 // What a player is owed, whatever they do: a run that's only ever been given their own turns.
@@ -271,7 +270,8 @@ test "however keys, a finger and pauses are mixed, the run gets just the player'
     if player.is_in_menu { continue }
     expect stone_place(tab) == shown_place(player.run)
     expect clock(tab) == time_text(player.run.tenths())
-    expect held_way(tab) == if player.turn() == :coast { none } else { "Turn {player.turn().name}" }
+    expect held_turn(tab)
+      == if player.turn() == :coast { none } else { "Turn {player.turn().name}" }
     expect is_waiting(tab) == player.owes_turn
     if player.owes_turn { waits += 1 }
   }

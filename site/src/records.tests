@@ -1,7 +1,6 @@
-import test_tabs { BrowserTab, css, wait }
-import ./choice { choose, pick, playing }
-import ./finish { open_on, play_to_end }
+import test_tabs { BrowserTab, css }
 import ./helpers/courses { Course }
+import ./helpers/page { open_menu, pick, play_to_end, playing, sit_out_first_second }
 import ./helpers/routes { fast_route, scenic_route }
 
 with test_tabs
@@ -25,7 +24,7 @@ fn expect_old_record(tab: BrowserTab) {
 
 test "each stone wins its own stars, beside a record from before there was a choice" {
   set_time_limit(600s)
-  tab = open_on(false)
+  tab = open_menu()
   tab.store(
     :local,
     "records",
@@ -37,11 +36,11 @@ test "each stone wins its own stars, beside a record from before there was a cho
   fluorite = Course(:parting, stone: :fluorite)
   play_to_end(tab, fluorite, fast_route(fluorite))
   quick = tab.texts(css(".figure"))
-  wait(1s)
+  sit_out_first_second()
   tab.click("All caverns")
   expect tab.is_visible("The Parting, 2 of 9 stars")
   play_to_end(tab, fluorite, scenic_route(fluorite))
-  wait(1s)
+  sit_out_first_second()
   tab.click("All caverns")
   won = standings(tab, :parting)
   expect won == [(3, "{quick[0]} · {quick[1]} kept"), (0, ""), (0, "")]
@@ -52,7 +51,7 @@ test "each stone wins its own stars, beside a record from before there was a cho
   expect tab.texts(css(".goal"))
     == ["Try for 32 seconds or less", "Won for at least 100%", "Try for all 3"]
   time = tab.texts(css(".figure"))[0]
-  wait(1s)
+  sit_out_first_second()
   tab.click("Change stone")
   expect tab.is_focused("Topaz, hardness 8, 1 star")
   tab.click("Back")

@@ -1,14 +1,14 @@
 import test_tabs { BrowserTab, css, wait }
-import ./app { hold, open_game }
 import ./helpers/courses { Course, roll }
+import ./helpers/page { hold, open_game }
+import ./helpers/pixels { color_near }
 import ./run { Run }
 import ./surface
 import ./vector { Vector }
 
 with test_tabs
 
-// The page is 720 pixels square, which makes a pixel a millimeter. Once the stone has come to rest,
-// it's in the middle. This gives the same run, played with no page.
+// Leaves the page as `color_near` needs it, and gives the same run, played with no page.
 fn roll_and_rest(tab: BrowserTab, rolling: Duration, resting: Duration) -> Run {
   tab.resize(720, 720)
   hold(tab, "right", rolling)
@@ -16,10 +16,6 @@ fn roll_and_rest(tab: BrowserTab, rolling: Duration, resting: Duration) -> Run {
   var run = Course(:first_scratch).after(:right, rolling)
   roll(edit run, :coast, resting)
   run
-}
-
-fn color_near(tab: BrowserTab, from_hub: Vector) -> test_tabs.TestColor {
-  tab.color_at(css("#stage"), 360.0 + from_hub.x, 360.0 + from_hub.y)
 }
 
 test "the stone on the screen has the worn outline that it collides with" {

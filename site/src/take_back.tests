@@ -1,26 +1,18 @@
 // Taking back five seconds, on the page. Unless a test says otherwise, it's The Assay's quartz.
 import test_tabs { BrowserTab, css, role, wait }
-import ./app { gauges, held_way, hold, stone_place }
 import ./caverns { CavernName }
-import ./choice { begin, shows_choice }
-import ./finish { all_windows, expect_in_view, map_patch, open_on }
 import ./helpers/courses { Course }
+import ./helpers/layout { all_windows, expect_in_view }
+import ./helpers/page {
+  clock, gauges, held_turn, hold, open_course, shows_choice, sit_out_first_second, stone_place,
+}
+import ./helpers/pixels { map_patch }
 import ./vector { Vector }
 
 with test_tabs
 
 const quartz = Course(:assay, stone: :quartz)
 const start = Vector(6000.0, 697.0)
-
-pub fn open_course(course: Course, has_touch_screen: Bool = false) -> BrowserTab {
-  tab = open_on(has_touch_screen)
-  tab.set_frame_rate(10)
-  begin(tab, course)
-  tab.resize(320, 320)
-  tab
-}
-
-pub fn clock(tab: BrowserTab) -> Text { gauges(tab)[0] }
 
 test "Z goes back five seconds, keeps the clock and the glowworm, and a held key turns on" {
   set_time_limit(180s)
@@ -82,7 +74,7 @@ fn roll_out(tab: BrowserTab) -> List<Text> {
   hold(tab, "left", 12s)
   hold(tab, "right", 24s)
   tab.resize(800, 600)
-  wait(1s)
+  sit_out_first_second()
   expect tab.is_visible("Out into the daylight")
   tab.texts(css(".figure"))
 }
@@ -202,7 +194,7 @@ test "a second finger takes back while the first goes on turning the stone" {
   wait(7s)
   tab.finger_down("Take back", 20.0, 20.0, finger: 2)
   tab.finger_up(finger: 2)
-  expect stone_place(tab) == quartz.place_at(:left, 2s) and held_way(tab) == "Turn left"
+  expect stone_place(tab) == quartz.place_at(:left, 2s) and held_turn(tab) == "Turn left"
   wait(2s)
   expect stone_place(tab) == quartz.place_at(:left, 4s)
 }

@@ -2,10 +2,10 @@
 import test_tabs { TestColor, css }
 import ./handling { Turn }
 import ./helpers/courses { Course }
+import ./helpers/replay { Replay }
 import ./mineral { Mineral }
 import ./overlap
 import ./paint/pen { hue_of }
-import ./replay { Replay }
 import ./rock { Rock, spacing }
 import ./run { streak_radius }
 import ./surface { Cells, Facet }

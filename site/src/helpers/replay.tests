@@ -1,18 +1,17 @@
 // Reads the stage's pixels by their places in the cavern.
-import test_tabs { BrowserTab, TestColor, css, open_tab, wait }
-import ./choice { begin }
-import ./handling { Turn }
-import ./helpers/courses { Course, frame, roll }
-import ./paint/camera { follow }
-import ./run { Run }
-import ./vector { Vector }
+import test_tabs { BrowserTab, TestColor, css, wait }
+import ../handling { Turn }
+import ../paint/camera { follow }
+import ../run { Run }
+import ../vector { Vector }
+import ./courses { Course, frame, roll }
+import ./page { begin, open_menu }
 
 // A page at ten frames a second, beside the same run played with no page.
 pub data Replay { tab: BrowserTab, window: (Int, Int), run: Run, camera: Vector }
 
 pub fn Replay.new(course: Course, window: (Int, Int)) -> Replay {
-  tab = open_tab("/")
-  tab.set_frame_rate(10)
+  tab = open_menu()
   begin(tab, course)
   run = course.start()
   Replay { tab, window, camera: run.position(), run }
