@@ -4,7 +4,8 @@ import ./caverns { CavernName }
 import ./helpers/courses { Course, caverns_with_choice, courses_in }
 import ./helpers/layout { all_windows, expect_in_view }
 import ./helpers/page {
-  begin, hold, open_game, open_menu, play_to_end, playing, shows_choice, sit_out_first_second,
+  begin, clock, hold, open_course, open_game, open_menu, play_to_end, playing, shows_choice,
+  shows_finish, sit_out_first_second,
 }
 import ./helpers/pixels { map_patch }
 import ./helpers/routes { crossing_of, fast_route }
@@ -209,13 +210,88 @@ test "each stone's quickest route wins its star for time, and the three maps sho
   }
 }
 
-test "a finish keeps the best of each figure, even from a tab that has only just saved" {
+// First Scratch's finish has just opened, on a phone that's held sideways. The finger that held
+// "Turn right" has lifted. This also gives a spot on the finish where that button was.
+fn open_finish() -> (BrowserTab, (F64, F64)) {
+  tab = open_course(Course(:first_scratch), has_touch_screen: true)
+  tab.finger_down("Turn right", 30.0, 30.0)
+  wait(19s)
+  tab.resize(844, 390)
+  turn = tab.bounding_box("Turn right")
+  while not shows_finish(tab) { wait(10ms) }
+  tab.finger_up()
+  next = tab.bounding_box("Next cavern")
+  (tab, (turn.x + 15.0 - next.x, turn.y + 15.0 - next.y))
+}
+
+test "a tap where Turn right was is ignored if it begins in the finish's first second" {
   set_time_limit(180s)
-  tab = open_game()
-  tab.resize(200, 200)
-  quicker = `"first_scratch":{"tenths":100,"percent_kept":99,"glowworms":`
-  elsewhere = `"mill":{"tenths":261,"percent_kept":57,"glowworms":3}`
-  tab.store(:local, "records", `{"best":{` + quicker + "0}," + elsewhere + "}}", is_heard: false)
-  hold(tab, "right", 21s)
-  expect tab.stored(:local, "records") == `{"best":{` + quicker + "2}," + elsewhere + "}}"
+  (tab, (x, y)) = open_finish()
+  touches: List<(Duration, Duration)> = if each(true, false) {
+    [(150ms, 150ms), (800ms, 800ms)]
+  } else {
+    [(800ms, 1200ms)]
+  }
+
+  var now = 0ms
+  for (lands, lifts) in touches + [(1500ms, 1500ms)] {
+    wait(lands - now)
+    tab.finger_down("Next cavern", x, y)
+    wait(lifts - lands)
+    tab.finger_up()
+    now = lifts
+    expect shows_finish(tab) == (lands < 1s)
+  }
+
+  expect tab.texts(css("h1")) == ["Like for Like"]
+}
+
+test "keys work on the finish at once, and so does a finish that's come back to" {
+  set_time_limit(180s)
+  (tab, _) = open_finish()
+  wait(150ms)
+  key = each("r", "enter", "escape")
+  tab.press(key)
+  if key == "escape" {
+    tab.tap("Back to your stone")
+    tab.tap("Next cavern")
+  }
+
+  expect tab.texts(css("h1")) == [if key == "r" { "First Scratch" } else { "Like for Like" }]
+  expect clock(tab) == "0:00.0"
+}
+
+test "in its first second, no press on any part of a finish changes it or moves its focus" {
+  set_time_limit(300s)
+  tab = open_course(Course(:first_scratch), has_touch_screen: true)
+
+  // The second of these runs ends in dust, and its finish has a first second of its own.
+  for (key, seconds) in [("right", 19), ("left", 46)] {
+    tab.resize(200, 200)
+    tab.key_down(key)
+    wait(1s * seconds)
+    tab.resize(844, 390)
+    while not shows_finish(tab) { wait(10ms) }
+    tab.key_up(key)
+    (shown, focused) = (tab.screen(), tab.name_of(css(":focus")))
+    buttons =
+      List.filled_by(tab.count(css("footer button")), i => css("footer :nth-child({i + 1})"))
+    for delay in [0ms, 500ms, 450ms] {
+      wait(delay)
+      for part in buttons + [css("#verdict"), css("#survey")] {
+        tab.tap(part)
+        tab.click(part)
+        expect tab.screen() == shown and tab.is_focused(focused)
+      }
+    }
+
+    // The mouse goes down in time to be ignored, however long it stays down.
+    tab.hover("Roll again")
+    tab.pointer_down()
+    wait(1s)
+    tab.pointer_up()
+    expect tab.screen() == shown
+    tab.click("Roll again")
+    expect clock(tab) == "0:00.0"
+  }
 }

@@ -1,11 +1,52 @@
-// The buttons at the top. Unless a test says otherwise, it's First Scratch on a phone.
-import test_tabs { BrowserTab, css, wait }
+// The gauges, the scale and the buttons at the top.
+import test_tabs { BrowserTab, css, role, wait }
 import ./helpers/courses { Course }
-import ./helpers/page { clock, held_turn, open_course, stone_place }
+import ./helpers/layout { all_windows, expect_in_view }
+import ./helpers/page { clock, gauges, held_turn, hold, open_course, open_game, stone_place }
 
 with test_tabs
 
-// A finger has been on "Turn right" for three seconds, and still is.
+test "the clock waits for the first turn, and the gauges follow the run" {
+  set_time_limit(120s)
+  tab = open_game()
+  wait(1s)
+  expect gauges(tab) == ["0:00.0", "100%", "Sharp", "0 of 3"]
+  expect tab.has_text(role(:status), "Hold → or ← to turn")
+  hold(tab, "right", 5s)
+  expect gauges(tab) == ["0:05.0", "100%", "Sharp", "1 of 3"]
+  expect tab.texts(css(".touched b")) == ["3 Calcite"]
+  expect tab.has_text(role(:status), "Calcite is softer")
+  if each(true, false) { tab.press("r") } else { tab.click("Start over") }
+  wait(1s)
+  expect gauges(tab) == ["0:00.0", "100%", "Sharp", "0 of 3"]
+}
+
+test "the scale gives each mineral's Mohs number, and says what it will do" {
+  tab = open_game()
+  expect tab.texts(css(".scale b")) == ["1 Talc", "3 Calcite", "4 Fluorite", "7 Quartz", "8 Topaz"]
+  expect tab.texts(css(".scale small"))
+    == ["you carve it", "you carve it", "your match", "grinds you", "grinds you"]
+}
+
+test "the longest title and the four buttons are in view, in any window that the finish fits" {
+  set_time_limit(300s)
+  tab = open_course(Course(:harder_than_the_hill), has_touch_screen: each(true, false))
+  labels: List<Text> = ["Mute", "Take back", "Start over", "Pause"]
+  expect List.filled_by(4, i => tab.name_of(css(".tools button:nth-child({i + 1})"))) == labels
+
+  // These are just wider than a size where the layout at the top changes.
+  for (width, height) in all_windows() + [(341, 568), (761, 320), (761, 600), (901, 320)] {
+    tab.resize(width, height)
+    buttons = tab.bounding_boxes(css(".tools button"))
+    expect buttons.size == 4 and buttons.all(box => box.width >= 32.0 and box.height >= 32.0)
+    expect_in_view(tab, buttons + tab.bounding_boxes(css("h1, .gauges, .minimap")))
+    below = tab.bounding_boxes(css(".advice span, .turn, .scale"))
+    expect below.size == 4 and not below.any(part => buttons.any(box => box.overlaps(part)))
+    expect not tab.overflows_horizontally(css("h1, .top"))
+  }
+}
+
+// It's First Scratch on a phone. A finger has been on "Turn right" for three seconds, and still is.
 fn open_turning() -> BrowserTab {
   tab = open_course(Course(:first_scratch), has_touch_screen: true)
   tab.resize(390, 844)

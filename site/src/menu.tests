@@ -4,29 +4,6 @@ import ./helpers/page { hold, open_game }
 
 with test_tabs
 
-test "pausing, or leaving the tab, stops the clock, and only leaving lets go of the keys" {
-  set_time_limit(120s)
-  tab = open_game()
-  tab.key_down("right")
-  wait(1s)
-  way = each("key", "button", "leave")
-  match way {
-    "key" => tab.press("escape")
-    "button" => tab.click("Pause")
-    else => {
-      tab.hide()
-      tab.show()
-    }
-  }
-
-  wait(1s)
-  tab.click("Keep rolling")
-  expect tab.texts(css("#time")) == ["0:01.0"]
-  expect tab.count(css(".held")) == if way == "leave" { 0 } else { 1 }
-  wait(1s)
-  expect tab.texts(css("#time")) == [if way == "leave" { "0:01.0" } else { "0:02.0" }]
-}
-
 test "the menu shows each cavern's record, and any cavern can be chosen" {
   tab = open_blank_tab()
   at_par = `"first_scratch":{"tenths":200,"percent_kept":65,"glowworms":3}`
@@ -92,12 +69,4 @@ test "R starts over from the menu that lists it" {
   tab.press("escape")
   tab.press("r")
   expect tab.texts(css("#time")) == ["0:00.0"]
-}
-
-test "the game stays paused while Escape is held" {
-  tab = open_game()
-  hold(tab, "right", 1s)
-  tab.key_down("escape")
-  tab.key_repeat("escape")
-  expect tab.is_visible("Keep rolling")
 }

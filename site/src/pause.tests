@@ -1,4 +1,4 @@
-// A pause never changes a run. Unless a test says otherwise, it's The Assay's topaz on its roof.
+// Pausing, and the wait for a turn that may follow it. A pause never changes a run.
 import random
 import test_tabs { BrowserTab, css, wait }
 import ./figures { time_text }
@@ -13,7 +13,39 @@ import ./vector { Vector }
 
 with test_tabs
 
+// This stone hangs from a roof at 0:07.0, so it drops if it goes on without a turn.
 const topaz = Course(:assay, stone: :topaz)
+
+test "pausing, or leaving the tab, stops the clock, and only leaving lets go of the keys" {
+  set_time_limit(120s)
+  tab = open_game()
+  tab.key_down("right")
+  wait(1s)
+  how = each("key", "button", "leave")
+  match how {
+    "key" => tab.press("escape")
+    "button" => tab.click("Pause")
+    else => {
+      tab.hide()
+      tab.show()
+    }
+  }
+
+  wait(1s)
+  tab.click("Keep rolling")
+  expect tab.texts(css("#time")) == ["0:01.0"]
+  expect tab.count(css(".held")) == if how == "leave" { 0 } else { 1 }
+  wait(1s)
+  expect tab.texts(css("#time")) == [if how == "leave" { "0:01.0" } else { "0:02.0" }]
+}
+
+test "the game stays paused while Escape is held" {
+  tab = open_game()
+  hold(tab, "right", 1s)
+  tab.key_down("escape")
+  tab.key_repeat("escape")
+  expect tab.is_visible("Keep rolling")
+}
 
 test "a key that's down as the menu closes keeps the stone on its roof" {
   set_time_limit(180s)

@@ -1,6 +1,8 @@
 import test_tabs { BrowserTab, css }
 import ./helpers/courses { Course }
-import ./helpers/page { open_menu, pick, play_to_end, playing, sit_out_first_second }
+import ./helpers/page {
+  hold, open_game, open_menu, pick, play_to_end, playing, sit_out_first_second,
+}
 import ./helpers/routes { fast_route, scenic_route }
 
 with test_tabs
@@ -69,4 +71,15 @@ test "each stone wins its own stars, beside a record from before there was a cho
     expect_old_record(tab)
     tab.reload()
   }
+}
+
+test "a finish keeps the best of each figure, even from a tab that has only just saved" {
+  set_time_limit(180s)
+  tab = open_game()
+  tab.resize(200, 200)
+  quicker = `"first_scratch":{"tenths":100,"percent_kept":99,"glowworms":`
+  elsewhere = `"mill":{"tenths":261,"percent_kept":57,"glowworms":3}`
+  tab.store(:local, "records", `{"best":{` + quicker + "0}," + elsewhere + "}}", is_heard: false)
+  hold(tab, "right", 21s)
+  expect tab.stored(:local, "records") == `{"best":{` + quicker + "2}," + elsewhere + "}}"
 }

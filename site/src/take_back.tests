@@ -2,7 +2,6 @@
 import test_tabs { BrowserTab, css, role, wait }
 import ./caverns { CavernName }
 import ./helpers/courses { Course }
-import ./helpers/layout { all_windows, expect_in_view }
 import ./helpers/page {
   clock, gauges, held_turn, hold, open_course, shows_choice, sit_out_first_second, stone_place,
 }
@@ -197,22 +196,4 @@ test "a second finger takes back while the first goes on turning the stone" {
   expect stone_place(tab) == quartz.place_at(:left, 2s) and held_turn(tab) == "Turn left"
   wait(2s)
   expect stone_place(tab) == quartz.place_at(:left, 4s)
-}
-
-test "the longest title and the four buttons are in view, in any window that the finish fits" {
-  set_time_limit(300s)
-  tab = open_course(Course(:harder_than_the_hill), has_touch_screen: each(true, false))
-  labels: List<Text> = ["Mute", "Take back", "Start over", "Pause"]
-  expect List.filled_by(4, i => tab.name_of(css(".tools button:nth-child({i + 1})"))) == labels
-
-  // These are just wider than a size where the layout at the top changes.
-  for (width, height) in all_windows() + [(341, 568), (761, 320), (761, 600), (901, 320)] {
-    tab.resize(width, height)
-    buttons = tab.bounding_boxes(css(".tools button"))
-    expect buttons.size == 4 and buttons.all(box => box.width >= 32.0 and box.height >= 32.0)
-    expect_in_view(tab, buttons + tab.bounding_boxes(css("h1, .gauges, .minimap")))
-    below = tab.bounding_boxes(css(".advice span, .turn, .scale"))
-    expect below.size == 4 and not below.any(part => buttons.any(box => box.overlaps(part)))
-    expect not tab.overflows_horizontally(css("h1, .top"))
-  }
 }
