@@ -2,18 +2,20 @@ import random
 import ./body { steps_per_second }
 import ./contact
 import ./handling { Turn }
-import ./helpers/courses { Course, all_courses }
+import ./helpers/courses { Course, all_courses, caverns_with_choice }
 import ./helpers/firm_rock { step_clear_of_rock }
 import ./helpers/routes { fast_route, play, scenic_route }
 import ./mineral { Mineral }
 import ./overlap
 import ./rock { Rock, spacing }
 import ./run { Run }
+import ./surface
 import ./vector { Vector }
 
-// How the quickest route and the scenic one ended before there was any taking back: the tenths of a
-// second, the stone that's kept, the glowworms, and how far across the stone was. The physics is
-// chaotic, so the least change to a run shows in the last of these.
+// These guard against a change to the physics or the rock that wasn't meant. They're how the
+// quickest route and the scenic one end: the tenths of a second, the stone that's kept, the
+// glowworms, and how far across the stone is. The physics is chaotic, so the least change to a run
+// shows in the last of these.
 table endings(name: CavernName, stone: Mineral) -> List<Text> {
   :first_scratch        | _         => ["193 68% 2 6873.699", "224 68% 3 6876.478"]
   :like_for_like        | _         => ["394 75% 2 4075.574", "435 75% 3 4072.469"]
@@ -34,6 +36,17 @@ table endings(name: CavernName, stone: Mineral) -> List<Text> {
 
 fn ending_of(run: Run) -> Text {
   "{run.tenths()} {run.percent_kept()}% {run.glowworms_found()} {run.position().x.to_fixed(3)}"
+}
+
+test "the caverns with a choice offer three stones, softest first, and the others one" {
+  expect caverns_with_choice()
+      .map(name => (name.plan().title, name.plan().offers.map(it => it.stone)))
+    == [
+      ("The Parting", [:fluorite, :quartz, :topaz]),
+      ("The Sieve", [:calcite, :fluorite, :quartz]),
+      ("The Assay", [:calcite, :quartz, :topaz]),
+    ]
+  expect CavernName.all.all(name => name.has_choice() == (name.plan().offers.size > 1))
 }
 
 test "every cavern can be finished, with quick reactions or slow ones" {
@@ -95,7 +108,8 @@ test "a minute of aimless play never gets the stone into rock that it can't carv
   }
 }
 
-// A corner once swept through the quartz lip at (195, 280), after 40.4 seconds.
+// The flank of a corner mustn't sweep through the quartz lip at (195, 280). `play` checks each
+// step, and the streak shows that the stone got there.
 test "a stone that digs out the first cavern's talc wall stays clear of the lip above it" {
   set_time_limit(180s)
   run = play(Course(:first_scratch), [(:left, :clock(60))])
@@ -128,4 +142,30 @@ test "each overlap is a touch, and each touch names a spoke and a grain that are
       expect touched.any(place => place.distance(intrusion.at) < two_grains)
     }
   }
+}
+
+// The top of each long drop that a worn stone can reach, and the turn that rolls it off the edge.
+// A small stone that lands fast on softer rock mustn't sink in past its hub, or it would fall on
+// out of the hill.
+const drops: List<(Course, Vector, Turn)> = [
+  (Course(:parting, stone: :fluorite), Vector(2000.0, 1240.0), :left),
+  (Course(:parting, stone: :fluorite), Vector(700.0, 1935.0), :left),
+  (Course(:parting, stone: :fluorite), Vector(2600.0, 2700.0), :right),
+  (Course(:parting, stone: :quartz), Vector(3900.0, 2660.0), :left),
+  (Course(:sieve, stone: :calcite), Vector(2680.0, 2700.0), :left),
+  (Course(:sieve, stone: :fluorite), Vector(1500.0, 2580.0), :left),
+  (Course(:assay, stone: :calcite), Vector(1450.0, 1670.0), :left),
+  (Course(:assay, stone: :quartz), Vector(4800.0, 2160.0), :right),
+]
+
+test "the smallest stone lands safely from every long drop" {
+  (course, start, turn) = each(drops)
+  pebble = List.filled_by(72, spoke => (spoke, 15.0))
+  var run = Run(Cavern { ..course.name.plan(), start, cut: pebble }, course.start().offer)
+  for _ in 0..4 * steps_per_second {
+    _ = run.step(turn)
+    expect not surface.is_solid(run.world.hill, run.position(), :talc)
+  }
+
+  expect run.position().y > start.y + 400.0
 }

@@ -7,9 +7,24 @@ import ./rock { Rock, spacing }
 import ./run { Run }
 import ./vector { Vector }
 
+// Signs are judged by their words, so a new phrasing may need adding here.
+const retreating_words: List<Text> = ["start over", "go back"]
+
+const closing_words: List<Text> =
+  retreating_words + ["keep out", "you can't", "never", "closed", "no way", "only way"]
+
 fn says(advice: Str, words: Str) -> Bool {
   plain = unicode.lower(advice).replace(",", "").replace(".", "")
   " {plain} ".contains(" {words} ")
+}
+
+// A sign on a stone's own road says to keep turning, and only then what to do if that fails.
+pub fn is_turning_back(advice: Str) -> Bool {
+  retreating_words.any(words => says(advice, words)) and not says(advice, "keep turning")
+}
+
+fn is_flat_closing(advice: Str) -> Bool {
+  closing_words.any(words => says(advice, words)) and not says(advice, "if")
 }
 
 fn is_flat_start_over(advice: Str) -> Bool { says(advice, "start over") and not says(advice, "if") }
@@ -101,10 +116,6 @@ test "no stone is small enough to slip past a plug that it's told it can't pass"
   expect touchable(topaz, sign, 400)[far_side]
 }
 
-const closing_words: List<Text> = [
-  "start over", "go back", "keep out", "you can't", "never", "closed", "no way", "only way",
-]
-
 test "a stone that can be worn is told that a way is closed only with an if, or at such a plug" {
   set_time_limit(180s)
   var flat = List<Text>()
@@ -113,8 +124,9 @@ test "a stone that can be worn is told that a way is closed only with an if, or 
     for sign in course.name.plan().signs.filter(it => it.stones.has(course.stone)) {
       is_at_plug = plugs.any(((plugged, place, _)) => plugged == course and place == sign.at)
       for sentence in sign.text.split('.') {
-        is_flat = closing_words.any(words => says(sentence, words)) and not says(sentence, "if")
-        if is_flat_start_over(sentence) or (is_flat and not is_at_plug) { flat.push(sign.text) }
+        if is_flat_start_over(sentence) or (is_flat_closing(sentence) and not is_at_plug) {
+          flat.push(sign.text)
+        }
       }
     }
   }
