@@ -85,7 +85,7 @@ The proofs say what a step does when it's taken. That the game keeps taking them
 - Proved: the search and the code that paints the stone are given the same outline. It comes from what's left of the stone, and not from its first shape.
 - Only tested: that it's painted as given. For each kind of stone, moving and paused, a test reads the pixels half a millimeter inside and outside all 72 edges.
 - Only tested: that the stone never gets a millimeter into rock that it can't carve, even a lip, a spike or rock that's buried. That's measured after every step of the routes, of aimless play and of generated rooms, by overlap.tests, which doesn't use the search. A corner does sink into softer rock while it carves, and in the caverns, up to 18 mm has been seen for a moment after a hard landing.
-- Only tested: that a stone never sinks in past its hub, from where it could drop out of the hill. Softer rock stops giving way in any step that would let the hub in. Stones that are all but dust are thrown at soft floors, dropped down the long drops that ways.tests lists, and put back all along each scenic route.
+- Only tested: that a stone never sinks in past its hub, from where it could drop out of the hill. Softer rock stops giving way in any step that would let the hub in. Stones that are all but dust are thrown at soft floors, dropped down the long drops that caverns.tests lists, and put back all along each scenic route.
 
 **Some gaps admit only a worn stone.**
 
@@ -152,6 +152,6 @@ It's all in site/src. The first four rows have no vars or views.
 | State | `game`, `controls`, `records` and `sounds` |
 | Views | `app`, `stage`, `hud`, `menu`, `choice`, `chart`, `stars`, `finish` and `figures`, with the canvas's painters in paint/ |
 
-The physics takes equal steps, so a run can be replayed exactly. It's chaotic, though, so after any change to it, even in rounding, the routes in caverns.tests, ways.tests and finish.tests, and the moments in outline.tests, may need adjusting, and the endings in caverns.tests will change. A run keeps its whole way, which takes about 1.3 MB for each minute that isn't paused.
+The physics takes equal steps, so a run can be replayed exactly. It's chaotic, though, so after any change to it, even in rounding, the routes in helpers/routes.tests, and the moments in outline.tests, may need adjusting, and the endings in caverns.tests will change. A run keeps its whole way, which takes about 1.3 MB for each minute that isn't paused.
 
 The page uses Stet's look, icons, dialogs and shortcuts. The turning keys are handled by hand, since shortcuts don't report that a key is held. A browser sends no click while another finger is turning the stone, so "Take back" acts as a pointer lands, and the buttons beside it as a second finger lifts. The finish's map leaves out extra/zoomable, since it's an overview with its scars drawn larger than life, and has no more detail to show. The choice's map is left without it too, since it has to be seen whole. The caverns and the stones are picture buttons and not tables, so extra/data_table is left out too.

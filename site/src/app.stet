@@ -47,13 +47,13 @@ view Page() {
 }
 
 fn press_key(event: KeyEvent) {
-  way = controls.turn_for_key(event.code) else return run_shortcut(event)
+  turn = controls.turn_for_key(event.code) else return run_shortcut(event)
   if event.ctrl or event.meta or event.alt { return }
   event.prevent_default()
 
   // A key that has been down since before the page lost the focus mustn't end the pause.
   if event.repeat and game.is_paused { return }
-  game.press(:key(event.code), way)
+  game.press(:key(event.code), turn)
 }
 
 fn run_shortcut(event: KeyEvent) {

@@ -26,8 +26,8 @@ pub data Cavern {
 pub data Offer { stone: Mineral, par_seconds: u16, par_percent: Int }
 
 // Advice that's shown while the stone is near a place, if it's one of those that it's true of.
-// Taking back can bring a worn stone anywhere, so a way that wear could open is only called closed
-// with an "if".
+// Taking back can bring a worn stone anywhere, so a road that wear could open is only called
+// closed with an "if".
 pub data Sign { at: Vector, text: Text, stones: List<Mineral> }
 
 pub fn Sign.new(x: Int, y: Int, text: Str) -> Sign {

@@ -111,8 +111,8 @@ test "a paused run is kept until a stone is chosen" {
       tab.press("r")
       expect playing(tab) == ["First Scratch", "0:00.0", "100%", "4 Fluorite"]
     }
-    way => {
-      if way == "back" { tab.click("Back") } else { tab.press("escape") }
+    how => {
+      if how == "back" { tab.click("Back") } else { tab.press("escape") }
       tab.click("Keep rolling")
       expect playing(tab) == ["First Scratch", "0:05.0", "100%", "4 Fluorite"]
     }

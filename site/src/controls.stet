@@ -1,4 +1,4 @@
-// Which way the player is turning the stone.
+// The keys and the fingers that are turning the stone.
 import browser
 import ./handling { Turn }
 import ./sounds
@@ -8,7 +8,7 @@ pub type Source = key(code: Text) | pointer(id: Int)
 // Each key and finger that's down, oldest first. The latest one decides.
 var held: List<(Source, Turn)> = []
 
-pub live turn = @held.last().map(((_, way)) => way) else Turn.coast
+pub live turn = @held.last().map(((_, latest)) => latest) else Turn.coast
 
 // Whether a second finger has joined the latest touch. It stays true as they lift.
 pub var is_multi_touch = false
@@ -25,9 +25,9 @@ pub table turn_for_key(code: Str) -> Turn? {
   else                   => none
 }
 
-pub fn press(source: Source, way: Turn) {
+pub fn press(source: Source, turn: Turn) {
   sounds.wake()
-  if not @held.any(((other, _)) => other == source) { @held.push((source, way)) }
+  if not @held.any(((other, _)) => other == source) { @held.push((source, turn)) }
 }
 
 pub fn release(source: Source) { @held.retain(((other, _)) => other != source) }

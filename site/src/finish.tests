@@ -187,7 +187,7 @@ test "every cavern's finish opens with the whole result in view, in any window" 
   expect_whole_result_in_any_window(tab, name.plan())
 }
 
-test "each stone's quickest route wins its star for time, and the three maps show three ways" {
+test "each stone's quickest route wins its star for time, and the three maps show three roads" {
   set_time_limit(600s)
   name = each(caverns_with_choice())
   (tab, courses) = (open_menu(), courses_in(name))
@@ -204,9 +204,9 @@ test "each stone's quickest route wins its star for time, and the three maps sho
   }
 
   // A passage looks the same on the two maps that don't use it, and different on the one that does.
-  for way in 0..3 {
-    (one, other) = (maps[(way + 1) % 3][way], maps[(way + 2) % 3][way])
-    expect one == other and maps[way][way] != one
+  for road in 0..3 {
+    (one, other) = (maps[(road + 1) % 3][road], maps[(road + 2) % 3][road])
+    expect one == other and maps[road][road] != one
   }
 }
 

@@ -62,8 +62,8 @@ pub fn take_back() {
   if not @is_in_menu { @current.take_back() }
 }
 
-pub fn press(source: Source, way: Turn) {
-  controls.press(source, way)
+pub fn press(source: Source, turn: Turn) {
+  controls.press(source, turn)
   go_on_if_turning()
 }
 

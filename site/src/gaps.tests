@@ -22,7 +22,7 @@ data Gap {
   mouth: Vector,
   turn: Turn = :right,
   walls: Mineral = :topaz,
-  // Where there's a choice, this is the stone whose way it's on.
+  // Where there's a choice, this is the stone whose road it's on.
   stone: Mineral? = none,
 }
 

@@ -40,9 +40,9 @@ pub view Hud() {
   </p>
   if game.awaits_turn { <p class="prompt" role="status">"Turn to go on."</p> }
   <footer class="bottom">
-    <TurnButton way={:left}/>
+    <TurnButton turn={:left}/>
     <HardnessScale/>
-    <TurnButton way={:right}/>
+    <TurnButton turn={:right}/>
   </footer>
 }
 
@@ -131,19 +131,19 @@ view HardnessScale() {
 
 // The empty move handler makes the button follow a pointer that slides off it, and so hear it lift.
 // A short touch mustn't end in a click, since a dialog may have opened under it by then.
-view TurnButton(way: Turn) {
+view TurnButton(turn: Turn) {
   <button
     class="turn"
-    class.held={controls.turn == way}
-    aria-label="Turn {way.name}"
+    class.held={controls.turn == turn}
+    aria-label="Turn {turn.name}"
     tabindex="-1"
-    on.pointerdown={game.press(:pointer(event.id), way)}
+    on.pointerdown={game.press(:pointer(event.id), turn)}
     on.pointermove={}
     on.pointerup={controls.release(:pointer(event.id))}
     on.pointercancel={controls.release(:pointer(event.id))}
     on.contextmenu.prevent={}
     on.touchstart.prevent={}
   >
-    <Icon name={if way == :left { icons.arrow_left } else { icons.arrow_right }}/>
+    <Icon name={if turn == :left { icons.arrow_left } else { icons.arrow_right }}/>
   </button>
 }

@@ -228,10 +228,10 @@ const acts: List<Act> = [
   :escape, :escape, :escape, :button, :leave, :take_back, :restart, :frame, :frame, :frame, :frame,
 ]
 
-fn Player.turn(self) -> Turn { @counted.last().map(((_, way)) => way) else Turn.coast }
+fn Player.turn(self) -> Turn { @counted.last().map(((_, turn)) => turn) else Turn.coast }
 
 // Says whether it's now down.
-fn Player.toggle(edit self, source: Str, way: Turn) -> Bool {
+fn Player.toggle(edit self, source: Str, turn: Turn) -> Bool {
   if @down.has(source) {
     @down.retain(other => other != source)
     @counted.retain(((other, _)) => other != source)
@@ -239,7 +239,7 @@ fn Player.toggle(edit self, source: Str, way: Turn) -> Bool {
   }
 
   @down.push(source)
-  @counted.push((source, way))
+  @counted.push((source, turn))
   true
 }
 
@@ -252,11 +252,11 @@ fn Player.pause(edit self) {
 
 fn Player.act(edit self, tab: BrowserTab, act: Act) {
   match act {
-    :key(key, way) => if @toggle(key, way) { tab.key_down(key) } else { tab.key_up(key) }
-    :finger(way) => {
+    :key(key, turn) => if @toggle(key, turn) { tab.key_down(key) } else { tab.key_up(key) }
+    :finger(turn) => {
       if @is_in_menu and not @down.has("finger") { return }
-      if @toggle("finger", way) {
-        tab.finger_down("Turn {way.name}", 30.0, 30.0)
+      if @toggle("finger", turn) {
+        tab.finger_down("Turn {turn.name}", 30.0, 30.0)
       } else {
         tab.finger_up()
       }

@@ -1,4 +1,4 @@
-// A sign that calls a way closed is true however worn the stone is.
+// A sign that calls a road closed is true however worn the stone is.
 import unicode
 import ./cavern { Offer }
 import ./helpers/courses { Course, all_courses }
@@ -116,7 +116,7 @@ test "no stone is small enough to slip past a plug that it's told it can't pass"
   expect touchable(topaz, sign, 400)[far_side]
 }
 
-test "a stone that can be worn is told that a way is closed only with an if, or at such a plug" {
+test "a stone that can be worn is told that a road is closed only with an if, or at such a plug" {
   set_time_limit(180s)
   var flat = List<Text>()
   wearing = all_courses().filter(can_be_worn)

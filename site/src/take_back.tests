@@ -169,9 +169,9 @@ test "the button goes back just five seconds, however it's pressed" {
   tab = open_course(quartz)
   tab.key_down("left")
   wait(7s)
-  for way in ["click", "tap", "space", "enter"] {
+  for how in ["click", "tap", "space", "enter"] {
     tab.focus("Take back")
-    match way {
+    match how {
       "click" => tab.click("Take back")
       "tap" => tab.tap("Take back")
       key => {

@@ -37,7 +37,7 @@ pub fn plan() -> Cavern {
         ],
         curve: 110.0,
       ),
-      // Topaz's way, from the end of the roof.
+      // Topaz's road, from the end of the roof.
       gallery([(550, 985), (2100, 830), (2300, 815)], 380),
       hollow([(220, 700), (700, 560), (640, 2450), (200, 2450)], curve: 110.0),
       // Calcite's, from the end of the jump. A topaz can drop in here, so a gap follows.
@@ -52,7 +52,7 @@ pub fn plan() -> Cavern {
       ]),
       block(:fluorite, [(3960, 1970), (4060, 1970), (4060, 2170), (3960, 2170)]),
       hollow([(5000, 2050), (5300, 2080), (5380, 2800), (4930, 2800)], curve: 110.0),
-      // The ways meet.
+      // The roads meet.
       gallery(
         [(200, 2560), (700, 2620), (2200, 2790), (3800, 2900), (5200, 3010), (6300, 3040)],
         320,

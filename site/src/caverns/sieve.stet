@@ -48,7 +48,7 @@ pub fn plan() -> Cavern {
         ],
         curve: 70.0,
       ),
-      // The hopper, and quartz's way over its rim and down.
+      // The hopper, and quartz's road over its rim and down.
       hollow(
         [
           (2050, 810), (3000, 740), (4100, 700), (4400, 950), (4400, 2150), (3900, 2200),
@@ -59,7 +59,7 @@ pub fn plan() -> Cavern {
       ),
       gallery([(3650, 2600), (4100, 2330), (4400, 2230)], 340),
       hollow([(3480, 2500), (3750, 2300), (3800, 2600), (3850, 3050), (3400, 3050)], curve: 110.0),
-      // Fluorite's way. A quartz can bore the plug too, so a gap follows.
+      // Fluorite's road. A quartz can bore the plug too, so a gap follows.
       block(:calcite, [(900, 990), (970, 990), (970, 1190), (900, 1190)]),
       hollow([(250, 950), (780, 1010), (750, 1250), (700, 1800), (200, 1800)], curve: 110.0),
       gallery([(200, 1830), (600, 1890), (1000, 1938)], 320),
@@ -67,7 +67,7 @@ pub fn plan() -> Cavern {
       hollow([(1500, 1850), (1800, 1880), (1850, 2500), (1450, 2500)], curve: 110.0),
       gallery([(1050, 2680), (1400, 2620), (1850, 2540)], 320),
       hollow([(820, 2480), (1130, 2340), (1280, 3100), (760, 3100)], curve: 110.0),
-      // The ways meet.
+      // The roads meet.
       gallery([(180, 3420), (1000, 3400), (2800, 3340), (3800, 3300), (4400, 3220)], 380),
     ]
       + mesh(:fluorite, 1600, 5, 72)

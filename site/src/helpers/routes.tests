@@ -59,7 +59,7 @@ pub fn fast_route(course: Course) -> List<Leg> { fast_legs(course.name, course.s
 
 pub fn scenic_route(course: Course) -> List<Leg> { scenic_legs(course.name, course.stone) }
 
-// The quickest way through each cavern, for each of its stones.
+// The quickest route through each cavern, for each of its stones.
 table fast_legs(name: CavernName, stone: Mineral) -> List<Leg> {
   :first_scratch        | _         => [(:right, :end)]
   :like_for_like        | _         => [(:right, :near(3330, 900)), (:left, :near(400, 1500)), (:right, :end)]
@@ -78,7 +78,7 @@ table fast_legs(name: CavernName, stone: Mineral) -> List<Leg> {
   :assay                | _         => [(:right, :near(1850, 600)), (:left, :below(1900)), (:right, :end)]
 }
 
-// A way through that passes every glowworm.
+// A route that passes every glowworm.
 table scenic_legs(name: CavernName, stone: Mineral) -> List<Leg> {
   :first_scratch        | _         => [(:left, :near(250, 270)), (:right, :end)]
   :like_for_like        | _         => [(:right, :near(3730, 1300)), (:right, :near(3730, 650)), (:left, :near(400, 1500)), (:right, :end)]
@@ -97,7 +97,7 @@ table scenic_legs(name: CavernName, stone: Mineral) -> List<Leg> {
   :assay                | _         => [(:left, :near(3700, 1160)), (:right, :near(1850, 600)), (:left, :near(300, 2530)), (:right, :end)]
 }
 
-// A place on each stone's way: in its gap or its plug, on its wall or past its roof. The Sieve's
+// A place on each stone's road: in its gap or its plug, on its wall or past its roof. The Sieve's
 // last two holes are to either side of calcite's.
 pub table passage(name: CavernName, stone: Mineral) -> Vector {
   :parting | :fluorite => Vector(600.0, 1945.0)

@@ -1,4 +1,4 @@
-// Where there's a choice, each stone has its own way.
+// Where there's a choice, each stone has its own road.
 import ./helpers/courses { Course, caverns_with_choice, courses_in }
 import ./helpers/routes { Outing, fast_route, passage }
 import ./run { Run }
@@ -23,13 +23,13 @@ test "a stone's quickest route takes 20 to 60 seconds, and uses its own passage 
   expect not advice.any(is_turning_back)
 }
 
-test "a stone that takes another's way can't get through, and is told to go back or start over" {
+test "a stone that takes another's road can't get through, and is told to go back or start over" {
   set_time_limit(300s)
   course = each(chosen_courses())
   other = each(courses_in(course.name).filter(it => it != course))
   Outing { run, advice } = Outing(course, fast_route(other), seconds: 45)
 
-  // Missing a jump or a climb can drop a stone into its own way. And in The Assay, the wall that
+  // Missing a jump or a climb can drop a stone into its own road. And in The Assay, the wall that
   // topaz climbs is the one that calcite is meant to spin on.
   is_at_own_wall = course == Course(:assay, stone: :calcite) and other.stone == :topaz
   if is_at_own_wall or run.has_passed(passage(course.name, course.stone)) {
