@@ -261,6 +261,25 @@ test "keys work on the finish at once, and so does a finish that's come back to"
   expect clock(tab) == "0:00.0"
 }
 
+test "a finish that's come back to from a choice takes a tap at once" {
+  set_time_limit(300s)
+  tab = open_course(Course(:harder_than_the_hill), has_touch_screen: true)
+  tab.key_down("right")
+  wait(40s)
+  tab.resize(844, 390)
+  while not shows_finish(tab) { wait(10ms) }
+  tab.key_up("right")
+  wait(100ms)
+  tab.press("enter")
+  expect shows_choice(tab, "The Parting")
+  wait(100ms)
+  tab.press("escape")
+  expect tab.texts(css(".figure")) == ["0:40.3", "100%", "2"]
+  wait(100ms)
+  tab.tap("Roll again")
+  expect playing(tab) == ["Harder Than the Hill", "0:00.0", "100%", "8 Topaz"]
+}
+
 test "in its first second, no press on any part of a finish changes it or moves its focus" {
   set_time_limit(300s)
   tab = open_course(Course(:first_scratch), has_touch_screen: true)

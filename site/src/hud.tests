@@ -3,6 +3,7 @@ import test_tabs { BrowserTab, css, role, wait }
 import ./helpers/courses { Course }
 import ./helpers/layout { all_windows, expect_in_view }
 import ./helpers/page { clock, gauges, held_turn, hold, open_course, open_game, stone_place }
+import ./vector { Vector }
 
 with test_tabs
 
@@ -19,6 +20,26 @@ test "the clock waits for the first turn, and the gauges follow the run" {
   if each(true, false) { tab.press("r") } else { tab.click("Start over") }
   wait(1s)
   expect gauges(tab) == ["0:00.0", "100%", "Sharp", "0 of 3"]
+}
+
+test "the gauges follow the stone as it's ground, and the finish has its figures" {
+  set_time_limit(180s)
+  tab = open_course(Course(:first_scratch))
+  tab.key_down("right")
+  readings: List<(Duration, List<Text>)> = [
+    (11s, ["0:11.0", "95%", "Sharp"]),
+    (1s, ["0:12.0", "94%", "Dulled"]),
+    (4s, ["0:16.0", "81%", "Dulled"]),
+    (1s, ["0:17.0", "74%", "Blunt"]),
+    (1s, ["0:18.0", "69%", "Gone"]),
+  ]
+  for (delay, shown) in readings {
+    wait(delay)
+    expect tab.texts(css("#time, #kept, #corners")) == shown
+  }
+
+  wait(2s)
+  expect tab.texts(css(".figure")) == ["0:19.3", "68%", "2"] and tab.count(css(".earned")) == 2
 }
 
 test "the scale gives each mineral's Mohs number, and says what it will do" {
@@ -89,6 +110,24 @@ test "a second finger pauses, and neither finger presses anything in the menu" {
   tab.tap("Keep rolling")
   wait(1s)
   expect tab.texts(css("h1, #time, .prompt")) == ["First Scratch", "0:03.0", "Turn to go on."]
+}
+
+test "Take back acts as a second finger lands, and Start over as it lifts" {
+  set_time_limit(180s)
+  tab = open_turning()
+  wait(4s)
+  tab.finger_down("Take back", 20.0, 20.0, finger: 2)
+  expect clock(tab) == "0:07.0" and stone_place(tab) == Vector(1313.0, 713.0)
+  wait(1s)
+  expect clock(tab) == "0:08.0" and stone_place(tab) == Vector(1652.0, 746.0)
+  tab.finger_up(finger: 2)
+  expect stone_place(tab) == Vector(1652.0, 746.0)
+
+  tab.finger_down("Start over", 20.0, 20.0, finger: 2)
+  wait(1s)
+  expect clock(tab) == "0:09.0"
+  tab.finger_up(finger: 2)
+  expect clock(tab) == "0:00.0"
 }
 
 type Press =

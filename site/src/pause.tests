@@ -6,7 +6,8 @@ import ./handling { Turn }
 import ./helpers/courses { Course, frame, roll, shown_place }
 import ./helpers/layout { all_windows, expect_in_view }
 import ./helpers/page {
-  clock, gauges, held_turn, hold, is_waiting, open_course, open_game, stone_place,
+  choose, clock, gauges, held_turn, hold, is_waiting, open_course, open_game, pick, playing,
+  shows_menu, stone_place,
 }
 import ./run { Run }
 import ./vector { Vector }
@@ -15,6 +16,11 @@ with test_tabs
 
 // This stone hangs from a roof at 0:07.0, so it drops if it goes on without a turn.
 const topaz = Course(:assay, stone: :topaz)
+
+fn leave_and_return(tab: BrowserTab) {
+  tab.hide()
+  tab.show()
+}
 
 test "pausing, or leaving the tab, stops the clock, and only leaving lets go of the keys" {
   set_time_limit(120s)
@@ -25,10 +31,7 @@ test "pausing, or leaving the tab, stops the clock, and only leaving lets go of 
   match how {
     "key" => tab.press("escape")
     "button" => tab.click("Pause")
-    else => {
-      tab.hide()
-      tab.show()
-    }
+    else => leave_and_return(tab)
   }
 
   wait(1s)
@@ -37,6 +40,27 @@ test "pausing, or leaving the tab, stops the clock, and only leaving lets go of 
   expect tab.count(css(".held")) == if how == "leave" { 0 } else { 1 }
   wait(1s)
   expect tab.texts(css("#time")) == [if how == "leave" { "0:01.0" } else { "0:02.0" }]
+}
+
+test "leaving the tab opens no menu before the first turn, or on the finish" {
+  set_time_limit(180s)
+  tab = open_course(Course(:first_scratch))
+  leave_and_return(tab)
+  expect not shows_menu(tab) and not is_waiting(tab) and clock(tab) == "0:00.0"
+  hold(tab, "right", 20s)
+  leave_and_return(tab)
+  expect not shows_menu(tab) and tab.texts(css(".figure")) == ["0:19.3", "68%", "2"]
+}
+
+test "a touch that's canceled just before the tab is left counts as letting go" {
+  tab = open_course(Course(:first_scratch), has_touch_screen: true)
+  tab.finger_down("Turn right", 30.0, 30.0)
+  wait(1s)
+  tab.cancel_touch()
+  leave_and_return(tab)
+  tab.click("Keep rolling")
+  wait(1s)
+  expect not is_waiting(tab) and clock(tab) == "0:02.0"
 }
 
 test "the game stays paused while Escape is held" {
@@ -74,8 +98,7 @@ fn open_wait(by_leaving: Bool = false) -> BrowserTab {
   tab.key_down("right")
   wait(7s)
   if by_leaving {
-    tab.hide()
-    tab.show()
+    leave_and_return(tab)
     tab.key_repeat("right")
   } else {
     tab.press("escape")
@@ -128,6 +151,53 @@ test "Z and M work in the wait and don't end it, and R begins a run that has no 
   tab.press("r")
   wait(1s)
   expect gauges(tab) == ["0:00.0", "100%", "Sharp", "0 of 3"] and not is_waiting(tab)
+}
+
+test "the wait outlasts a look at a choice, but not the choosing of a stone" {
+  set_time_limit(180s)
+  tab = open_wait()
+  tab.press("escape")
+  pick(tab, "The Sieve")
+  if each(false, true) {
+    choose(tab, "Calcite")
+    wait(2s)
+    expect playing(tab) == ["The Sieve", "0:00.0", "100%", "3 Calcite"] and not is_waiting(tab)
+  } else {
+    for _ in 0..2 { tab.press("escape") }
+    expect_wait_at(tab, Vector(4427.0, 297.0))
+    hold(tab, "right", 1s)
+    expect clock(tab) == "0:08.0" and stone_place(tab) == Vector(3962.0, 302.0)
+  }
+}
+
+test "only a turn ends the wait, and it needn't be the one from before the pause" {
+  set_time_limit(180s)
+  tab = open_wait()
+  for keys in ["ctrl+right", "alt+left", "up"] { tab.press(keys) }
+  expect_wait_at(tab, Vector(4427.0, 297.0))
+  for _ in 0..2 { tab.press("z") }
+  expect_wait_at(tab, Vector(6000.0, 697.0))
+  expect gauges(tab)[3] == "1 of 3"
+  hold(tab, "a", 1s)
+  expect not is_waiting(tab) and clock(tab) == "0:08.0"
+  expect stone_place(tab) == Vector(5693.0, 727.0)
+}
+
+test "a turning button that the mouse held through the menu has to be pressed again" {
+  set_time_limit(180s)
+  tab = open_course(topaz)
+  tab.hover("Turn right")
+  tab.pointer_down()
+  wait(7s)
+  for _ in 0..2 { tab.press("escape") }
+  expect_wait_at(tab, Vector(4427.0, 297.0))
+  expect held_turn(tab) is none
+  tab.pointer_up()
+  expect_wait_at(tab, Vector(4427.0, 297.0))
+  tab.hover("Turn right")
+  tab.pointer_down()
+  wait(1s)
+  expect clock(tab) == "0:08.0" and stone_place(tab) == Vector(3962.0, 302.0)
 }
 
 test "the wait's words are in view beside a long sign, in any window that the finish fits" {
@@ -267,8 +337,7 @@ fn Player.act(edit self, tab: BrowserTab, act: Act) {
       if @is_in_menu { @is_in_menu = false } else { @pause() }
     }
     :leave => {
-      tab.hide()
-      tab.show()
+      leave_and_return(tab)
       if @run.stage == :rolling { @pause() }
       @counted.clear()
     }
