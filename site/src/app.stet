@@ -34,14 +34,11 @@ view Page() {
   >
     <Stage/>
     <div class="vignette"></div>
-    if game.choosing is some(name) {
-      <Choice name={name} on.key={press_key(value)}/>
-    } else if game.is_in_menu {
-      <Menu on.key={press_key(value)}/>
-    } else if game.current.is_over() {
-      <Finish on.key={run_shortcut(value)}/>
-    } else {
-      <Hud/>
+    match game.flow.screen {
+      :cavern => <Hud/>
+      :menu => <Menu on.key={press_key(value)}/>
+      :finish(is_revisited) => <Finish is_revisited={is_revisited} on.key={run_shortcut(value)}/>
+      :choice(name, _) => <Choice name={name} on.key={press_key(value)}/>
     }
   </main>
 }
@@ -50,10 +47,7 @@ fn press_key(event: KeyEvent) {
   turn = controls.turn_for_key(event.code) else return run_shortcut(event)
   if event.ctrl or event.meta or event.alt { return }
   event.prevent_default()
-
-  // A key that has been down since before the page lost the focus mustn't end the pause.
-  if event.repeat and game.is_paused { return }
-  game.press(:key(event.code), turn)
+  game.press(:key(event.code), turn, is_repeat: event.repeat)
 }
 
 fn run_shortcut(event: KeyEvent) {
@@ -68,8 +62,11 @@ fn run_shortcut(event: KeyEvent) {
   match shortcut {
     :take_back => game.take_back()
     :restart => game.restart()
-    :pause if game.choosing is not none => game.close_choice()
-    :pause => if game.is_in_menu { game.close_menu() } else { game.open_menu() }
+    :pause => match game.flow.screen {
+      :cavern | :finish(_) => game.open_menu()
+      :menu => game.close_menu()
+      :choice(_, _) => game.close_choice()
+    }
     :mute => sounds.toggle()
   }
 }

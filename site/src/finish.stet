@@ -9,13 +9,24 @@ import ./paint/specimen
 import ./paint/survey
 import ./score { Award, Score }
 
+// A tap or a click that begins before a new finish has been open for a second was meant for the
+// stone, so it's ignored, however long it lasts. This says which presses are strays: any at all in
+// that second, then just one that's still down from it, and none once another has begun.
+type Strays = any_press | held_press | no_press
+
 // A key press never leaves a dialog by itself, so `on.key` passes it on.
-pub view Finish(on.key: KeyEvent) {
+pub view Finish(is_revisited: Bool, on.key: KeyEvent) {
   live is_out = game.current.stage == :finished
 
-  // A press that begins just as the run ends was meant for the stone. So was one that's already
-  // down.
-  var is_press_stray = game.has_just_ended
+  var strays: Strays = if is_revisited { :no_press } else { :any_press }
+  live is_press_stray = @strays != :no_press
+
+  task end_first_second {
+    run while @strays == :any_press
+
+    await sleep(1s)
+    @strays = :held_press
+  }
 
   // A click that a key made has a count of 0.
   fn ignore_stray_clicks(finish: HTMLElement) {
@@ -30,7 +41,7 @@ pub view Finish(on.key: KeyEvent) {
     aria-labelledby="verdict"
     on.close={game.open_menu()}
     on.keydown={on.key(event)}
-    on.pointerdown={@is_press_stray = game.has_just_ended}
+    on.pointerdown={if @strays == :held_press { @strays = :no_press }}
     on.mousedown={if @is_press_stray { event.prevent_default() }}
     on.mount={ignore_stray_clicks(element)}
   >

@@ -3,6 +3,7 @@ import ./body { step_seconds }
 import ./cavern { Offer }
 import ./caverns { CavernName }
 import ./controls { Source }
+import ./flow { Flow }
 import ./handling { Turn }
 import ./records
 import ./run { Run }
@@ -12,20 +13,8 @@ import ./world { Touch }
 
 pub var cavern_name = CavernName.first_scratch
 pub var current = Run(CavernName.first_scratch.plan(), CavernName.first_scratch.softest())
-pub var is_in_menu = true
-
-// A stone that isn't being turned lets go of a roof. So if it was being turned when the menu
-// opened, the pause lasts until it's turned again.
-pub var awaits_turn = false
-pub live is_paused = @is_in_menu or @awaits_turn
-
-// The cavern whose choice of stones is open. It covers the menu or the finish, which stay as they
-// are.
-pub var choosing: CavernName? = none
+pub var flow = Flow.first_menu()
 var last_chosen = Map<CavernName, Offer>()
-
-// This is true for the finish's first second, or until it's left.
-pub var has_just_ended = false
 
 // This counts the runs, so that a view can start over with each.
 pub var attempt = 0
@@ -34,62 +23,51 @@ pub var attempt = 0
 var spare_seconds = 0.0
 
 pub fn pick(name: CavernName) {
-  @has_just_ended = false
-  if name.has_choice() { @choosing = name } else { start(name, name.softest()) }
+  if name.has_choice() { @flow.open_choice(name) } else { start(name, name.softest()) }
 }
 
-pub fn close_choice() { @choosing = none }
+pub fn close_choice() { @flow.close_choice() }
 
 pub fn suggested_in(name: CavernName) -> Offer { @last_chosen.get(name) else name.softest() }
 
 pub fn start(name: CavernName, offer: Offer) {
   // A key that's held in a dialog wasn't pressed for this run.
-  if @is_in_menu or @current.is_over() { controls.release_all() }
-  @awaits_turn = false
-  @has_just_ended = false
+  if @flow.screen != :cavern { controls.release_all() }
+  @flow = Flow.new_run()
   @cavern_name = name
   @current = Run(name.plan(), offer)
   @attempt += 1
   @last_chosen[name] = offer
-  close_choice()
-  close_menu()
+  sounds.wake()
 }
 
 pub fn restart() { start(@cavern_name, @current.offer) }
 
-// The choice only ever covers the menu or the finish, so nothing is taken back there either.
 pub fn take_back() {
-  if not @is_in_menu { @current.take_back() }
+  if @flow.screen == :cavern { @current.take_back() }
 }
 
-pub fn press(source: Source, turn: Turn) {
+pub fn press(source: Source, turn: Turn, is_repeat: Bool = false) {
+  if is_repeat and not @flow.heeds_repeats() { return }
   controls.press(source, turn)
-  go_on_if_turning()
+  @flow.notice_turn(controls.turn)
 }
 
 pub fn open_menu() {
-  if @is_in_menu { return }
-  @is_in_menu = true
-  @has_just_ended = false
-  if controls.turn != :coast { @awaits_turn = true }
+  @flow.open_menu(controls.turn)
 
   // The menu takes the turning buttons away, so they'd never hear a finger lift.
   controls.release_pointers()
 }
 
 pub fn close_menu() {
-  @is_in_menu = false
+  @flow.close_menu(controls.turn, @current.is_over())
   sounds.wake()
-  go_on_if_turning()
-}
-
-fn go_on_if_turning() {
-  if not @is_in_menu and controls.turn != :coast { @awaits_turn = false }
 }
 
 // Every step is the same length, so the game plays the same at any frame rate.
 pub fn advance(seconds: F64) -> List<Touch> {
-  if @is_paused or @current.is_over() { return [] }
+  if not @flow.is_going() { return [] }
   var touches = List<Touch>()
   @spare_seconds += seconds
   while @spare_seconds > step_seconds / 2.0 {
@@ -99,7 +77,7 @@ pub fn advance(seconds: F64) -> List<Touch> {
 
   if @current.is_over() {
     controls.release_all()
-    @has_just_ended = true
+    @flow.open_finish()
   }
 
   if @current.stage == :finished {
@@ -107,13 +85,6 @@ pub fn advance(seconds: F64) -> List<Touch> {
   }
 
   touches
-}
-
-task settle {
-  run while @has_just_ended
-
-  await sleep(1s)
-  @has_just_ended = false
 }
 
 // A key that's let go in another window is never reported, and nobody there is watching the stone.

@@ -38,7 +38,7 @@ pub view Hud() {
   <p class="advice" role="status">
     if game.current.nearest_sign() is some(advice) { <span key={advice}>{advice}</span> }
   </p>
-  if game.awaits_turn { <p class="prompt" role="status">"Turn to go on."</p> }
+  if game.flow.is_waiting() { <p class="prompt" role="status">"Turn to go on."</p> }
   <footer class="bottom">
     <TurnButton turn={:left}/>
     <HardnessScale/>

@@ -41,7 +41,7 @@ fn animate(canvas: HTMLCanvasElement) {
     }
 
     touches = advance_aloud(seconds)
-    scene.advance(game.current, touches, seconds, game.awaits_turn and not game.is_in_menu)
+    scene.advance(game.current, touches, seconds, game.flow.is_waiting())
     scene.paint(pen, fit(canvas), game.current)
   }
 }

@@ -10,9 +10,9 @@ const follow_rate = 3.0
 // camera stays within this many millimeters of it.
 const waiting_lead = 200.0
 
-pub fn follow(camera: Vector, run: Run, seconds: F64, awaits_turn: Bool = false) -> Vector {
+pub fn follow(camera: Vector, run: Run, seconds: F64, is_waiting: Bool = false) -> Vector {
   lead = run.world.body.velocity.times(lead_seconds)
-  share = if awaits_turn and lead.length() > waiting_lead {
+  share = if is_waiting and lead.length() > waiting_lead {
     waiting_lead / lead.length()
   } else {
     1.0

@@ -25,7 +25,7 @@ pub fn Scene.new(run: Run) -> Scene {
   Scene { tiles: Tiles(run.cavern.untouched_rock()), camera: run.position() }
 }
 
-pub fn Scene.advance(edit self, run: Run, touches: [Touch], seconds: F64, awaits_turn: Bool) {
+pub fn Scene.advance(edit self, run: Run, touches: [Touch], seconds: F64, is_waiting: Bool) {
   @seconds += seconds
 
   // A stone that's been taken back may be far out of view, so the camera jumps with it.
@@ -34,7 +34,7 @@ pub fn Scene.advance(edit self, run: Run, touches: [Touch], seconds: F64, awaits
   @camera = if has_jumped {
     run.position()
   } else {
-    follow(@camera, run, seconds, awaits_turn: awaits_turn)
+    follow(@camera, run, seconds, is_waiting: is_waiting)
   }
 
   @dust.advance(seconds)
