@@ -150,7 +150,7 @@ It's all in site/src. The first four rows have no vars or views.
 | Courses | `layer`, `quarry`, `cavern`, `caverns`, `way`, `run` and `score` |
 | Keyboards | `letters` |
 | State | `flow`, `game`, `controls`, `records` and `sounds` |
-| Views | `app`, `stage`, `hud`, `menu`, `choice`, `chart`, `stars`, `finish` and `figures`, with the canvas's painters in paint/ |
+| Views | `app`, `stage`, `hud`, `tool_button`, `menu`, `choice`, `chart`, `stars`, `finish` and `figures`, with the canvas's painters in paint/ |
 
 The physics takes equal steps, so a run can be replayed exactly. It's chaotic, though, so after any change to it, even in rounding, the routes in helpers/routes.tests, and the moments in outline.tests, may need adjusting, and the endings in caverns.tests will change. A run keeps its whole way, which takes about 1.3 MB for each minute that isn't paused.
 

@@ -10,6 +10,7 @@ import ./letters
 import ./menu { Menu }
 import ./sounds
 import ./stage { Stage }
+import ./tool_button
 
 type Shortcut = take_back | restart | pause | mute
 
@@ -30,7 +31,7 @@ view Page() {
     class="dark"
     on.keydown={press_key(event)}
     on.keyup={controls.release(:key(event.code))}
-    on.pointerdown={controls.notice_landing(event)}
+    on.pointerdown={tool_button.notice_landing(event)}
   >
     <Stage/>
     <div class="vignette"></div>

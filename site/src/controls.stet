@@ -1,5 +1,4 @@
 // The keys and the fingers that are turning the stone.
-import browser
 import ./handling { Turn }
 import ./sounds
 
@@ -9,14 +8,6 @@ pub type Source = key(code: Text) | pointer(id: Int)
 var held: List<(Source, Turn)> = []
 
 pub live turn = @held.last().map(((_, latest)) => latest) else Turn.coast
-
-// Whether a second finger has joined the latest touch. It stays true as they lift.
-pub var is_multi_touch = false
-
-pub fn notice_landing(event: PointerEvent) {
-  if not event.touch { return }
-  @is_multi_touch = browser.event_of(event.handle)?.as<browser.PointerEvent>()?.is_primary == false
-}
 
 // These are physical keys, so A and D are in the same place on every keyboard.
 pub table turn_for_key(code: Str) -> Turn? {

@@ -7,6 +7,7 @@ import ./game
 import ./handling { Turn }
 import ./mineral { Mineral, Rank }
 import ./sounds
+import ./tool_button { ToolButton }
 
 pub view Hud() {
   <header class="top">
@@ -21,7 +22,16 @@ pub view Hud() {
       >
         <Icon name={if sounds.is_muted { icons.volume_x } else { icons.volume_2 }}/>
       </ToolButton>
-      <TakeBackButton/>
+      // Each step that passes moves the place that this goes back to. Holding Enter counts once.
+      <ToolButton
+        acts_at={:landing}
+        aria-label="Take back"
+        title="Take back five seconds (Z)"
+        on.press={game.take_back()}
+        on.keydown={if event.repeat and event.key == "Enter" { event.prevent_default() }}
+      >
+        <Icon name={icons.rewind}/>
+      </ToolButton>
       <ToolButton aria-label="Start over" title="Start over (R)" on.press={game.restart()}>
         <Icon name={icons.rotate_ccw}/>
       </ToolButton>
@@ -44,43 +54,6 @@ pub view Hud() {
     <HardnessScale/>
     <TurnButton turn={:right}/>
   </footer>
-}
-
-// A tap isn't a click while another finger is down, as one that's turning the stone is. So this
-// also acts as such a finger lifts, unless it has slid off, and makes sure that no click follows.
-view ToolButton(on.press, children: view(), ...button) {
-  var landed: Int? = none
-
-  <button
-    class="icon"
-    on.click={on.press()}
-    on.pointerdown={@landed = event.id}
-    on.touchstart={if controls.is_multi_touch { event.prevent_default() }}
-    on.pointerup={
-      is_inside = 0.0 <= event.x <= event.width and 0.0 <= event.y <= event.height
-      if event.touch and controls.is_multi_touch and @landed == event.id and is_inside {
-        on.press()
-      }
-    }
-    ...
-  >
-    children()
-  </button>
-}
-
-// This acts as soon as any pointer lands, and on just the clicks that no pointer made. Holding
-// Enter counts once.
-view TakeBackButton() {
-  <button
-    class="icon"
-    aria-label="Take back"
-    title="Take back five seconds (Z)"
-    on.pointerdown={if event.button == 0 { game.take_back() }}
-    on.click={if event.click_count == 0 { game.take_back() }}
-    on.keydown={if event.repeat and event.key == "Enter" { event.prevent_default() }}
-  >
-    <Icon name={icons.rewind}/>
-  </button>
 }
 
 view Gauges() {
