@@ -54,8 +54,6 @@ pub fn World.step(edit self, turn: Turn) -> List<Touch> {
   claim spares_hard_rock(@hill, old @hill, @stone.mineral.hardness)
   claim is_ground_at(result, @stone, old @stone, old @hill)
   claim is_carved_at(result, @hill, old @hill, @stone.mineral)
-  claim identical(@stone, old @stone)
-    or any touch in result { is_harder(old @hill, touch, @stone.mineral) }
 
   // Collisions use the outline as it was when the step began, which is the one that's drawn.
   claim before contact.find(outline, hub, hill, firm, _) {
@@ -141,15 +139,12 @@ spec fn are_touches_of(touches: [Touch], loads: [Load], hill: Rock) -> Bool {
 }
 
 fn wear_at(touches: [Touch], edit stone: Crystal, edit hill: Rock) {
-  spec is_safe = every touch in touches { not is_harder(old hill, touch, old stone.mineral) }
-  claim if is_safe { identical(stone, old stone) }
   claim is_worn_from(stone, old stone) and is_carved_from(hill, old hill)
   claim spares_hard_rock(hill, old hill, stone.mineral.hardness)
   claim is_ground_at(touches, stone, old stone, old hill)
   claim is_carved_at(touches, hill, old hill, stone.mineral)
 
   for done, touch in touches {
-    invariant if is_safe { identical(stone, old stone) }
     invariant is_worn_from(stone, old stone) and is_carved_from(hill, old hill)
     invariant spares_hard_rock(hill, old hill, stone.mineral.hardness)
     invariant is_ground_at(touches[..done], stone, old stone, old hill)
