@@ -5,9 +5,9 @@ import ./handling { Turn }
 import ./helpers/courses { Course, all_courses, caverns_with_choice }
 import ./helpers/firm_rock { step_clear_of_rock }
 import ./helpers/routes { fast_route, play, scenic_route }
-import ./mineral { Mineral }
+import ./mineral { Mineral, any_rock }
 import ./overlap
-import ./rock { Rock, spacing }
+import ./rock { spacing }
 import ./run { Run }
 import ./surface
 import ./vector { Vector }
@@ -116,10 +116,6 @@ test "a stone that digs out the first cavern's talc wall stays clear of the lip 
   expect run.streaks.any(streak => streak.distance(Vector(198.0, 282.0)) < 8.0)
 }
 
-fn center_of(hill: Rock, grain: Int) -> Vector {
-  Vector(F64(grain % hill.columns), F64(grain / hill.columns)).times(F64(spacing))
-}
-
 // The claims start from the contacts that the search finds. This checks those against the picture.
 test "each overlap is a touch, and each touch names a spoke and a grain that are there" {
   set_time_limit(180s)
@@ -127,13 +123,13 @@ test "each overlap is a touch, and each touch names a spoke and a grain that are
   (turn, two_grains) = (each(Turn.left, Turn.right), F64(2 * spacing))
   while not run.is_over() and run.tenths() < 200 {
     outline = run.world.outline()
-    intrusions = overlap.intrusions(outline, run.world.hill, :talc)
+    intrusions = overlap.intrusions(outline, run.world.hill, any_rock)
     sunk = intrusions.map(intrusion => intrusion.depth).max() else 0.0
     var touched = List<Vector>()
     for touch in run.step(turn) {
       edges = [-1, 0, 1, 0].map(offset => outline[(touch.scrape.spoke + offset).floor_mod(72)])
       expect overlap.distance_to_edge(edges, touch.point) < 0.01
-      grain = center_of(run.world.hill, touch.scrape.arm.grain)
+      grain = run.world.hill.center_of(touch.scrape.arm.grain)
       expect grain.distance(touch.point) < sunk + two_grains
       touched.extend([touch.point, grain])
     }
@@ -164,7 +160,7 @@ test "the smallest stone lands safely from every long drop" {
   var run = Run(Cavern { ..course.name.plan(), start, cut: pebble }, course.start().offer)
   for _ in 0..4 * steps_per_second {
     _ = run.step(turn)
-    expect not surface.is_solid(run.world.hill, run.position(), :talc)
+    expect not surface.is_solid(run.world.hill, run.position(), any_rock)
   }
 
   expect run.position().y > start.y + 400.0

@@ -1,7 +1,7 @@
 // Finds where an outline meets the rock. This file knows nothing of the crystal but its outline, so
 // there's no other shape that it could collide with.
 import math { tau }
-import ./mineral { Mineral }
+import ./mineral { Mineral, any_rock }
 import ./rock { Arm, Rock }
 import ./surface { Cells, Facet }
 import ./vector { Vector }
@@ -47,7 +47,7 @@ pub fn find(
 
   on_soft = soft.filter_map(facet => meet(spokes, hub, hill, facet, lookahead))
   on_firm = firm_surface.filter_map(facet => meet(spokes, hub, hill, facet, lookahead))
-  on_soft.filter_map(found => anchored(found, exposed, hill, :talc))
+  on_soft.filter_map(found => anchored(found, exposed, hill, any_rock))
     + on_firm.filter_map(found => anchored(found, firm_surface, hill, firm))
     + meet_lips(spokes, hub, reach, firm_surface).filter(lip => lip.gap <= lookahead)
 }

@@ -9,6 +9,11 @@ pub table Mineral | hardness: Int | title: Str {
   topaz           | 8             | "Topaz"
 }
 
+// Rock is asked for by the softest mineral that's to count. Nothing is softer than this one.
+pub const any_rock = Mineral.talc
+
+claim every mineral: Mineral { mineral.hardness >= any_rock.hardness }
+
 pub type Rank = softer | equal | harder
 
 // How this mineral compares with another.

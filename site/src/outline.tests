@@ -3,6 +3,7 @@ import test_tabs { TestColor }
 import ./handling { Turn }
 import ./helpers/courses { Course }
 import ./helpers/replay { Replay }
+import ./mineral { any_rock }
 import ./overlap
 import ./run { streak_radius }
 import ./vector { Vector }
@@ -34,7 +35,7 @@ fn Replay.open_air(self, places: [Vector]) -> List<Vector> {
   places.filter(place => {
     patch =
       [(-0.5, -0.5), (0.5, -0.5), (0.5, 0.5), (-0.5, 0.5)].map(((x, y)) => place.plus(Vector(x, y)))
-    overlap.depth(patch, @run.world.hill, :talc) == 0.0
+    overlap.depth(patch, @run.world.hill, any_rock) == 0.0
       and @run.streaks.all(streak => streak.distance(place) > streak_radius + slack)
   })
 }

@@ -3,6 +3,7 @@
 // grain, so carving a soft mineral can't move the surface of a hard one beside it.
 import ./length { Loss, Nanometers, nanometers_per_mm }
 import ./mineral { Mineral }
+import ./vector { Vector }
 
 // The distance between neighboring grains, in millimeters.
 pub const spacing = 5
@@ -31,6 +32,15 @@ pub fn Rock.new(
 // The number of the grain at a place. The grid's border carries on outward for ever.
 pub fn Rock.grain_at(self, column: Int, row: Int) -> Int {
   row.clamp(0, @rows - 1) * @columns + column.clamp(0, @columns - 1)
+}
+
+// The column and the row of a grain.
+pub fn Rock.place_of(self, grain: Int) -> (Int, Int) { (grain % @columns, grain / @columns) }
+
+// Where a grain is in the cavern, in millimeters.
+pub fn Rock.center_of(self, grain: Int) -> Vector {
+  (column, row) = @place_of(grain)
+  Vector(F64(column * spacing), F64(row * spacing))
 }
 
 pub fn Rock.reach(self, arm: Arm) -> Nanometers {

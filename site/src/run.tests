@@ -5,7 +5,7 @@ import ./helpers/courses { Course, all_courses, roll }
 import ./helpers/firm_rock { allowed_overlap, firm_overlap, step_clear_of_rock }
 import ./helpers/routes { play, scenic_route }
 import ./layer { hollow }
-import ./mineral { Mineral }
+import ./mineral { Mineral, any_rock }
 import ./surface
 
 fn corridor(floor: Mineral, cut: Cut, exit: Vector, stone: Mineral = :calcite) -> Run {
@@ -179,7 +179,7 @@ test "the smallest stone stays in the hill, wherever it's taken back to" {
     world.return_to(fresh.way.at(step))
     for _ in 0..steps_per_second {
       _ = world.step(:coast)
-      expect not surface.is_solid(world.hill, world.body.position, :talc)
+      expect not surface.is_solid(world.hill, world.body.position, any_rock)
     }
   }
 }

@@ -72,10 +72,11 @@ fn grain_under(hill: Rock, place: Vector) -> Int {
 fn touchable(run: Run, from: Vector, mm: Int) -> List<Bool> {
   hill = run.world.hill
   first = grain_under(hill, from)
+  (first_column, first_row) = hill.place_of(first)
   var is_touched = List.filled(hill.grains.size, false), open: List<Int> = [first]
   while open.pop() is some(grain) {
-    (column, row) = (grain % hill.columns, grain / hill.columns)
-    grains_away = max((column - first % hill.columns).abs(), (row - first / hill.columns).abs())
+    (column, row) = hill.place_of(grain)
+    grains_away = max((column - first_column).abs(), (row - first_row).abs())
     if grains_away * spacing > mm { continue }
     for i in 0..9 {
       next = hill.grain_at(column + i % 3 - 1, row + i / 3 - 1)

@@ -1,7 +1,7 @@
 // The shape of the rock between its grains, found by marching squares. A cell is the square that
 // has a given grain at its top left. Collisions and the picture both get the rock's shape here.
 import ./length { to_mm }
-import ./mineral { Mineral }
+import ./mineral { Mineral, any_rock }
 import ./rock { Arm, Rock, Side, spacing }
 import ./vector { Vector }
 
@@ -77,7 +77,7 @@ fn corner_bit(hill: Rock, column: Int, row: Int, corner: Int, softest: Mineral) 
 fn has_corner(solid: u8, corner: Int) -> Bool { (solid >> (corner % 4)) & 1 == 1 }
 
 // The surface in some cells. Minerals that are softer than `softest` count as air.
-pub fn facets(hill: Rock, cells: Cells, softest: Mineral = :talc) -> List<Facet> {
+pub fn facets(hill: Rock, cells: Cells, softest: Mineral = any_rock) -> List<Facet> {
   var found = List<Facet>()
   for row in cells.top..cells.bottom {
     var solid = solid_corners(hill, cells.left - 1, row, softest)
@@ -113,7 +113,7 @@ pub fn scars(hill: Rock, untouched: Rock) -> List<Facet> {
   var found = List<Facet>()
   for grain, arms in hill.arms {
     if untouched.arms.get(grain) == arms { continue }
-    (column, row) = (grain % hill.columns, grain / hill.columns)
+    (column, row) = hill.place_of(grain)
     cells = Cells { left: column - 1, top: row - 1, right: column + 1, bottom: row + 1 }
     before = facets(untouched, cells)
     found.append(facets(hill, cells).filter(facet => not before.has(facet)))

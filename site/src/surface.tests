@@ -37,7 +37,7 @@ test "the solid parts of the cells add up to the area of a block" {
   var area = 0.0
   for row in middle.top..middle.bottom {
     for column in middle.left..middle.right {
-      part = solid_part(hill, column, row, solid_corners(hill, column, row, :talc))
+      part = solid_part(hill, column, row, solid_corners(hill, column, row, any_rock))
       for i, point in part { area += point.cross(part[(i + 1) % part.size]) / 2.0 }
     }
   }

@@ -6,7 +6,7 @@ import ./helpers/replay { Replay }
 import ./mineral { Mineral }
 import ./overlap
 import ./paint/pen { hue_of }
-import ./rock { Rock, spacing }
+import ./rock { Rock }
 import ./run { streak_radius }
 import ./surface { Cells, Facet }
 import ./vector { Vector }
@@ -80,8 +80,7 @@ fn Replay.holes(self) -> List<Vector> {
   var holes = List<Vector>()
   for grain, _ in hill.arms {
     if hill.grains[grain] is not none { continue }
-    center = Vector(F64(grain % hill.columns), F64(grain / hill.columns)).times(F64(spacing))
-    holes.append(square_around(center, 2.0, 2).filter(place => {
+    holes.append(square_around(hill.center_of(grain), 2.0, 2).filter(place => {
       @shows(place) and mineral_at(untouched, place) is not none and is_amid(hill, place, none)
     }))
   }

@@ -4,7 +4,7 @@ import ./contact { Contact }
 import ./crystal { Crystal, spoke_count }
 import ./handling { Turn }
 import ./length { to_mm }
-import ./mineral { Mineral }
+import ./mineral { Mineral, any_rock }
 import ./rock { Arm, Rock, has_same_grain, is_carved_from }
 import ./surface
 import ./vector { Vector }
@@ -112,7 +112,7 @@ fn World.unhindered(self, turn: Turn) -> Body {
 fn World.is_sinking(self, free: Body, loads: [Load]) -> Bool {
   var trial = copy free
   for load in loads { trial.velocity = trial.velocity.plus(load.impulse()) }
-  surface.is_solid(@hill, trial.moved().position, :talc)
+  surface.is_solid(@hill, trial.moved().position, any_rock)
 }
 
 fn World.inertia(self) -> F64 {

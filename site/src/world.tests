@@ -90,7 +90,7 @@ fn expect_kept_out(walls: Mineral, turns: [Turn]) {
   for turn in turns {
     for _ in 0..3 * steps_per_second / 10 {
       _ = world.step(turn)
-      depth = overlap.depth(world.outline(), world.hill, :talc)
+      depth = overlap.depth(world.outline(), world.hill, any_rock)
       expect depth < if walls is :talc | :calcite { 10.0 } else { allowed_overlap }
       steps_sunk = if depth < 4.0 { 0 } else { steps_sunk + 1 }
       expect steps_sunk < steps_per_second / 25
@@ -237,7 +237,7 @@ fn expect_caught(stone: Mineral, floor: Mineral, cut: Cut, least: F64, flight: B
   var world = World { stone: small, hill: quarry.build(800, 1000, floor, [chamber]), body: flight }
   for _ in 0..steps_per_second / 2 {
     _ = world.step(turn)
-    expect not surface.is_solid(world.hill, world.body.position, :talc)
+    expect not surface.is_solid(world.hill, world.body.position, any_rock)
   }
 }
 

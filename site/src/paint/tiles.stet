@@ -23,8 +23,7 @@ pub fn Tiles.new(take untouched: Rock) -> Tiles { Tiles { untouched } }
 pub fn Tiles.discard(edit self) { @painted.clear() }
 
 pub fn Tiles.mark_carved(edit self, grain: Int) {
-  (across, down) = (grain % @untouched.columns, grain / @untouched.columns)
-  point = Vector(F64(across * spacing), F64(down * spacing))
+  point = @untouched.center_of(grain)
   for row in tile_at(point.y - carved_reach)..=tile_at(point.y + carved_reach) {
     for column in tile_at(point.x - carved_reach)..=tile_at(point.x + carved_reach) {
       if edit @painted.get((column, row)) is some(tile) { tile.carved.push(point) }
