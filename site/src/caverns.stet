@@ -37,6 +37,9 @@ pub fn CavernName.plan(self) -> Cavern {
 
 pub fn CavernName.softest(self) -> Offer { @plan().offers[0] }
 
-pub fn CavernName.has_choice(self) -> Bool { self is :parting | :sieve | :assay }
+// A plan is slow to lay out, so these are found once, as the page is built.
+const with_choice: List<CavernName> = CavernName.all.filter(name => name.plan().offers.size > 1)
+
+pub fn CavernName.has_choice(self) -> Bool { with_choice.has(self) }
 
 pub fn CavernName.next(self) -> CavernName? { CavernName.all.get(Int(self) + 1) }

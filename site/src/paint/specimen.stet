@@ -1,4 +1,5 @@
-// The stone's final outline, inside its first one.
+// A still picture of a stone, inside its first outline. The finish shows the worn stone, and the
+// choice shows fresh ones, which fill theirs.
 import browser
 import ../crystal { Crystal }
 import ../vector { Vector }
