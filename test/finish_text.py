@@ -3,18 +3,15 @@
 
 A page test can't read a font's size.
 """
-from game_tab import HURRY, open_game
+from game_tab import STOPPABLE_CLOCK, enter, finish, open_game
 
 SMALLEST = """Math.min(
   ...[...document.querySelectorAll('.finish *')].map(part => parseFloat(getComputedStyle(part).fontSize))
 )"""
 
-with open_game(HURRY) as tab:
-    tab.click("button.primary")
-    tab.wait_for("!document.querySelector('dialog')")
-    tab.resize(200, 200)
-    tab.key("keyDown", "ArrowRight")
-    tab.wait_for("document.querySelector('dialog.finish')?.open")
+with open_game(STOPPABLE_CLOCK) as tab:
+    enter(tab)
+    finish(tab)
     for width, height in [(568, 320), (320, 568), (390, 844), (1280, 720)]:
         tab.resize(width, height)
         tab.wait_for(f"innerWidth == {width}")

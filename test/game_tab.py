@@ -10,12 +10,18 @@ import tempfile
 import threading
 import time
 
-# With this script, each frame lasts a tenth of a second to the game, so the finish comes sooner.
-HURRY = """
+# With this script, each frame lasts a tenth of a second until the game's clock shows `until`, and then
+# no time at all, so that nothing moves. `roll` and the screens that follow it need this.
+STOPPABLE_CLOCK = """
 let now = 0
+window.until = ''
+const isRunning = () => document.querySelector('#time')?.textContent < until
 const requestFrame = requestAnimationFrame
-window.requestAnimationFrame = draw => requestFrame(() => draw(now += 100))
+window.requestAnimationFrame = draw => requestFrame(() => draw(now += isRunning() ? 100 : 0))
 """
+
+# Frames are slow to draw without a GPU, so a long roll is best done in this.
+QUICK_WINDOW = (200, 200)
 
 KEY_NUMBERS = {"Escape": 27, "ArrowLeft": 37, "ArrowRight": 39}
 
@@ -60,6 +66,15 @@ class Tab:
             assert time.monotonic() < deadline, f"never true: {condition}"
             time.sleep(0.05)
 
+    def draw(self):
+        self.evaluate("window.isDrawn = false; requestAnimationFrame(() => isDrawn = true)")
+        self.wait_for("isDrawn")
+
+    def shown(self, selector, part="textContent"):
+        """An element's text after the next frame, or None if there's no such element."""
+        self.draw()
+        return self.evaluate(f"document.querySelector('{selector}')?.{part}")
+
     def resize(self, width, height):
         size = {"width": width, "height": height, "deviceScaleFactor": 1, "mobile": False}
         self.call("Emulation.setDeviceMetricsOverride", **size)
@@ -78,6 +93,9 @@ class Tab:
         box = self.evaluate(f"document.querySelector('{selector}').getBoundingClientRect().toJSON()")
         x, y = box["x"] + box["width"] / 2, box["y"] + box["height"] / 2
         self.call("Input.dispatchMouseEvent", type=change, x=x, y=y, button="left", clickCount=1)
+
+    def click_label(self, start):
+        self.click(f'[aria-label^="{start}"]')
 
     def click(self, selector):
         self.wait_for("document.getAnimations().length == 0")
@@ -103,3 +121,46 @@ def open_game(script):
         ]
         with subprocess.Popen(command, stdin=subprocess.PIPE, stdout=subprocess.PIPE) as chromium:
             yield Tab(chromium, f"http://127.0.0.1:{server.server_port}/", script)
+
+
+def enter(tab, *labels):
+    """Leaves the first menu, by the buttons whose labels start like these, or else by Play."""
+    for label in labels:
+        tab.click_label(label)
+    if not labels:
+        tab.click("button.primary")
+    tab.wait_for("!document.querySelector('dialog')")
+
+
+def stone_place(tab):
+    return tab.shown(".here", "outerHTML")
+
+
+def roll(tab, until, key="ArrowRight", meanwhile=lambda tab: None):
+    """Holds a key until the game's clock shows a time, or the run ends."""
+    tab.key("keyDown", key)
+    tab.evaluate(f"until = '{until}'")
+    meanwhile(tab)
+    tab.wait_for("!isRunning()")
+    tab.key("keyUp", key)
+    assert tab.shown("#time") == until or tab.shown(".finish")
+
+
+# Each of these opens a screen, from a run in First Scratch.
+def pause(tab):
+    tab.press("Escape")
+    tab.wait_for("document.querySelector('dialog.menu')?.open")
+
+
+def choice(tab):
+    pause(tab)
+    tab.click_label("The Parting")
+    tab.wait_for("document.querySelector('dialog.choice')?.open")
+
+
+def finish(tab):
+    size = tab.evaluate("[innerWidth, innerHeight]")
+    tab.resize(*QUICK_WINDOW)
+    roll(tab, "0:20.0")
+    tab.resize(*size)
+    tab.wait_for("document.querySelector('dialog.finish')?.open")

@@ -5,10 +5,10 @@ A page test can't say which place a key is in, apart from what it types.
 """
 from concurrent.futures import ThreadPoolExecutor
 
-from game_tab import HURRY, open_game
+from game_tab import QUICK_WINDOW, STOPPABLE_CLOCK, choice, enter, finish, open_game, pause, roll
 
 # The last key is kept, to see whether it was left to the browser.
-SETUP = HURRY + "addEventListener('keydown', event => window.lastKey = event, true)"
+SETUP = STOPPABLE_CLOCK + "addEventListener('keydown', event => window.lastKey = event, true)"
 
 ALT, CTRL, META, SHIFT = 1, 2, 4, 8
 COMMA_NUMBER = 188
@@ -52,34 +52,6 @@ PRESSES = [
     ("KeyM", "?", SHIFT, None, COMMA_NUMBER),
 ]
 
-CLOCK = "document.querySelector('#time')?.textContent"
-
-
-def roll_until(tab, condition):
-    tab.key("keyDown", "ArrowRight")
-    tab.wait_for(condition)
-    tab.key("keyUp", "ArrowRight")
-
-
-def roll(tab):
-    roll_until(tab, f"{CLOCK} > '0:00.0'")
-
-
-def pause(tab):
-    roll(tab)
-    tab.press("Escape")
-    tab.wait_for("document.querySelector('dialog.menu')?.open")
-
-
-def choice(tab):
-    pause(tab)
-    tab.click('[aria-label^="The Parting"]')
-    tab.wait_for("document.querySelector('dialog.choice')?.open")
-
-
-def finish(tab):
-    roll_until(tab, "document.querySelector('dialog.finish')?.open")
-
 
 def effect_of(tab, code, key, modifiers, number=0):
     """Holds a key until it has repeated once, which mustn't undo it."""
@@ -88,28 +60,32 @@ def effect_of(tab, code, key, modifiers, number=0):
     tab.key("keyDown", code, **details)
     is_taken = tab.evaluate("lastKey.defaultPrevented")
     tab.press(code, **details, autoRepeat=True)
-    tab.evaluate("window.isDrawn = false; requestAnimationFrame(() => isDrawn = true)")
-    tab.wait_for("isDrawn")
-    if tab.evaluate(f"{CLOCK} == '0:00.0'"):
+    if tab.shown("#time") == "0:00.0":
         return "restart"
     if tab.evaluate("localStorage.muted") != was_muted:
         return "mute"
     return "kept from the browser" if is_taken else None
 
 
+def cavern(tab):
+    """This screen is up already."""
+
+
 def try_presses(open_screen, presses):
     with open_game(SETUP) as tab:
-        tab.click("button.primary")
-        tab.wait_for("!document.querySelector('dialog')")
-        tab.resize(200, 200)
+        enter(tab)
+        tab.resize(*QUICK_WINDOW)
+        is_new_run = True
         for code, key, modifiers, expected, *number in presses:
-            if tab.evaluate(f"{CLOCK} == '0:00.0'"):
+            if is_new_run:
+                roll(tab, "0:00.1")
                 open_screen(tab)
             effect = effect_of(tab, code, key, modifiers, *number)
+            is_new_run = effect == "restart"
             assert effect == expected, f"{open_screen.__name__}: {code=}, {key=}, {modifiers=}, {effect=}"
 
 
 # Each restart at the finish has to be played out again, so two browsers share that screen's presses.
 with ThreadPoolExecutor(3) as pool:
-    screens = [finish, finish, choice, pause, roll]
+    screens = [finish, finish, choice, pause, cavern]
     list(pool.map(try_presses, screens, [PRESSES[::2], PRESSES[1::2], PRESSES, PRESSES, PRESSES]))

@@ -5,7 +5,7 @@ A page test can't hear anything, and doesn't apply that rule.
 """
 import itertools
 
-from game_tab import open_game
+from game_tab import enter, open_game
 
 # This taps whatever goes to the speakers, and adds "chime" or "noise" to `heard` once that isn't
 # silence. A chime is whatever comes from an oscillator.
@@ -26,11 +26,13 @@ AudioNode.prototype.connect = function (target) {
 }
 """
 
-MENU_EXITS = {
-    "Play": lambda tab: tab.click("button.primary"),
-    "a cavern": lambda tab: tab.click("li button"),
-    "Escape": lambda tab: tab.press("Escape"),
-}
+
+def escape(tab):
+    tab.press("Escape")
+    tab.wait_for("!document.querySelector('dialog')")
+
+
+MENU_EXITS = {"Play": enter, "a cavern": lambda tab: enter(tab, "First Scratch"), "Escape": escape}
 
 TURNS = {
     "a key": lambda tab: tab.key("keyDown", "ArrowRight"),
@@ -45,16 +47,15 @@ def listen(tab, sound, seconds):
     return tab.evaluate("[...heard].sort()")
 
 
-def enter(tab, leave_menu, is_muted):
-    leave_menu(tab)
-    tab.wait_for("!document.querySelector('dialog')")
+def mute_if(tab, is_muted):
     if is_muted:
-        tab.click("[aria-label=Mute]")
+        tab.click_label("Mute")
 
 
 for menu_exit, turn, is_muted in itertools.product(MENU_EXITS, TURNS, [False, True]):
     with open_game(EAR) as tab:
-        enter(tab, MENU_EXITS[menu_exit], is_muted)
+        MENU_EXITS[menu_exit](tab)
+        mute_if(tab, is_muted)
         TURNS[turn](tab)
 
         # This is before the first glowworm, so only the carving can be heard.
@@ -64,14 +65,16 @@ for menu_exit, turn, is_muted in itertools.product(MENU_EXITS, TURNS, [False, Tr
 # run.tests checks what the stone meets in these two runs.
 for is_muted in [False, True]:
     with open_game(EAR) as tab:
-        enter(tab, MENU_EXITS["Play"], is_muted)
+        enter(tab)
+        mute_if(tab, is_muted)
         tab.key("keyDown", "ArrowRight")
         heard = listen(tab, "chime", 4)
         assert tab.evaluate("document.querySelector('#found').textContent") == "1 of 3"
         assert heard == ([] if is_muted else ["chime", "noise"]), f"a glowworm: {heard=}, {is_muted=}"
 
     with open_game(EAR) as tab:
-        enter(tab, lambda tab: tab.click('[aria-label^="The Long Jump"]'), is_muted)
+        enter(tab, "The Long Jump")
+        mute_if(tab, is_muted)
         tab.key("keyDown", "ArrowRight")
         heard = listen(tab, "noise", 2)
         assert heard == ([] if is_muted else ["noise"]), f"grinding: {heard=}, {is_muted=}"

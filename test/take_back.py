@@ -3,16 +3,10 @@
 
 A page test can't say which place a key is in, and can't hear anything.
 """
-from game_tab import open_game
+from game_tab import QUICK_WINDOW, STOPPABLE_CLOCK, enter, open_game, roll, stone_place
 
-# Each frame lasts a tenth of a second until the game's clock shows `until`, and then no time at all.
 # The last key is kept, to see whether it was left to the browser. Only a chime has notes.
-SETUP = """
-let now = 0
-window.until = ''
-const requestFrame = requestAnimationFrame
-const isRunning = () => document.querySelector('#time')?.textContent < until
-window.requestAnimationFrame = draw => requestFrame(() => draw(now += isRunning() ? 100 : 0))
+SETUP = STOPPABLE_CLOCK + """
 addEventListener('keydown', event => window.lastKey = event, true)
 window.notes = 0
 const start = OscillatorNode.prototype.start
@@ -48,51 +42,28 @@ PRESSES = [
 ]
 
 
-def shown(tab, selector, part="textContent"):
-    tab.evaluate("window.isDrawn = false; requestAnimationFrame(() => isDrawn = true)")
-    tab.wait_for("isDrawn")
-    return tab.evaluate(f"document.querySelector('{selector}').{part}")
-
-
-def place(tab):
-    return shown(tab, ".here", "outerHTML")
-
-
-def hold(tab, key, until):
-    tab.key("keyDown", key)
-    tab.evaluate(f"until = '{until}'")
-    tab.wait_for("!isRunning()")
-    tab.key("keyUp", key)
-    assert shown(tab, "#time") == until
-
-
-def enter(tab, *buttons):
-    for label in buttons:
-        tab.click(f'[aria-label^="{label}"]')
-    tab.wait_for("!document.querySelector('dialog')")
-    tab.resize(200, 200)
-
-
 with open_game(SETUP) as tab:
     enter(tab, "Like for Like")
-    start, seconds = place(tab), 0
+    tab.resize(*QUICK_WINDOW)
+    start, seconds = stone_place(tab), 0
     for code, key, modifiers, takes_back, *number in PRESSES:
-        if place(tab) == start:
+        if stone_place(tab) == start:
             seconds += 3
-            hold(tab, "ArrowRight", f"0:{seconds:02}.0")
-        rolled = place(tab)
+            roll(tab, f"0:{seconds:02}.0")
+        rolled = stone_place(tab)
         tab.press(code, key=key, modifiers=modifiers, windowsVirtualKeyCode=number[0] if number else 0)
-        effect = (place(tab), tab.evaluate("lastKey.defaultPrevented"))
+        effect = (stone_place(tab), tab.evaluate("lastKey.defaultPrevented"))
         expected = (start, True) if takes_back else (rolled, False)
         assert rolled != start and effect == expected, f"{code=}, {key=}, {modifiers=}, {effect=}"
 
 with open_game(SETUP) as tab:
     enter(tab, "The Assay", "Quartz")
-    hold(tab, "ArrowLeft", "0:10.0")
-    on_lip = place(tab)
-    hold(tab, "ArrowLeft", "0:12.0")
+    tab.resize(*QUICK_WINDOW)
+    roll(tab, "0:10.0", "ArrowLeft")
+    on_lip = stone_place(tab)
+    roll(tab, "0:12.0", "ArrowLeft")
     assert tab.evaluate("notes") == 2
     tab.press("KeyZ", key="z")
-    hold(tab, "ArrowLeft", "0:15.0")
-    assert place(tab) == on_lip and shown(tab, "#found") == "1 of 3"
+    roll(tab, "0:15.0", "ArrowLeft")
+    assert stone_place(tab) == on_lip and tab.shown("#found") == "1 of 3"
     assert tab.evaluate("notes") == 2
