@@ -137,7 +137,7 @@ The proofs say what a step does when it's taken. That the game keeps taking them
 - Only tested: that a sign which calls a way closed is true however worn the stone is. It says "if", unless nothing in reach can wear that stone, or it's at a plug that no stone is small enough to get round. The test knows such a sign by its words, such as "start over", "go back" and "you can't". What else a sign says isn't tested.
 - Only tested: each stone's quickest known route takes 20 to 60 seconds, through a passage that the other two routes don't use. A stone that follows another's route is told to go back or start over, unless that leaves it on its own way. Holding ← or → for two minutes finishes with no stone. Nothing shows that there's no quicker route.
 
-The rest is only tested. Recorded routes show that every stone can finish its cavern, with quick reactions or slow ones, and win every star. Page tests cover the controls, each shortcut on each screen, each button at the top with the mouse, Enter and one or two fingers, the choice, the gauges, the records and the finish's two pictures. test/keys.py presses R and M with ten keyboard layouts, and with Shift on seven. test/take_back.py presses Z with eight, and checks that a glowworm doesn't chime again. test/sounds.py checks that carving, grinding and a glowworm's chime are each heard unless the game is muted. No test listens to the chime at the exit.
+The rest is only tested. Recorded routes show that every stone can finish its cavern, with quick reactions or slow ones, and win every star. Page tests cover the controls, each shortcut on each screen, each button at the top with the mouse, Enter and one or two fingers, the choice, the gauges, the records and the finish's two pictures. test/keys.py presses R and M with ten keyboard layouts, and with Shift on seven. It presses Z with eight. test/sounds.py checks that a glowworm doesn't chime again, and that carving, grinding and a glowworm's chime are each heard unless the game is muted. No test listens to the chime at the exit.
 
 ## The code
 

@@ -5,7 +5,7 @@ A page test can't hear anything, and doesn't apply that rule.
 """
 import itertools
 
-from game_tab import enter, open_game
+from game_tab import QUICK_WINDOW, STOPPABLE_CLOCK, enter, open_game, roll, stone_place
 
 # This taps whatever goes to the speakers, and adds "chime" or "noise" to `heard` once that isn't
 # silence. A chime is whatever comes from an oscillator.
@@ -24,6 +24,13 @@ AudioNode.prototype.connect = function (target) {
   }
   return connect.call(this, target)
 }
+"""
+
+# Only a chime has notes.
+NOTE_COUNTER = """
+window.notes = 0
+const start = OscillatorNode.prototype.start
+OscillatorNode.prototype.start = function (when) { notes += 1; start.call(this, when) }
 """
 
 
@@ -78,3 +85,16 @@ for is_muted in [False, True]:
         tab.key("keyDown", "ArrowRight")
         heard = listen(tab, "noise", 2)
         assert heard == ([] if is_muted else ["noise"]), f"grinding: {heard=}, {is_muted=}"
+
+# A glowworm that's passed again, after taking back, doesn't chime again.
+with open_game(STOPPABLE_CLOCK + NOTE_COUNTER) as tab:
+    enter(tab, "The Assay", "Quartz")
+    tab.resize(*QUICK_WINDOW)
+    roll(tab, "0:10.0", "ArrowLeft")
+    on_lip = stone_place(tab)
+    roll(tab, "0:12.0", "ArrowLeft")
+    assert tab.evaluate("notes") == 2
+    tab.press("KeyZ", key="z")
+    roll(tab, "0:15.0", "ArrowLeft")
+    assert stone_place(tab) == on_lip and tab.shown("#found") == "1 of 3"
+    assert tab.evaluate("notes") == 2
